@@ -1,0 +1,79 @@
+// Landmarks, and the notation that charts and answers share: one landmark on each line.
+import spelling
+import unicode
+
+// A speed limit, in whichever unit the chart uses.
+pub type Speed = Int where it >= 1
+
+// These are in order of how much it matters to forget one.
+pub type Kind = signal | junction | station
+
+pub data Place { kind: Kind, name: Text }
+
+// A speed change has no name, so it's known only by its limit and by the places around it.
+pub type Landmark = place(Place) | speed(Speed)
+
+// A line that isn't blank or a comment. `keyword` is its first word, in lower case.
+pub data Line { number: Int, keyword: Text, rest: Text }
+pub data BadLine { number: Int, problem: Text }
+
+pub fn Place.label(self) -> Text { "{@kind.name} {@name}" }
+
+pub fn Landmark.label(self) -> Text {
+  match self {
+    :place(place) => place.label()
+    :speed(limit) => "speed {limit}"
+  }
+}
+
+pub fn Landmark.new_limit(self) -> Speed? {
+  if self is :speed(limit) { limit } else { none }
+}
+
+// Returns the kind that a lower-case word stands for. It may be abbreviated, or have one typo.
+pub fn Kind.from_word(word: Str) -> Kind? {
+  match word {
+    "sig" => :signal
+    "jn" | "jct" | "jcn" | "junc" => :junction
+    "stn" => :station
+    else => Kind.all.first_where(kind => is_keyword(word, kind.name))
+  }
+}
+
+fn is_keyword(word: Str, keyword: Str) -> Bool { spelling.distance(word, keyword, 1) is not none }
+
+pub fn split_lines(text: Str) -> List<Line> {
+  var lines = List<Line>()
+
+  // A lone CR ends a line too, or a whole file could be taken for one long name.
+  for index, line in text.replace("\r\n", "\n").replace("\r", "\n").lines() {
+    words = unicode.words(line)
+    first = words.first() else continue
+    if first.starts_with("#") { continue }
+    lines.push(Line { number: index + 1, keyword: first.lower_ascii(), rest: words[1..].join(" ") })
+  }
+
+  lines
+}
+
+pub fn Line.error(self, problem: Str) -> BadLine { BadLine { number: @number, problem } }
+
+pub fn Line.landmark(self) -> Landmark {
+  if is_keyword(@keyword, "speed") {
+    limit = parse_speed(@rest)
+      else fail @error("a speed is a whole number above 0 with no unit, as in \"speed 40\"")
+    return :speed(limit)
+  }
+
+  kind = Kind.from_word(@keyword)
+    else fail @error("expected station, signal, junction or speed, but found \"{@keyword}\"")
+  if not @rest.chars.any(is_letter_or_digit) { fail @error("this {kind.name} needs a name") }
+  :place(Place { kind, name: @rest })
+}
+
+fn parse_speed(text: Str) -> Speed? { Speed.of(try text.parse_digits(10)) }
+
+pub fn is_letter_or_digit(char: Char) -> Bool { unicode.is_letter(char) or unicode.is_digit(char) }
+
+// A line that can't be read refuses the whole answer, since skipping it could hide a wrong speed.
+pub fn parse_answer(text: Str) -> List<Landmark> { split_lines(text).map(line => line.landmark()) }

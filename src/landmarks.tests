@@ -1,0 +1,39 @@
+fn labels(text: Str) -> Text {
+  parse_answer(text).map(landmark => landmark.label()).join(", ")
+}
+
+test "reads each kind of landmark" {
+  expect labels("station Ash Vale\nspeed 40\nsignal AV12\njunction Moor")
+    == "station Ash Vale, speed 40, signal AV12, junction Moor"
+}
+
+test "ignores comments, blank lines, spacing and the kind of line ending" {
+  expect labels("\u{feff}# Ann\r\n\r\n  STATION\tAsh \u{a0} Vale \rspeed 40\n")
+    == "station Ash Vale, speed 40"
+  expect labels("signal #4") == "signal #4"
+  expect labels("") == ""
+}
+
+test "a keyword may be abbreviated or have a typo" {
+  expect labels("stn A\nsig B\njct C\nstaton D\nsingal E\nsped 5")
+    == "station A, signal B, junction C, station D, signal E, speed 5"
+}
+
+test "a line that can't be read is refused by its number" {
+  line = each(
+    "speed",
+    "speed 0",
+    "speed -5",
+    "speed 4O",
+    "speed 40 mph",
+    "speed 9223372036854775808",
+    "station",
+    "signal ?",
+    "tunnel Long",
+  )
+  expect parse_answer("station A\r\n\n{line}") fails BadLine { number: 3, .. }
+}
+
+test "any speed reads back" (limit: Speed) {
+  expect parse_answer("speed {limit}") == [Landmark.speed(limit)]
+}
