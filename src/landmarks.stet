@@ -26,8 +26,15 @@ pub fn Landmark.label(self) -> Text {
   }
 }
 
-pub fn Landmark.new_limit(self) -> Speed? {
-  if self is :speed(limit) { limit } else { none }
+// Returns the limit in force on the way to `landmarks[at]`, which the latest speed change set.
+pub fn limit_before(landmarks: [Landmark], at: Size) -> Speed? {
+  require at <= landmarks.size
+
+  for index in reverse 0..at {
+    if landmarks[index] is :speed(limit) { return limit }
+  }
+
+  none
 }
 
 // Returns the kind that a lower-case word stands for. It may be abbreviated, or have one typo.

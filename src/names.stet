@@ -26,6 +26,8 @@ pub fn NameKey.new(place: Place) -> NameKey {
 
 fn is_separator(char: Char) -> Bool { char == ' ' or unicode.is_punctuation_or_symbol(char) }
 
+pub fn NameKey.is_same(self, other: NameKey) -> Bool { @text == other.text }
+
 // Returns how many typos turn this charted name into `written`, or none if it's another name.
 pub fn NameKey.typos_in(self, written: NameKey) -> Int? {
   if @digits != written.digits or @points_away_from(written) { return none }

@@ -1,0 +1,106 @@
+// Reads a training chart, and spells out each of its lines and branches as a whole route.
+import unicode
+import ./landmarks { BadLine, Kind, Landmark, Line, Place, limit_before, split_lines }
+import ./names { NameKey }
+
+// A branch's route includes the line that it leaves, from the start as far as the junction.
+pub data Route { name: Text, landmarks: List<Landmark> }
+pub data Chart { routes: List<Route> } where routes.size > 0
+
+// A route that's still being read.
+type Draft {
+  heading: Line,
+  name: Text,
+  landmarks: List<Landmark> = [],
+  keys: List<(Kind, NameKey)?> = [],  // one for each landmark, and none for a speed change
+  inherited: Size = 0,                // how many of the landmarks belong to the line that it leaves
+}
+
+pub fn parse(text: Str) -> Chart {
+  var drafts = List<Draft>()
+  for line in split_lines(text) {
+    if line.keyword is "line" | "branch" {
+      drafts.push(start_route(line, drafts))
+    } else if drafts.is_empty() {
+      fail line.error("a chart begins with a heading, as in \"line Main line\"")
+    } else {
+      landmark = line.landmark()
+      edit draft = drafts[drafts.size - 1]
+      if draft.objection_to(landmark) is some(problem) { fail line.error(problem) }
+      draft.add(landmark)
+    }
+  }
+
+  if drafts.is_empty() { fail BadLine { number: 1, problem: "the chart is empty" } }
+  Chart { routes: drafts.map(draft => draft.finish()) }
+}
+
+fn start_route(heading: Line, earlier: [Draft]) -> Draft {
+  draft = if heading.keyword == "branch" {
+    start_branch(heading, earlier)
+  } else {
+    Draft { heading, name: heading.rest }
+  }
+
+  if draft.name.is_empty() { fail heading.error("this line needs a name") }
+  if earlier.any(other => is_same_name(other.name, draft.name)) {
+    fail heading.error("there's already a line or branch called \"{draft.name}\"")
+  }
+
+  draft
+}
+
+// If several routes list the junction, the branch leaves the nearest one above it.
+fn start_branch(heading: Line, earlier: [Draft]) -> Draft {
+  (name, some(junction)) = heading.rest.cut_text(" from ")
+    else fail heading.error("expected \"branch NAME from JUNCTION\"")
+  for parent in reverse earlier {
+    at = parent.find(Place { kind: :junction, name: junction }) else continue
+    if at < parent.inherited { continue }
+    return Draft {
+      heading,
+      name,
+      landmarks: parent.landmarks[..at + 1],
+      keys: parent.keys[..at + 1],
+      inherited: at + 1,
+    }
+  }
+
+  fail heading.error("there's no junction \"{junction}\" above this branch")
+}
+
+fn is_same_name(a: Str, b: Str) -> Bool { unicode.name_key(a) == unicode.name_key(b) }
+
+fn key_of(landmark: Landmark) -> (Kind, NameKey)? {
+  if landmark is :place(place) { (place.kind, NameKey(place)) } else { none }
+}
+
+fn Draft.find(self, place: Place) -> Size? {
+  wanted = NameKey(place)
+  @keys.find_where(key => key is some((kind, name)) and kind == place.kind and name.is_same(wanted))
+}
+
+// Returns why the landmark can't come next, if it can't.
+fn Draft.objection_to(self, landmark: Landmark) -> Text? {
+  match landmark {
+    :speed(_) if @landmarks.is_empty() => "a line starts at a station, signal or junction"
+    :place(_) if @landmarks.size == 1 => "expected the line's first speed before this"
+    :speed(limit) if limit_before(@landmarks, @landmarks.size) == limit =>
+      "the limit here is already {limit}"
+    :place(place) if @find(place) is not none => "{place.label()} is already on this route"
+    else => none
+  }
+}
+
+fn Draft.add(edit self, landmark: Landmark) {
+  @keys.push(key_of(landmark))
+  @landmarks.push(landmark)
+}
+
+fn Draft.finish(self) -> Route {
+  if @landmarks.size <= max(@inherited, 1) or @landmarks.last() is some(:speed(_)) {
+    fail @heading.error("\"{@name}\" has to go on to a last station, signal or junction")
+  }
+
+  Route { name: @name, landmarks: @landmarks }
+}

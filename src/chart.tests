@@ -1,0 +1,60 @@
+// These tests write a chart on one line, with semicolons between its lines.
+fn routes(text: Str) -> List<Text> {
+  parse(text.replace(";", "\n")).routes.map(route => {
+    "{route.name}: " + route.landmarks.map(landmark => landmark.label()).join("; ")
+  })
+}
+
+fn problem(text: Str) -> Text {
+  _ = routes(text) catch bad { return "{bad.number}: {bad.problem}" }
+  "accepted"
+}
+
+const main_line = "line Main; station A; speed 40; junction J; station B"
+
+test "a branch includes the way to its junction, even from another branch" {
+  expect routes(
+    "{main_line}; branch Dock from J Jn; speed 20; junction K; station C; branch Pier from k; station D"
+  )
+    == [
+      "Main: station A; speed 40; junction J; station B",
+      "Dock: station A; speed 40; junction J; speed 20; junction K; station C",
+      "Pier: station A; speed 40; junction J; speed 20; junction K; station D",
+    ]
+}
+
+test "a branch leaves the nearest route above it that lists the junction" {
+  expect routes(
+    "{main_line}; line Back; station B; speed 30; junction J; station A; branch Yard from J; signal Y1"
+  )[2] == "Yard: station B; speed 30; junction J; signal Y1"
+}
+
+test "places of different kinds, or on different routes, may share a name" {
+  expect problem("{main_line}; junction B; branch Loop from J; signal L1; station B") == "accepted"
+}
+
+test "a route has a limit all the way from its first place to its last" {
+  expect problem("line M; speed 40") == "2: a line starts at a station, signal or junction"
+  expect problem("line M; station A; station B") == "3: expected the line's first speed before this"
+  expect problem(each("line M", "line M; station A", "line M; station A; speed 40"))
+    == "1: \"M\" has to go on to a last station, signal or junction"
+  expect problem("{main_line}; branch D from J")
+    == "6: \"D\" has to go on to a last station, signal or junction"
+}
+
+test "a route can't repeat a place, or restate its limit" {
+  expect problem("{main_line}; station a.") == "6: station a. is already on this route"
+  expect problem("{main_line}; branch D from J; station A")
+    == "7: station A is already on this route"
+  expect problem("{main_line}; branch D from J; speed 40") == "7: the limit here is already 40"
+}
+
+test "mistakes in headings" {
+  expect problem("# Nothing") == "1: the chart is empty"
+  expect problem("station A") == "1: a chart begins with a heading, as in \"line Main line\""
+  expect problem("line") == "1: this line needs a name"
+  expect problem("{main_line}; branch Dock") == "6: expected \"branch NAME from JUNCTION\""
+  expect problem("{main_line}; branch D from B") == "6: there's no junction \"B\" above this branch"
+  expect problem("{main_line}; branch MAIN from J")
+    == "6: there's already a line or branch called \"MAIN\""
+}
