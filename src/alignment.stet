@@ -1,0 +1,123 @@
+// Aligns an answer with one route, keeping both in their order.
+import ./landmarks { Landmark, Speed, limit_before }
+import ./recall { Match, Recalled, compare }
+
+pub type Step =
+  | paired(Match)  // the route's next landmark, with the answer's next line
+  | missed         // only the route's next landmark
+  | extra          // only the answer's next line
+
+// `route_at` and `answer_at` count the landmarks and the lines that earlier rows have taken.
+pub data Row { step: Step, route_at: Size, answer_at: Size }
+
+// How good an alignment is. Each field only breaks a tie in those above it.
+pub data Fit {
+  // Aligned places come first, since they say where the trainee thinks that each limit applies.
+  places: Int = 0,
+  credit: Int = 0,
+  // Pairing a wrong limit with a charted change is better than calling it an extra one.
+  pairs: Int = 0,
+  // The total excess speed. If an answer can be read in two ways, the more dangerous one is taken.
+  danger: i128 = 0,
+}
+
+pub Fit is Ordered
+
+pub data Alignment { route: List<Landmark>, answer: List<Recalled>, rows: List<Row>, fit: Fit }
+
+// Returns the route's limit on the way to `route[at]`, or none if that's off either end of it.
+// The first limit follows the origin in a chart, but holds from the origin itself.
+pub fn track_limit(route: [Landmark], at: Size) -> Speed? {
+  if 0 < at < route.size { limit_before(route, max(at, 2)) } else { none }
+}
+
+pub fn align(route: [Landmark], answer: [Recalled]) -> Alignment {
+  (steps, fit) = best_steps(route, answer)
+  var rows = List<Row>(), route_at: Size = 0, answer_at: Size = 0
+  while route_at < route.size or answer_at < answer.size {
+    step: Step = if route_at == route.size {
+      :extra
+    } else if answer_at == answer.size {
+      :missed
+    } else {
+      steps[route_at][answer_at]
+    }
+
+    rows.push(Row { step, route_at, answer_at })
+    if step is not :extra { route_at += 1 }
+    if step is not :missed { answer_at += 1 }
+  }
+
+  Alignment { route, answer, rows, fit }
+}
+
+// Returns the best first step for `route[i..]` and `answer[j..]` at `[i][j]`, and the best fit of
+// the whole. It works back from the ends, and keeps the fits of just one landmark at a time.
+fn best_steps(route: [Landmark], answer: [Recalled]) -> (List<List<Step>>, Fit) {
+  written = answer.map(line => line.written)
+  beliefs = List.filled_by(answer.size + 1, at => limit_before(written, at))
+  var steps = List.filled(route.size, List<Step>()), fits = List.filled(answer.size + 1, Fit {})
+  for at in reverse 0..route.size {
+    limit = track_limit(route, at)
+    excesses = beliefs.map(believed => excess(believed, limit))
+    (steps_here, fits_here) = best_steps_at(route[at], answer, excesses, fits)
+    steps[at] = steps_here
+    fits = fits_here
+  }
+
+  (steps, fits[0])
+}
+
+// Returns the best step and fit from `charted` on, for each position in the answer. `later` has
+// the fits from the next landmark on, and `excesses` has the excess speeds on the way to this one.
+fn best_steps_at(
+  charted: Landmark,
+  answer: [Recalled],
+  excesses: [Int],
+  later: [Fit],
+) -> (List<Step>, List<Fit>) {
+  var steps = List.filled(answer.size, Step.missed), fits = copy later
+  fits[answer.size].danger += excesses[answer.size]
+  for at in reverse 0..answer.size {
+    (step, fit) = best_step(
+      charted,
+      answer[at],
+      if_missed: later[at],
+      if_extra: fits[at + 1],
+      after_pair: later[at + 1],
+    )
+    steps[at] = step
+    fits[at] = Fit { ..fit, danger: fit.danger + excesses[at] }
+  }
+
+  (steps, fits)
+}
+
+fn best_step(
+  charted: Landmark,
+  line: Recalled,
+  if_missed: Fit,
+  if_extra: Fit,
+  after_pair: Fit,
+) -> (Step, Fit) {
+  if compare(charted, line) is some(found) {
+    if_paired = Fit {
+      places: after_pair.places + if charted is :place(_) { 1 } else { 0 },
+      credit: after_pair.credit + if found.earns_credit { 1 } else { 0 },
+      pairs: after_pair.pairs + 1,
+      danger: after_pair.danger,
+    }
+
+    if if_paired >= if_missed and if_paired >= if_extra { return (:paired(found), if_paired) }
+  }
+
+  if if_missed >= if_extra { (:missed, if_missed) } else { (:extra, if_extra) }
+}
+
+fn excess(believed: Speed?, limit: Speed?) -> Int {
+  if believed is some(speed) and limit is some(allowed) and speed > allowed {
+    speed - allowed
+  } else {
+    0
+  }
+}
