@@ -1,0 +1,39 @@
+// Identifies the branch that an answer describes.
+import ./alignment { Alignment, align }
+import ./chart { Chart, Route }
+import ./recall { Recalled }
+
+// `rivals` names the other branches that fit the answer at least as well.
+pub data Branch { name: Text, alignment: Alignment, rivals: List<Text> }
+
+// Of the branches that fit best, this takes the shortest, on which the least was forgotten. If
+// that's a tie too, it takes the one on which the answer is most dangerous.
+pub fn identify(chart: Chart, answer: [Recalled]) -> Branch {
+  alignments = chart.routes.map(route => align(route.landmarks, with_origin_first(route, answer)))
+  chosen = alignments.find_max_by(each => (likeness(each), -each.route.size, each.fit.danger))
+    else panic("a chart has at least one route")
+
+  var rivals = List<Text>()
+  for at, other in alignments {
+    if at != chosen and likeness(other) >= likeness(alignments[chosen]) {
+      rivals.push(chart.routes[at].name)
+    }
+  }
+
+  Branch { name: chart.routes[chosen].name, alignment: alignments[chosen], rivals }
+}
+
+fn likeness(aligned: Alignment) -> (Int, Int) { (aligned.fit.places, aligned.fit.credit) }
+
+// A chart gives a route's first limit after its origin, but it means the same just before it.
+fn with_origin_first(route: Route, answer: [Recalled]) -> List<Recalled> {
+  var lines = copy answer
+  if answer is [first, second, ..]
+      and first.written is :speed(_)
+      and route.landmarks[0] is :place(origin)
+      and second.meanings == [origin] {
+    lines.swap(0, 1)
+  }
+
+  lines
+}

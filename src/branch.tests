@@ -1,0 +1,42 @@
+import ./samples { answer_to, chart_of, dock_end, forked_chart, main_end, trunk }
+
+// Returns the branch's name, and then its rivals'.
+fn names(sample: Chart, answer: Str) -> Text {
+  found = identify(sample, answer_to(sample, answer))
+  ([found.name] + found.rivals).join(" ")
+}
+
+test "the branch with the most aligned places is the one described" {
+  expect names(forked_chart(), "{trunk}; {main_end}") == "Main"
+  expect names(forked_chart(), "{trunk}; {dock_end}") == "Dock"
+  expect names(forked_chart(), "station Fenwik") == "Main"
+  expect names(forked_chart(), "{trunk}; speed 80; signal S3; signal D1; station Saltmere")
+    == "Dock"
+}
+
+test "the main line's speed doesn't move an answer off a slow branch" {
+  expect names(forked_chart(), "{trunk}; speed 80; station Saltmere") == "Dock"
+}
+
+test "speeds decide when places don't" {
+  expect names(forked_chart(), "{trunk}; speed 80") == "Main"
+}
+
+test "a tie goes to the shortest branch, and the others are named" {
+  expect names(forked_chart(), each(trunk, "", "station Leeds")) == "Dock Main"
+}
+
+test "a tie between equally long branches goes to the more dangerous, and then the first" {
+  sample =
+    chart_of("line Fast; {trunk}; speed 80; station F; branch Slow from Moor; speed 20; station S")
+  expect names(sample, trunk) == "Slow Fast"
+  expect names(sample, "") == "Fast Slow"
+}
+
+test "the first limit may come before the origin, but not before a terminus" {
+  sample =
+    chart_of("line Out; station A; speed 40; station B; line Back; station B; speed 30; station A")
+  expect identify(sample, answer_to(sample, "speed 40; station A; station B")).alignment.fit.credit
+    == 3
+  expect identify(sample, answer_to(sample, "speed 40; station B")).alignment.fit.credit == 2
+}
