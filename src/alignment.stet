@@ -10,6 +10,8 @@ pub type Step =
 // `route_at` and `answer_at` count the landmarks and the lines that earlier rows have taken.
 pub data Row { step: Step, route_at: Size, answer_at: Size }
 
+pub fn Row.earns_credit(self) -> Bool { @step is :paired(found) and found.earns_credit }
+
 // How good an alignment is. Each field only breaks a tie in those above it.
 pub data Fit {
   // Aligned places come first, since they say where the trainee thinks that each limit applies.

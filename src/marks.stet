@@ -1,0 +1,62 @@
+// Gives each row of an alignment its mark.
+import ./alignment { Alignment, Row }
+import ./landmarks { Landmark, Place }
+import ./recall { Match, Recalled }
+
+pub type Mark =
+  | paired(Match)
+  // These are for a charted landmark that has no line.
+  | forgotten
+  | belongs_here
+  // These are for a line that has no charted landmark.
+  | out_of_order
+  | repeated
+  | other_branch
+  | not_on_chart
+  | no_change_here
+
+pub table describe(mark: Mark) -> Str {
+  :paired(:right)       => "right"
+  :paired(:misspelled)  => "right, misspelled"
+  :paired(:wrong_kind)  => "wrong kind"
+  :paired(:wrong_limit) => "wrong limit"
+  :forgotten            => "forgotten"
+  :belongs_here         => "belongs here"
+  :out_of_order         => "out of order"
+  :repeated             => "repeated"
+  :other_branch         => "on another branch"
+  :not_on_chart         => "not on the chart"
+  :no_change_here       => "no change here"
+}
+
+// Returns a mark for each row.
+pub fn mark_rows(aligned: Alignment) -> List<Mark> {
+  var missed = Set<Place>(), written_elsewhere = Set<Place>()
+  for row in aligned.rows {
+    if row.step is :extra {
+      written_elsewhere.extend(aligned.answer[row.answer_at].meanings)
+    }
+
+    if row.step is :missed and aligned.route[row.route_at] is :place(place) { missed.add(place) }
+  }
+
+  aligned.rows.map(row => match row.step {
+    :paired(found) => Mark.paired(found)
+    :missed => mark_missed(aligned.route[row.route_at], written_elsewhere)
+    :extra => mark_extra(aligned.answer[row.answer_at], aligned.route, missed)
+  })
+}
+
+fn mark_missed(charted: Landmark, written_elsewhere: Set<Place>) -> Mark {
+  if charted is :place(place) and written_elsewhere.has(place) { :belongs_here } else { :forgotten }
+}
+
+fn mark_extra(line: Recalled, route: [Landmark], missed: Set<Place>) -> Mark {
+  if line.written is :speed(_) { return :no_change_here }
+  if line.meanings.is_empty() { return :not_on_chart }
+  if line.meanings.any(place => missed.has(place)) { return :out_of_order }
+  if line.meanings.any(place => route.has(:place(place))) { :repeated } else { :other_branch }
+}
+
+// Each landmark of the route is worth one point, and extra lines cost nothing.
+pub fn score(aligned: Alignment) -> Int { aligned.rows.count(row => row.earns_credit()) }
