@@ -1,0 +1,87 @@
+// Lists what a trainee has to revise, with the most serious misunderstanding first.
+import ./alignment { Alignment }
+import ./landmarks { Kind, Landmark }
+import ./marks { Mark }
+import ./stretches { Stretch }
+
+// These are in order, from the most serious.
+pub table Fault | heading: Str {
+  too_fast      | "Too fast"
+  no_limit      | "No limit remembered"
+  wrong_branch  | "From another branch"
+  forgotten     | "Forgotten"
+  out_of_order  | "Out of order"
+  wrong_kind    | "Wrong kind"
+  not_on_chart  | "Not on the chart"
+  too_slow      | "Too slow"
+  repeated      | "Repeated"
+  misspelled    | "Misspelled"
+}
+
+pub type Subject = stretch(Stretch) | place(row: Size, kind: Kind)
+pub data Item { fault: Fault, subject: Subject }
+
+// Items that are equally serious stay in the order of the route.
+pub fn list(aligned: Alignment) -> List<Item> {
+  var items = stretches.split(aligned).filter_map(speed_item) + place_items(aligned)
+  items.sort_by(item => item.rank())
+  items
+}
+
+// A lower rank is more serious. Within a fault, a larger error in speed comes first, and so does
+// a lower limit that isn't known, or a more important kind of place.
+fn Item.rank(self) -> (Int, Int) {
+  within_fault = match @subject {
+    :stretch(stretch) => if stretch.believed is some(speed) {
+      -(speed - stretch.limit).abs()
+    } else {
+      stretch.limit
+    }
+    :place(_, kind) => Int(kind)
+  }
+
+  (Int(@fault), within_fault)
+}
+
+fn speed_item(stretch: Stretch) -> Item? {
+  fault: Fault = match stretch.believed {
+    none => :no_limit
+    some(speed) if speed > stretch.limit => :too_fast
+    some(speed) if speed < stretch.limit => :too_slow
+    some(_) => return none
+  }
+
+  Item { fault, subject: :stretch(stretch) }
+}
+
+// A mistaken speed change has no item of its own, since the stretch that it spoils has one.
+fn place_items(aligned: Alignment) -> List<Item> {
+  var items = List<Item>()
+  for at, mark in marks.mark_rows(aligned) {
+    row = aligned.rows[at]
+    landmark = if row.step is :extra {
+      aligned.answer[row.answer_at].written
+    } else {
+      aligned.route[row.route_at]
+    }
+
+    if landmark is :place(place) and fault_of(mark) is some(fault) {
+      items.push(Item { fault, subject: :place(at, place.kind) })
+    }
+  }
+
+  items
+}
+
+// A place that's out of order has two rows, and is listed at the one where it belongs.
+table fault_of(mark: Mark) -> Fault? {
+  :other_branch                            => :wrong_branch
+  :forgotten                               => :forgotten
+  :belongs_here                            => :out_of_order
+  :paired(:wrong_kind)                     => :wrong_kind
+  :not_on_chart                            => :not_on_chart
+  :repeated                                => :repeated
+  :paired(:misspelled)                     => :misspelled
+  :out_of_order or :no_change_here         => none
+  :paired(:right) or :paired(:wrong_limit) => none
+}
