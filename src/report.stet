@@ -1,0 +1,130 @@
+// Writes out a marked answer and its revision list.
+import printf
+import unicode
+import ./alignment { Alignment }
+import ./branch { Branch }
+import ./landmarks { Landmark }
+import ./marks
+import ./revision { Item }
+import ./stretches { Stretch }
+
+// `title` says whose answer it is.
+pub fn write(title: Str, described: Branch) -> Text {
+  aligned = described.alignment
+  items = revision.list(aligned)
+  [summary(title, described, items), marked_answer(aligned), revision_list(aligned, items)].join(
+    "\n"
+  )
+}
+
+fn summary(title: Str, described: Branch, items: [Item]) -> Text {
+  aligned = described.alignment
+  var rows: List<List<Text>> = [["Answer:", title], ["Route:", described.name]]
+  if not described.rivals.is_empty() {
+    rows.push(["Check:", "the answer fits {described.rivals.join(" and ")} at least as well"])
+  }
+
+  rows.push(["Score:", "{marks.score(aligned)} of {aligned.route.size}"])
+  rows.push(["Speed:", speed_verdict(items)])
+  unicode.format_table(rows, [])
+}
+
+fn speed_verdict(items: [Item]) -> Text {
+  too_fast = items.count(item => item.fault is :too_fast)
+  unknown = items.count(item => item.fault is :no_limit)
+  var warnings = List<Text>()
+  if too_fast > 0 {
+    warnings.push("TOO FAST on {too_fast.with_noun("stretch", "stretches")}")
+  }
+
+  if unknown > 0 {
+    warnings.push("NO LIMIT remembered on {unknown.with_noun("stretch", "stretches")}")
+  }
+
+  if warnings.is_empty() { "never too fast on this route" } else { warnings.join(", ") }
+}
+
+fn marked_answer(aligned: Alignment) -> Text {
+  var rows = List<List<Text>>()
+  for at, mark in marks.mark_rows(aligned) {
+    rows.push([
+      "{at + 1}",
+      charted_label(aligned, at),
+      written_label(aligned, at),
+      marks.describe(mark),
+    ])
+  }
+
+  // A row shows the limits on the track that follows it.
+  for stretch in stretches.split(aligned) {
+    for at in stretch.from..stretch.to { rows[at] += speed_cells(stretch) }
+  }
+
+  rows.insert(0, ["Row", "Chart", "Answer", "Mark", "Limit", "Remembered"])
+  "Marked answer\n" + unicode.format_table(rows, [:right, :left, :left, :left, :right, :right])
+}
+
+fn charted_label(aligned: Alignment, at: Size) -> Text {
+  row = aligned.rows[at]
+  if row.step is :extra { "-" } else { aligned.route[row.route_at].label() }
+}
+
+fn written_label(aligned: Alignment, at: Size) -> Text {
+  row = aligned.rows[at]
+  if row.step is :missed { "-" } else { aligned.answer[row.answer_at].written.label() }
+}
+
+fn speed_cells(stretch: Stretch) -> List<Text> {
+  limit = "{stretch.limit}"
+  match stretch.believed {
+    none => [limit, "-", "NO LIMIT"]
+    some(speed) if speed > stretch.limit => [limit, "{speed}", "TOO FAST"]
+    some(speed) if speed < stretch.limit => [limit, "{speed}", "too slow"]
+    some(speed) => [limit, "{speed}"]
+  }
+}
+
+fn revision_list(aligned: Alignment, items: [Item]) -> Text {
+  var text = "Revision list\n"
+  if items.is_empty() { text.add("Nothing to revise.\n") }
+  for at, item in items {
+    detail = match item.subject {
+      :stretch(stretch) => stretch_detail(aligned, stretch)
+      :place(row, _) => place_detail(aligned, row)
+    }
+
+    number = "{at + 1}".pad_start(3)
+    text.add("{number}. {item.fault.heading}: {printf.replace_control_chars(detail)}\n")
+  }
+
+  text
+}
+
+// A speed change has no name, so a stretch is described by the nearest places on either side.
+fn stretch_detail(aligned: Alignment, stretch: Stretch) -> Text {
+  behind = aligned.route[..aligned.rows[stretch.from + 1].route_at]
+  ahead = aligned.route[aligned.rows[stretch.to].route_at..]
+  start = behind.last_where(is_place) else panic("a route starts at a place")
+  end = ahead.first_where(is_place) else panic("a route ends at a place")
+  mistake = if stretch.believed is some(speed) { ", not {speed}," } else { "" }
+  "the limit is {stretch.limit}{mistake} on a stretch between {start.label()} and {end.label()} "
+    + "(rows {stretch.from + 1}-{stretch.to + 1})"
+}
+
+fn is_place(landmark: Landmark) -> Bool { landmark is :place(_) }
+
+fn place_detail(aligned: Alignment, at: Size) -> Text {
+  row = aligned.rows[at]
+  detail = match row.step {
+    :paired(_) => "{charted_label(aligned, at)}, written as {written_label(aligned, at)}"
+    :missed => "{charted_label(aligned, at)}, {position(aligned.route, row.route_at)}"
+    :extra => written_label(aligned, at)
+  }
+
+  "{detail} (row {at + 1})"
+}
+
+fn position(route: [Landmark], at: Size) -> Text {
+  previous = route[..at].last_where(is_place) else return "at the start"
+  "after {previous.label()}"
+}

@@ -1,0 +1,55 @@
+import ./branch
+import ./samples { answer_to, dock_end, forked_chart, trunk }
+
+fn report_on(answer: Str) -> Text {
+  sample = forked_chart()
+  write("ann", branch.identify(sample, answer_to(sample, answer)))
+}
+
+test "a high score doesn't hide a stretch that's too fast" {
+  expect report_on("{trunk}; signal D1; station Saltmeer") == """
+    Answer:  ann
+    Route:   Dock
+    Score:   6 of 7
+    Speed:   TOO FAST on 1 stretch
+
+    Marked answer
+    Row  Chart             Answer            Mark               Limit  Remembered
+      1  station Ashby     station Ashby     right
+      2  speed 60          speed 60          right                 60          60
+      3  signal S1         signal S1         right                 60          60
+      4  junction Moor     junction Moor     right                 60          60
+      5  speed 25          -                 forgotten             25          60  TOO FAST
+      6  signal D1         signal D1         right                 25          60  TOO FAST
+      7  station Saltmere  station Saltmeer  right, misspelled
+
+    Revision list
+      1. Too fast: the limit is 25, not 60, on a stretch between junction Moor and station Saltmere (rows 5-7)
+      2. Misspelled: station Saltmere, written as station Saltmeer (row 7)
+
+    """
+}
+
+test "a perfect answer" {
+  report = report_on("{trunk}; {dock_end}")
+  expect report.contains("Score:   7 of 7\nSpeed:   never too fast on this route\n")
+  expect report.ends_with("Revision list\nNothing to revise.\n")
+}
+
+test "an empty answer isn't called safe, and its branch is in doubt" {
+  expect report_on("").contains(
+    each(
+      "Check:   the answer fits Main at least as well\n",
+      "Speed:   NO LIMIT remembered on 2 stretches\n",
+      "1. No limit remembered: the limit is 25 on a stretch between junction Moor and station Saltmere",
+      "Forgotten: station Ashby, at the start (row 1)\n",
+      "Forgotten: signal D1, after junction Moor (row 6)\n",
+    )
+  )
+}
+
+test "an answer can't send control characters to the terminal" {
+  report = report_on("station \u{1b}[2JLeeds")
+  expect not report.contains("\u{1b}")
+  expect report.contains("Not on the chart: station \u{fffd}[2JLeeds")
+}
