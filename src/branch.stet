@@ -6,12 +6,10 @@ import ./recall { Recalled }
 // `rivals` names the other branches that fit the answer at least as well.
 pub data Branch { name: Text, alignment: Alignment, rivals: List<Text> }
 
-// Of the branches that fit best, this takes the shortest, on which the least was forgotten. If
-// that's a tie too, it takes the one on which the answer is most dangerous.
-pub fn identify(chart: Chart, answer: [Recalled]) -> Branch {
+// `requested` is the position of a route to mark against, however well the others fit.
+pub fn identify(chart: Chart, answer: [Recalled], requested: Size? = none) -> Branch {
   alignments = chart.routes.map(route => align(route.landmarks, with_origin_first(route, answer)))
-  chosen = alignments.find_max_by(each => (likeness(each), -each.route.size, each.fit.danger))
-    else panic("a chart has at least one route")
+  chosen = requested else likeliest(alignments)
 
   var rivals = List<Text>()
   for at, other in alignments {
@@ -21,6 +19,13 @@ pub fn identify(chart: Chart, answer: [Recalled]) -> Branch {
   }
 
   Branch { name: chart.routes[chosen].name, alignment: alignments[chosen], rivals }
+}
+
+// Of the branches that fit best, this takes the shortest, on which the least was forgotten. If
+// that's a tie too, it takes the one on which the answer is most dangerous.
+fn likeliest(alignments: [Alignment]) -> Size {
+  alignments.find_max_by(each => (likeness(each), -each.route.size, each.fit.danger))
+    else panic("a chart has at least one route")
 }
 
 fn likeness(aligned: Alignment) -> (Int, Int) { (aligned.fit.places, aligned.fit.credit) }

@@ -35,6 +35,10 @@ pub fn parse(text: Str) -> Chart {
   Chart { routes: drafts.map(draft => draft.finish()) }
 }
 
+pub fn Chart.find_route(self, name: Str) -> Size? {
+  @routes.find_where(route => is_same_name(route.name, name))
+}
+
 fn start_route(heading: Line, earlier: [Draft]) -> Draft {
   draft = if heading.keyword == "branch" {
     start_branch(heading, earlier)

@@ -1,4 +1,4 @@
-// route-recall CHART ANSWER...
+// route-recall [--branch NAME] CHART ANSWER...
 //
 // This is the only module that reads or prints anything.
 import cli
@@ -14,11 +14,14 @@ import ./report
 data Options {
   chart: cli.File,   // the lines and branches
   answers: Answers,  // a file for each trainee, with one landmark on each line
+  branch: Text?,     // mark against this line or branch, whichever one is described
 }
 
 type Answers = List<cli.File> where it.size > 0
 
-Options is cli.Cli { chart as "CHART", answers as "ANSWER" }
+Options is cli.Cli {
+  chart as "CHART", answers as "ANSWER", branch as "--branch NAME"
+}
 
 const answer_refused: u8 = 1
 const chart_refused: u8 = 2
@@ -37,7 +40,7 @@ fn report_error(exit_code: u8, message: Str) -> u8 {
 }
 
 // An answer that's refused doesn't stop the others from being marked. Returns the exit code.
-fn mark_answers(training_chart: Chart, files: [cli.File]) -> u8 {
+fn mark_answers(training_chart: Chart, files: [cli.File], requested: Size?) -> u8 {
   var exit_code: u8 = 0, is_first = true
   for file in files {
     answer = read_file(file, landmarks.parse_answer) catch bad {
@@ -45,7 +48,7 @@ fn mark_answers(training_chart: Chart, files: [cli.File]) -> u8 {
       continue
     }
 
-    described = branch.identify(training_chart, recall.recognize(training_chart, answer))
+    described = branch.identify(training_chart, recall.recognize(training_chart, answer), requested)
     if not is_first { Console.print("\n{"=".repeat(72)}\n") }
     Console.print(report.write(file.text(), described).trim_end())
     is_first = false
@@ -60,5 +63,11 @@ fn main() -> u8 {
     return report_error(chart_refused, bad.message)
   }
 
-  mark_answers(training_chart, options.answers)
+  name = options.branch else return mark_answers(training_chart, options.answers, none)
+  requested = training_chart.find_route(name) else {
+    known = training_chart.routes.map(route => route.name).join(", ")
+    return report_error(chart_refused, "the chart has no \"{name}\", only {known}")
+  }
+
+  mark_answers(training_chart, options.answers, requested)
 }

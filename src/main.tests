@@ -48,6 +48,17 @@ test "nothing is marked without a chart and an answer" with scenarios {
   })
 }
 
+test "the instructor may choose the branch" with scenarios {
+  with_tool(() => {
+    expect run_command("--branch 'quarry spur' chart ben").stdout
+      .contains("Quarry spur\nCheck:   the answer fits Harbour branch at least as well\n")
+    expect run_command("--branch Pier chart ben") == CommandResult {
+      exit_code: 2,
+      stderr: "route-recall: the chart has no \"Pier\", only Main line, Harbour branch, Quarry spur\n",
+    }
+  })
+}
+
 // Changes one byte, or cuts the text short there.
 fn damaged(original: [u8], position: u16, new_byte: u8?) -> Text {
   var input = copy original
