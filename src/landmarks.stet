@@ -75,7 +75,17 @@ pub fn Line.landmark(self) -> Landmark {
   kind = Kind.from_word(@keyword)
     else fail @error("expected station, signal, junction or speed, but found \"{@keyword}\"")
   if not @rest.chars.any(is_letter_or_digit) { fail @error("this {kind.name} needs a name") }
+  if mentions_a_limit(@rest) { fail @error("a speed change needs a line of its own") }
   :place(Place { kind, name: @rest })
+}
+
+// If "signal S1, speed 90" were read as a name, its limit would never be compared.
+fn mentions_a_limit(name: Str) -> Bool {
+  unicode.words(name.lower_ascii())
+    .join("")
+    .split_text("speed")
+    .list()[1..]
+    .any(after => after.get(0) is some(byte) and byte.is_digit())
 }
 
 fn parse_speed(text: Str) -> Speed? { Speed.of(try text.parse_digits(10)) }

@@ -34,6 +34,15 @@ test "a line that can't be read is refused by its number" {
   expect parse_answer("station A\r\n\n{line}") fails BadLine { number: 3, .. }
 }
 
+test "a limit can't hide in a name" {
+  expect parse_answer(each("signal S1, speed 90", "station Moor (Speed90)")) fails BadLine {
+    number: 1,
+    problem: "a speed change needs a line of its own",
+  }
+
+  expect labels("station Speedwell 2") == "station Speedwell 2"
+}
+
 test "any speed reads back" (limit: Speed) {
   expect parse_answer("speed {limit}") == [Landmark.speed(limit)]
 }
