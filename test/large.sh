@@ -1,0 +1,24 @@
+#!/bin/sh
+# Marks an answer of about 2,000 lines against a chart with ten branches, which is far more than
+# anyone would write from memory.
+set -eu
+
+awk 'BEGIN {
+  print "line Main"
+  for (i = 1; i <= 500; i++) {
+    print "station Halt " i; print "speed " (i % 2 ? 60 : 30); print "signal S" i; print "junction J" i
+  }
+  for (i = 1; i <= 10; i++) {
+    print "branch Spur " i " from J" i * 50; print "speed 10"; print "station End " i
+  }
+}' > chart
+
+# The answer takes the last branch, but forgets its limit and one signal in ten.
+sed -n '2,2001p' chart | grep -v '^signal .*0$' | sed 's/Halt/Hallt/' > answer
+echo 'station End 10' >> answer
+
+"$PROGRAM" chart answer > out
+grep -qxF 'Route:   Spur 10' out
+grep -qxF 'Score:   1951 of 2002' out
+grep -qxF 'Speed:   TOO FAST on 1 stretch' out
+grep -qF '  1. Too fast: the limit is 10, not 30, on a stretch between junction J500 and' out
