@@ -12,6 +12,9 @@ pub data Row { step: Step, route_at: Size, answer_at: Size }
 
 pub fn Row.earns_credit(self) -> Bool { @step is :paired(found) and found.earns_credit }
 
+spec fn Row.has_landmark(self, at: Int) -> Bool { @step is not :extra and @route_at == at }
+spec fn Row.has_line(self, at: Int) -> Bool { @step is not :missed and @answer_at == at }
+
 // How good an alignment is. Each field only breaks a tie in those above it.
 pub data Fit {
   // Aligned places come first, since they say where the trainee thinks that each limit applies.
@@ -34,9 +37,31 @@ pub fn track_limit(route: [Landmark], at: Size) -> Speed? {
 }
 
 pub fn align(route: [Landmark], answer: [Recalled]) -> Alignment {
+  // Each landmark of the route, and each line of the answer, is in exactly one row.
+  claim every at in 0..route.size { result.rows.count(row => row.has_landmark(at)) == 1 }
+  claim every at in 0..answer.size { result.rows.count(row => row.has_line(at)) == 1 }
+
+  // Each landmark earns credit at most once, so nobody scores more than full marks.
+  claim every at in 0..route.size {
+    result.rows.count(row => row.earns_credit() and row.route_at == at) <= 1
+  }
+
+  claim result.rows.count(row => row.earns_credit()) <= min(route.size, answer.size)
+
   (steps, fit) = best_steps(route, answer)
   var rows = List<Row>(), route_at: Size = 0, answer_at: Size = 0
   while route_at < route.size or answer_at < answer.size {
+    invariant route_at <= route.size and answer_at <= answer.size
+    invariant every at in 0..route.size {
+      rows.count(row => row.has_landmark(at)) == if at < route_at { 1 } else { 0 }
+    }
+
+    invariant every at in 0..answer.size {
+      rows.count(row => row.has_line(at)) == if at < answer_at { 1 } else { 0 }
+    }
+
+    invariant rows.count(row => row.earns_credit()) <= min(route_at, answer_at)
+
     step: Step = if route_at == route.size {
       :extra
     } else if answer_at == answer.size {
