@@ -1,5 +1,6 @@
 // Aligns an answer with one route, keeping both in their order.
 import ./landmarks { Landmark, Speed, limit_before }
+import ./omissions { is_right, only_omits }
 import ./recall { Match, Recalled, compare }
 
 pub type Step =
@@ -48,6 +49,16 @@ pub fn align(route: [Landmark], answer: [Recalled]) -> Alignment {
 
   claim result.rows.count(row => row.earns_credit()) <= min(route.size, answer.size)
 
+  // Whichever landmarks are forgotten, all the lines of an otherwise right answer earn credit.
+  claim if only_omits(route, answer, 0, 0) {
+    result.rows.count(row => row.earns_credit()) == answer.size
+  }
+
+  // Only a line that's right earns credit.
+  claim every row in result.rows {
+    is_fair(row.step, route, answer, row.route_at, row.answer_at)
+  }
+
   (steps, fit) = best_steps(route, answer)
   var rows = List<Row>(), route_at: Size = 0, answer_at: Size = 0
   while route_at < route.size or answer_at < answer.size {
@@ -61,6 +72,14 @@ pub fn align(route: [Landmark], answer: [Recalled]) -> Alignment {
     }
 
     invariant rows.count(row => row.earns_credit()) <= min(route_at, answer_at)
+    invariant if only_omits(route, answer, 0, 0) {
+      only_omits(route, answer, route_at, answer_at)
+        and rows.count(row => row.earns_credit()) == answer_at
+    }
+
+    invariant every row in rows {
+      is_fair(row.step, route, answer, row.route_at, row.answer_at)
+    }
 
     step: Step = if route_at == route.size {
       :extra
@@ -81,13 +100,20 @@ pub fn align(route: [Landmark], answer: [Recalled]) -> Alignment {
 // Returns the best first step for `route[i..]` and `answer[j..]` at `[i][j]`, and the best fit of
 // the whole. It works back from the ends, and keeps the fits of just one landmark at a time.
 fn best_steps(route: [Landmark], answer: [Recalled]) -> (List<List<Step>>, Fit) {
+  claim result.0.size == route.size
+  claim every at in 0..route.size { are_sound(result.0[at], route, answer, at) }
+
   written = answer.map(line => line.written)
   beliefs = List.filled_by(answer.size + 1, at => limit_before(written, at))
   var steps = List.filled(route.size, List<Step>()), fits = List.filled(answer.size + 1, Fit {})
   for at in reverse 0..route.size {
+    invariant steps.size == route.size and fits.size == answer.size + 1
+    invariant every done in at..route.size { are_sound(steps[done], route, answer, done) }
+    invariant every j in 0..fits.size { ranks_rightly(fits[j], route, answer, at, j) }
+
     limit = track_limit(route, at)
     excesses = beliefs.map(believed => excess(believed, limit))
-    (steps_here, fits_here) = best_steps_at(route[at], answer, excesses, fits)
+    (steps_here, fits_here) = best_steps_at(route, at, answer, excesses, fits)
     steps[at] = steps_here
     fits = fits_here
   }
@@ -95,24 +121,42 @@ fn best_steps(route: [Landmark], answer: [Recalled]) -> (List<List<Step>>, Fit) 
   (steps, fits[0])
 }
 
-// Returns the best step and fit from `charted` on, for each position in the answer. `later` has
-// the fits from the next landmark on, and `excesses` has the excess speeds on the way to this one.
+// Returns the best step and fit from `route[route_at]` on, for each position in the answer.
+// `later` has the fits from the next landmark on, and `excesses` has the excess speeds on the way
+// to this one.
 fn best_steps_at(
-  charted: Landmark,
+  route: [Landmark],
+  route_at: Size,
   answer: [Recalled],
   excesses: [Int],
   later: [Fit],
 ) -> (List<Step>, List<Fit>) {
+  proved require route_at < route.size and later.size == answer.size + 1
+  proved require every j in 0..later.size {
+    ranks_rightly(later[j], route, answer, route_at + 1, j)
+  }
+
+  claim are_sound(result.0, route, answer, route_at) and result.1.size == later.size
+  claim every j in 0..later.size { ranks_rightly(result.1[j], route, answer, route_at, j) }
+
   var steps = List.filled(answer.size, Step.missed), fits = copy later
   fits[answer.size].danger += excesses[answer.size]
   for at in reverse 0..answer.size {
+    invariant steps.size == answer.size and fits.size == later.size
+    invariant every j in at..later.size { ranks_rightly(fits[j], route, answer, route_at, j) }
+    invariant every j in at..answer.size { is_fair(steps[j], route, answer, route_at, j) }
+    invariant every j in at..answer.size { loses_no_credit(steps[j], route, answer, route_at, j) }
+
     (step, fit) = best_step(
-      charted,
+      route[route_at],
       answer[at],
       if_missed: later[at],
       if_extra: fits[at + 1],
       after_pair: later[at + 1],
     )
+    prove ranks_rightly(fit, route, answer, route_at, at)
+    prove is_fair(step, route, answer, route_at, at)
+    prove loses_no_credit(step, route, answer, route_at, at)
     steps[at] = step
     fits[at] = Fit { ..fit, danger: fit.danger + excesses[at] }
   }
@@ -147,4 +191,48 @@ fn excess(believed: Speed?, limit: Speed?) -> Int {
   } else {
     0
   }
+}
+
+// The rest of this file defines terms for the proof of `align`. In each, `i` is a position in the
+// route and `j` is one in the answer.
+
+spec fn is_fair(step: Step, route: [Landmark], answer: [Recalled], i: Int, j: Int) -> Bool {
+  if step is :paired(found) and found.earns_credit {
+    0 <= i < route.size and 0 <= j < answer.size and is_right(route[i], answer[j])
+  } else {
+    true
+  }
+}
+
+// If all the lines from here on could earn credit, the step keeps it that way.
+spec fn loses_no_credit(step: Step, route: [Landmark], answer: [Recalled], i: Int, j: Int) -> Bool {
+  if not only_omits(route, answer, i, j) { return true }
+  match step {
+    :paired(found) => found.earns_credit and only_omits(route, answer, i + 1, j + 1)
+    :missed => only_omits(route, answer, i + 1, j)
+    :extra => false
+  }
+}
+
+spec fn are_sound(steps: [Step], route: [Landmark], answer: [Recalled], i: Int) -> Bool {
+  steps.size == answer.size and every j in 0..steps.size {
+    is_fair(steps[j], route, answer, i, j) and loses_no_credit(steps[j], route, answer, i, j)
+  }
+}
+
+// The fit has the most places and credit that it could, exactly when the answer only omits.
+spec fn ranks_rightly(fit: Fit, route: [Landmark], answer: [Recalled], i: Int, j: Int) -> Bool {
+  if only_omits(route, answer, i, j) {
+    fit.places == places_from(answer, j) and fit.credit == answer.size - j
+  } else {
+    fit.places <= places_from(answer, j) and fit.credit < answer.size - j
+  }
+}
+
+spec fn places_from(answer: [Recalled], j: Int) -> Int {
+  decreases answer.size - j
+  claim result >= 0
+
+  line = answer.get(j) else return 0
+  places_from(answer, j + 1) + if line.written is :place(_) { 1 } else { 0 }
 }
