@@ -26,9 +26,18 @@ pub fn Landmark.label(self) -> Text {
   }
 }
 
-// Returns the limit in force on the way to `landmarks[at]`, which the latest speed change set.
+// A speed change sets the limit, and any other landmark leaves it as it was.
+pub spec fn limit_in_force(landmarks: [Landmark], passed: Int) -> Speed? {
+  decreases passed
+
+  latest = try landmarks.get(passed - 1)
+  if latest is :speed(limit) { limit } else { limit_in_force(landmarks, passed - 1) }
+}
+
+// Returns the limit in force on the way to `landmarks[at]`.
 pub fn limit_before(landmarks: [Landmark], at: Size) -> Speed? {
   require at <= landmarks.size
+  claim result == limit_in_force(landmarks, at)
 
   for index in reverse 0..at {
     if landmarks[index] is :speed(limit) { return limit }

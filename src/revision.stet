@@ -2,7 +2,7 @@
 import ./alignment { Alignment }
 import ./landmarks { Kind, Landmark }
 import ./marks { Mark }
-import ./stretches { Stretch }
+import ./stretches { Stretch, charted_limit, remembered_limit }
 
 // These are in order, from the most serious.
 pub table Fault | heading: Str {
@@ -23,6 +23,21 @@ pub data Item { fault: Fault, subject: Subject }
 
 // Items that are equally serious stay in the order of the route.
 pub fn list(aligned: Alignment) -> List<Item> {
+  // Wherever the remembered limit is too high, an item says so, and gives both limits.
+  claim every row in 1..aligned.rows.size {
+    if is_too_fast(aligned, row) {
+      any item in result { item.warns_of(aligned, row) }
+    }
+  }
+
+  // A stretch is called too fast exactly when it is.
+  claim every item in result { item.is_true_to(aligned) }
+
+  // Driving too fast comes before everything else, and the largest excess comes first.
+  claim every later in 0..result.size {
+    every earlier in 0..later { result[earlier].excess() >= result[later].excess() }
+  }
+
   var items = stretches.split(aligned).filter_map(speed_item) + place_items(aligned)
   items.sort_by(item => item.rank())
   items
@@ -84,4 +99,33 @@ table fault_of(mark: Mark) -> Fault? {
   :paired(:misspelled)                     => :misspelled
   :out_of_order or :no_change_here         => none
   :paired(:right) or :paired(:wrong_limit) => none
+}
+
+// The rest of this file defines terms for the claims of `list`.
+
+spec fn is_too_fast(aligned: Alignment, row: Int) -> Bool {
+  charted_limit(aligned, row) is some(limit)
+    and remembered_limit(aligned, row) is some(speed)
+    and speed > limit
+}
+
+spec fn Item.warns_of(self, aligned: Alignment, row: Int) -> Bool {
+  @fault is :too_fast
+    and @subject is :stretch(stretch)
+    and stretch.leads_to(row)
+    and stretch.is_true_to(aligned)
+}
+
+spec fn Item.is_true_to(self, aligned: Alignment) -> Bool {
+  if @subject is :stretch(stretch) and not stretch.is_true_to(aligned) { return false }
+  (@fault is :too_fast) == (@excess() > 0)
+}
+
+// How far the remembered limit is above the chart's, or 0 if it isn't.
+spec fn Item.excess(self) -> Int {
+  if @subject is :stretch(stretch) and stretch.believed is some(speed) {
+    max(speed - stretch.limit, 0)
+  } else {
+    0
+  }
 }

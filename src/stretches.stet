@@ -1,16 +1,53 @@
 // Compares the chart's limit with the trainee's, all the way along an alignment.
 import ./alignment { Alignment, track_limit }
-import ./landmarks { Speed, limit_before }
+import ./landmarks { Speed, limit_before, limit_in_force }
 
 // The track from one row to a later one, over which neither limit changes. The trainee believes
 // that a limit holds until the next one that they wrote, and has none before their first.
 pub data Stretch { from: Size, to: Size, limit: Speed, believed: Speed? }
 
+// The chart's limit on the track that leads to a row.
+pub spec fn charted_limit(aligned: Alignment, to: Int) -> Speed? {
+  row = try aligned.rows.get(to)
+  if row.route_at == 0 or row.route_at >= aligned.route.size { return none }
+  limit_in_force(aligned.route, max(row.route_at, 2))
+}
+
+// The trainee's limit on the track that leads to a row.
+pub spec fn remembered_limit(aligned: Alignment, to: Int) -> Speed? {
+  row = try aligned.rows.get(to)
+  limit_in_force(aligned.answer.map(line => line.written), row.answer_at)
+}
+
+pub spec fn Stretch.leads_to(self, row: Int) -> Bool { @from < row <= @to }
+
+// The stretch isn't empty, and both of its limits hold all along it.
+pub spec fn Stretch.is_true_to(self, aligned: Alignment) -> Bool {
+  @from < @to and every row in @from + 1..@to + 1 {
+    charted_limit(aligned, row) == @limit and remembered_limit(aligned, row) == @believed
+  }
+}
+
+// Wherever both have a limit, up to the row before `end`, there's a stretch.
+spec fn cover(stretches: [Stretch], aligned: Alignment, end: Int) -> Bool {
+  every row in 1..end {
+    if charted_limit(aligned, row) is not none and remembered_limit(aligned, row) is not none {
+      any stretch in stretches { stretch.leads_to(row) }
+    }
+  }
+}
+
 // Returns every stretch of the route, in order.
 pub fn split(aligned: Alignment) -> List<Stretch> {
+  claim cover(result, aligned, aligned.rows.size)
+  claim every stretch in result { stretch.is_true_to(aligned) }
+
   written = aligned.answer.map(line => line.written)
   var stretches = List<Stretch>()
   for to in 1..aligned.rows.size {
+    invariant cover(stretches, aligned, to)
+    invariant every stretch in stretches { stretch.is_true_to(aligned) }
+
     row = aligned.rows[to]
     limit = track_limit(aligned.route, row.route_at) else continue
     believed = limit_before(written, row.answer_at)
