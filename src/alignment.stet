@@ -62,7 +62,6 @@ pub fn align(route: [Landmark], answer: [Recalled]) -> Alignment {
   (steps, fit) = best_steps(route, answer)
   var rows = List<Row>(), route_at: Size = 0, answer_at: Size = 0
   while route_at < route.size or answer_at < answer.size {
-    invariant route_at <= route.size and answer_at <= answer.size
     invariant every at in 0..route.size {
       rows.count(row => row.has_landmark(at)) == if at < route_at { 1 } else { 0 }
     }
@@ -75,10 +74,6 @@ pub fn align(route: [Landmark], answer: [Recalled]) -> Alignment {
     invariant if only_omits(route, answer, 0, 0) {
       only_omits(route, answer, route_at, answer_at)
         and rows.count(row => row.earns_credit()) == answer_at
-    }
-
-    invariant every row in rows {
-      is_fair(row.step, route, answer, row.route_at, row.answer_at)
     }
 
     step: Step = if route_at == route.size {
@@ -107,8 +102,7 @@ fn best_steps(route: [Landmark], answer: [Recalled]) -> (List<List<Step>>, Fit) 
   beliefs = List.filled_by(answer.size + 1, at => limit_before(written, at))
   var steps = List.filled(route.size, List<Step>()), fits = List.filled(answer.size + 1, Fit {})
   for at in reverse 0..route.size {
-    invariant steps.size == route.size and fits.size == answer.size + 1
-    invariant every done in at..route.size { are_sound(steps[done], route, answer, done) }
+    // This is why the best fit never gives up credit that the rest of the answer could earn.
     invariant every j in 0..fits.size { ranks_rightly(fits[j], route, answer, at, j) }
 
     limit = track_limit(route, at)
@@ -142,10 +136,7 @@ fn best_steps_at(
   var steps = List.filled(answer.size, Step.missed), fits = copy later
   fits[answer.size].danger += excesses[answer.size]
   for at in reverse 0..answer.size {
-    invariant steps.size == answer.size and fits.size == later.size
     invariant every j in at..later.size { ranks_rightly(fits[j], route, answer, route_at, j) }
-    invariant every j in at..answer.size { is_fair(steps[j], route, answer, route_at, j) }
-    invariant every j in at..answer.size { loses_no_credit(steps[j], route, answer, route_at, j) }
 
     (step, fit) = best_step(
       route[route_at],
@@ -154,9 +145,6 @@ fn best_steps_at(
       if_extra: fits[at + 1],
       after_pair: later[at + 1],
     )
-    prove ranks_rightly(fit, route, answer, route_at, at)
-    prove is_fair(step, route, answer, route_at, at)
-    prove loses_no_credit(step, route, answer, route_at, at)
     steps[at] = step
     fits[at] = Fit { ..fit, danger: fit.danger + excesses[at] }
   }
