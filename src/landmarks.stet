@@ -1,6 +1,6 @@
 // Landmarks, and the notation that charts and answers share: one landmark on each line.
-import spelling
 import unicode
+import ./typos { count_typos }
 
 // A speed limit, in whichever unit the chart uses.
 pub type Speed = Int where it >= 1
@@ -56,7 +56,7 @@ pub fn Kind.from_word(word: Str) -> Kind? {
   }
 }
 
-fn is_keyword(word: Str, keyword: Str) -> Bool { spelling.distance(word, keyword, 1) is not none }
+fn is_keyword(word: Str, keyword: Str) -> Bool { count_typos(word, keyword, 1) is not none }
 
 pub fn split_lines(text: Str) -> List<Line> {
   var lines = List<Line>()

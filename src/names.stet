@@ -1,8 +1,8 @@
 // Decides whether a written name could be a misspelling of a charted one.
-import spelling
 import text_search
 import unicode
 import ./landmarks { Kind, Place }
+import ./typos { count_typos }
 
 const compass_points: List<Text> = ["north", "south", "east", "west"]
 
@@ -32,7 +32,7 @@ pub fn NameKey.is_same(self, other: NameKey) -> Bool { @text == other.text }
 pub fn NameKey.typos_in(self, written: NameKey) -> Int? {
   if @digits != written.digits or @points_away_from(written) { return none }
   letters = @text.char_count() - @digits.char_count()
-  spelling.distance(@text, written.text, typos_allowed(letters))
+  count_typos(@text, written.text, typos_allowed(letters))
 }
 
 fn NameKey.points_away_from(self, other: NameKey) -> Bool {
