@@ -7,7 +7,7 @@ SPEC.md is silent on these. Each has the answer that the program gives today.
 - **What if an answer stops early?** The rest of the route counts as forgotten, and the last limit
   that was written is taken to hold to the end. So a lower limit further on is reported as too fast.
 - **What if an answer fits several branches equally?** It's marked against the shortest, and the
-  report names the others. Their speeds aren't compared unless the instructor asks for that branch.
+  report names the others, and says on which of them the answer would be too fast.
 - **Can a branch rejoin a line?** Only by listing the shared landmarks again.
 
 ## Rules that must always hold

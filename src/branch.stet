@@ -3,18 +3,20 @@ import ./alignment { Alignment, align }
 import ./chart { Chart, Route }
 import ./recall { Recalled }
 
-// `rivals` names the other branches that fit the answer at least as well.
-pub data Branch { name: Text, alignment: Alignment, rivals: List<Text> }
+pub data Branch { name: Text, alignment: Alignment, rivals: List<Rival> }
+
+// Another branch that fits the answer at least as well, and whether the answer is too fast on it.
+pub data Rival { name: Text, is_too_fast: Bool }
 
 // `requested` is the position of a route to mark against, however well the others fit.
 pub fn identify(chart: Chart, answer: [Recalled], requested: Size? = none) -> Branch {
   alignments = chart.routes.map(route => align(route.landmarks, with_origin_first(route, answer)))
   chosen = requested else likeliest(alignments)
 
-  var rivals = List<Text>()
+  var rivals = List<Rival>()
   for at, other in alignments {
     if at != chosen and likeness(other) >= likeness(alignments[chosen]) {
-      rivals.push(chart.routes[at].name)
+      rivals.push(Rival { name: chart.routes[at].name, is_too_fast: other.fit.danger > 0 })
     }
   }
 

@@ -3,7 +3,7 @@ import ./samples { answer_to, chart_of, dock_end, forked_chart, main_end, trunk 
 // Returns the branch's name, and then its rivals'.
 fn names(sample: Chart, answer: Str) -> Text {
   found = identify(sample, answer_to(sample, answer))
-  ([found.name] + found.rivals).join(" ")
+  ([found.name] + found.rivals.map(rival => rival.name)).join(" ")
 }
 
 test "the branch with the most aligned places is the one described" {

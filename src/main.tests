@@ -50,8 +50,9 @@ test "nothing is marked without a chart and an answer" with scenarios {
 
 test "the instructor may choose the branch" with scenarios {
   with_tool(() => {
-    expect run_command("--branch 'quarry spur' chart ben").stdout
-      .contains("Quarry spur\nCheck:   the answer fits Harbour branch at least as well\n")
+    expect run_command("--branch 'quarry spur' chart ben").stdout.contains(
+      "Quarry spur\nCheck:   the answer fits Harbour branch at least as well, and is TOO FAST there\n"
+    )
     expect run_command("--branch Pier chart ben") == CommandResult {
       exit_code: 2,
       stderr: "route-recall: the chart has no \"Pier\", only Main line, Harbour branch, Quarry spur\n",

@@ -20,8 +20,9 @@ pub fn write(title: Str, described: Branch) -> Text {
 fn summary(title: Str, described: Branch, items: [Item]) -> Text {
   aligned = described.alignment
   var rows: List<List<Text>> = [["Answer:", title], ["Route:", described.name]]
-  if not described.rivals.is_empty() {
-    rows.push(["Check:", "the answer fits {described.rivals.join(" and ")} at least as well"])
+  for rival in described.rivals {
+    warning = if rival.is_too_fast { ", and is TOO FAST there" } else { "" }
+    rows.push(["Check:", "the answer fits {rival.name} at least as well{warning}"])
   }
 
   rows.push(["Score:", "{marks.score(aligned)} of {aligned.route.size}"])

@@ -1,5 +1,5 @@
 import ./branch
-import ./samples { answer_to, dock_end, forked_chart, trunk }
+import ./samples { answer_to, chart_of, dock_end, forked_chart, trunk }
 
 fn report_on(answer: Str) -> Text {
   sample = forked_chart()
@@ -46,6 +46,12 @@ test "an empty answer isn't called safe, and its branch is in doubt" {
       "Forgotten: signal D1, after junction Moor (row 6)\n",
     )
   )
+}
+
+test "a tie between branches doesn't hide that one of them is taken too fast" {
+  sample = chart_of("line Main; {trunk}; station Fenwick; branch Dock from Moor; {dock_end}")
+  expect write("ann", branch.identify(sample, answer_to(sample, trunk)))
+    .contains("Main\nCheck:   the answer fits Dock at least as well, and is TOO FAST there\n")
 }
 
 test "an answer can't send control characters to the terminal" {
