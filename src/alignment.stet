@@ -133,7 +133,8 @@ fn best_steps_at(
   claim are_sound(result.0, route, answer, route_at) and result.1.size == later.size
   claim every j in 0..later.size { ranks_rightly(result.1[j], route, answer, route_at, j) }
 
-  var steps = List.filled(answer.size, Step.missed), fits = copy later
+  var steps = List.filled(answer.size, Step.missed)
+  var fits = List.filled(later.size, later[answer.size])
   fits[answer.size].danger += excesses[answer.size]
   for at in reverse 0..answer.size {
     invariant every j in at..later.size { ranks_rightly(fits[j], route, answer, route_at, j) }
