@@ -63,7 +63,8 @@ pub fn split_lines(text: Str) -> List<Line> {
 
   // A lone CR ends a line too, or a whole file could be taken for one long name.
   for index, line in text.replace("\r\n", "\n").replace("\r", "\n").lines() {
-    words = unicode.words(line)
+    var words = unicode.words(line)
+    if words.find("#") is some(comment) { words.truncate(comment) }
     first = words.first() else continue
     if first.starts_with("#") { continue }
     lines.push(Line { number: index + 1, keyword: first.lower_ascii(), rest: words[1..].join(" ") })

@@ -10,7 +10,7 @@ test "reads each kind of landmark" {
 test "ignores comments, blank lines, spacing and the kind of line ending" {
   expect labels("\u{feff}# Ann\r\n\r\n  STATION\tAsh \u{a0} Vale \rspeed 40\n")
     == "station Ash Vale, speed 40"
-  expect labels("signal #4") == "signal #4"
+  expect labels(each("signal #4", "signal #4 # not sure", "#Ann\nsignal #4")) == "signal #4"
   expect labels("") == ""
 }
 
