@@ -15,6 +15,11 @@ test "a name may repeat its own kind, but another kind is part of the name" {
   expect typos_between("Station", "Station") == 0
 }
 
+test "a name that ends with its kind is still known when the kind is mistaken" {
+  charted = NameKey(Place { kind: :junction, name: "Moor Junction" })
+  expect charted.typos_in(NameKey(Place { kind: :station, name: "Moor Junction" })) == 0
+}
+
 test "a letter that's missing, extra, wrong or swapped with the next is one typo" {
   expect typos_between("Ashby", each("Ashy", "Ashbey", "Ashbi", "Ahsby")) == 1
 }
