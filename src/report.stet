@@ -126,6 +126,6 @@ fn place_detail(aligned: Alignment, at: Size) -> Text {
 }
 
 fn position(route: [Landmark], at: Size) -> Text {
-  previous = route[..at].last_where(is_place) else return "at the start"
-  "after {previous.label()}"
+  previous = route[..at].last_where(is_place) else return "which comes first"
+  "which follows {previous.label()}"
 }

@@ -42,8 +42,8 @@ test "an empty answer isn't called safe, and its branch is in doubt" {
       "Check:   the answer fits Main at least as well\n",
       "Speed:   NO LIMIT remembered on 2 stretches\n",
       "1. No limit remembered: the limit is 25 on a stretch between junction Moor and station Saltmere",
-      "Forgotten: station Ashby, at the start (row 1)\n",
-      "Forgotten: signal D1, after junction Moor (row 6)\n",
+      "Forgotten: station Ashby, which comes first (row 1)\n",
+      "Forgotten: signal D1, which follows junction Moor (row 6)\n",
     )
   )
 }
