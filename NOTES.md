@@ -8,6 +8,9 @@ SPEC.md is silent on these. Each has the answer that the program gives today.
   that was written is taken to hold to the end. So a lower limit further on is reported as too fast.
 - **What if an answer fits several branches equally?** It's marked against the shortest, and the
   report names the others, and says on which of them the answer would be too fast.
+- **Which lines are the "correct" ones when an answer also has places out of order?** The most places
+  that are in order are taken as correct. Forgetting one of them can tip that choice, so that other
+  lines are called out of order: on a route A, B, C, the answer "C, B" could be blamed on either.
 - **Can a branch rejoin a line?** Only by listing the shared landmarks again.
 
 ## Rules that must always hold
@@ -17,3 +20,21 @@ SPEC.md is silent on these. Each has the answer that the program gives today.
 4. Nobody is told that they'd be too fast on a stretch where their limit isn't above the chart's.
 5. The revision list puts driving too fast before everything else, and the worst excess first.
 6. Nothing that the trainee wrote is passed over: each line is marked, or the answer is refused.
+
+## Other rules
+- Case, accents, spaces and punctuation don't count in a name, `&` is "and", and a name may end with
+  its own kind or not, so `junction Moor` is `junction Moor Junction`.
+- A name of 4 to 7 letters may have one typo, one of 8 to 11 two, and a longer one three. Another
+  number or compass point is never a typo. A name means the closest ones on the whole chart.
+- A landmark's keyword may have one typo, or be `stn`, `sig`, `jn`, `jct`, `jcn` or `junc`.
+- A place of the wrong kind, or a speed change with the wrong limit, is aligned but earns nothing.
+- The best alignment has the most places, then the most credit, then the most speed changes paired.
+  If that's a tie, the one with the most excess speed, added up over its rows, is taken.
+- A speed change on the wrong side of an aligned place earns nothing, even with the right limit.
+- The branch described is the one with the most places aligned, and then the most credit. A tie goes
+  to the shortest, then to the one with the most excess speed, and then to the first on the chart.
+- An answer may give its first limit just before the origin, and is then shown with it just after.
+- Limits aren't compared before the origin or beyond the terminus.
+- An answer is refused if any line can't be read, or has "speed" and a number inside a name. An
+  empty answer is marked, and scores 0.
+- A chart is refused if a route lists a place twice or restates its limit, or two routes share a name.
