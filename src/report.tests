@@ -1,4 +1,7 @@
+import random
 import ./branch
+import ./networks { Network, Slip, is_speed, respelled }
+import ./printouts { Printout, Row, print_out }
 import ./samples { answer_to, chart_of, dock_end, forked_chart, trunk }
 
 fn report_on(answer: Str) -> Text {
@@ -58,4 +61,42 @@ test "an answer can't send control characters to the terminal" {
   report = report_on("station \u{1b}[2JLeeds")
   expect not report.contains("\u{1b}")
   expect report.contains("Not on the chart: station \u{fffd}[2JLeeds")
+}
+
+// The tests below read the report's text, for answers with every kind of slip on generated charts.
+data Exam { network: Network, answer: List<Text>, printed: Printout }
+
+fn draw_exam(seed: u64) -> Exam {
+  var rng = random.new(seed)
+  network = networks.draw_network(edit rng)
+  answer = network.draw_answer(edit rng, network.any_route(edit rng), Slip.all)
+  requested: Text? = if rng.below(4) == 0 { network.any_route(edit rng).name } else { none }
+  Exam { network, answer, printed: print_out(network, answer, requested) }
+}
+
+fn charted_lines(rows: [Row]) -> List<Text> {
+  rows.map(row => row.charted).filter(line => line != "")
+}
+
+fn written_lines(rows: [Row]) -> List<Text> {
+  rows.map(row => row.written).filter(line => line != "")
+}
+
+// Returns a place's name, however it's spelled and whichever kind it's said to be.
+fn name_in(line: Str) -> Text { respelled(line.cut(' ').1 else "") }
+
+test "every line that was written is printed in its order, beside the whole route" (seed: u64) {
+  exam = draw_exam(seed)
+  route = exam.network.routes.first_where(route => route.name == exam.printed.route)
+    else panic("the report names a route of the chart")
+  expect charted_lines(exam.printed.rows) == route.lines
+
+  var shown = copy exam.answer
+  if shown is [first, second, ..]
+      and is_speed(first)
+      and name_in(second) == name_in(route.lines[0]) {
+    shown.swap(0, 1)
+  }
+
+  expect written_lines(exam.printed.rows) == shown
 }

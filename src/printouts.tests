@@ -1,0 +1,60 @@
+// Marks an answer, and reads the report back from its text, as a trainee would.
+import ./branch
+import ./networks { Network }
+import ./report
+import ./samples { answer_to, chart_of }
+
+// A cell is empty if it isn't printed, or only has a dash.
+pub data Row { charted: Text, written: Text, mark: Text, speeds: List<Text> }
+
+pub data Printout {
+  route: Text,
+  checks: List<Text>,
+  score: Text,
+  speed: Text,
+  rows: List<Row>,
+  items: List<Text>,
+}
+
+pub fn Row.is_right(self) -> Bool { @mark.starts_with("right") }
+
+// `requested` is the name of a route to mark against.
+pub fn print_out(network: Network, answer: [Text], requested: Str? = none) -> Printout {
+  sample = chart_of(network.chart)
+  position = requested.map(name => sample.find_route(name) else panic("no such route"))
+  text = report.write("ann", branch.identify(sample, answer_to(sample, answer.join(";")), position))
+  [summary, table_text, list_text] = text.split_text("\n\n") else panic("expected three parts")
+  Printout {
+    route: values(summary, "Route:").join(""),
+    checks: values(summary, "Check:"),
+    score: values(summary, "Score:").join(""),
+    speed: values(summary, "Speed:").join(""),
+    rows: read_rows(table_text.lines()[2..]),
+    items: read_items(list_text.lines()[1..]),
+  }
+}
+
+fn values(summary: Str, heading: Str) -> List<Text> {
+  summary.lines().filter_map(line => line.strip_prefix(heading).map(value => "{value.trim()}"))
+}
+
+fn read_rows(lines: [Str]) -> List<Row> {
+  var rows = List<Row>()
+  for at, line in lines {
+    cells = line.split_text("  ")
+      .filter(cell => not cell.is_blank())
+      .map(cell => cell.trim().replace("-", ""))
+    expect cells[0] == "{at + 1}"
+    rows.push(Row { charted: cells[1], written: cells[2], mark: cells[3], speeds: cells[4..] })
+  }
+
+  rows
+}
+
+fn read_items(lines: [Str]) -> List<Text> {
+  if lines == ["Nothing to revise."] { return [] }
+  expect not lines.is_empty()
+  List.filled_by(lines.size, at => {
+    "{lines[at].trim().strip_prefix("{at + 1}. ") else panic("an item is misnumbered")}"
+  })
+}
