@@ -4,7 +4,7 @@ import ./networks { Network }
 import ./report
 import ./samples { answer_to, chart_of }
 
-// A cell is empty if it isn't printed, or only has a dash.
+// A cell that's printed as a dash is empty here. `speeds` has the two limits and any warning.
 pub data Row { charted: Text, written: Text, mark: Text, speeds: List<Text> }
 
 pub data Printout {
@@ -17,6 +17,10 @@ pub data Printout {
 }
 
 pub fn Row.is_right(self) -> Bool { @mark.starts_with("right") }
+
+pub fn Printout.items_under(self, heading: Str) -> List<Text> {
+  @items.filter(item => item.starts_with("{heading}: "))
+}
 
 // `requested` is the name of a route to mark against.
 pub fn print_out(network: Network, answer: [Text], requested: Str? = none) -> Printout {

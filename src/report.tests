@@ -1,6 +1,6 @@
 import random
 import ./branch
-import ./networks { Network, Slip, is_speed, respelled }
+import ./networks { Network, Slip, is_speed, limit_after, respelled }
 import ./printouts { Printout, Row, print_out }
 import ./samples { answer_to, chart_of, dock_end, forked_chart, trunk }
 
@@ -99,4 +99,153 @@ test "every line that was written is printed in its order, beside the whole rout
   }
 
   expect written_lines(exam.printed.rows) == shown
+}
+
+fn means(row: Row, charted: Str) -> Bool {
+  charted != "" and not is_speed(charted) and name_in(row.written) == name_in(charted)
+}
+
+// Says what the mark on a row has to be, from the other cells of the table and from the chart.
+fn Exam.fair_mark(self, row: Row) -> Str {
+  if row.written == "" {
+    is_elsewhere = @printed.rows.any(other => other.charted == "" and means(other, row.charted))
+    return if is_elsewhere { "belongs here" } else { "forgotten" }
+  }
+
+  if row.charted == "" { return @fair_extra_mark(row) }
+  if row.written == row.charted { return "right" }
+  if respelled(row.written) == row.charted { return "right, misspelled" }
+  if is_speed(row.charted) and is_speed(row.written) { return "wrong limit" }
+  if means(row, row.charted) { "wrong kind" } else { "not to be aligned" }
+}
+
+fn Exam.fair_extra_mark(self, row: Row) -> Str {
+  if is_speed(row.written) { return "no change here" }
+  if @printed.rows.first_where(other => means(row, other.charted)) is some(other) {
+    return if other.written == "" { "out of order" } else { "repeated" }
+  }
+
+  is_charted = @network.routes.any(route => route.lines.any(line => means(row, line)))
+  if is_charted { "on another branch" } else { "not on the chart" }
+}
+
+test "each printed mark fits its row, and the right ones add up to the score" (seed: u64) {
+  exam = draw_exam(seed)
+  rows = exam.printed.rows
+  for row in rows { expect row.mark == exam.fair_mark(row) }
+
+  expect exam.printed.score == "{rows.count(row => row.is_right())} of {charted_lines(rows).size}"
+}
+
+// Each of the revision list's headings, from the most serious, with the mark that leads to it.
+const headings: List<(Text, Text?)> = [
+  ("Too fast", none),
+  ("No limit remembered", none),
+  ("From another branch", "on another branch"),
+  ("Forgotten", "forgotten"),
+  ("Out of order", "belongs here"),
+  ("Wrong kind", "wrong kind"),
+  ("Not on the chart", "not on the chart"),
+  ("Too slow", none),
+  ("Repeated", "repeated"),
+  ("Misspelled", "right, misspelled"),
+]
+
+fn Row.subject(self) -> Text {
+  if @charted == "" { @written } else { @charted }
+}
+
+// Returns the start and the end of each item that the rows with this mark call for, in order.
+fn place_items(rows: [Row], heading: Str, mark: Str) -> List<(Text, Text)> {
+  var items = List<(Text, Text)>()
+  for kind in ["signal", "junction", "station"] {
+    for at, row in rows {
+      if row.mark == mark and row.subject().starts_with(kind) {
+        items.push(("{heading}: {row.subject()}", " (row {at + 1})"))
+      }
+    }
+  }
+
+  items
+}
+
+test "the revision list has the places that are marked wrong, most serious first" (seed: u64) {
+  printed = draw_exam(seed).printed
+  var in_order = List<Text>()
+  for (heading, mark) in headings {
+    listed = printed.items_under(heading)
+    in_order.extend(listed)
+    expected = place_items(printed.rows, heading, mark else continue)
+    expect listed.size == expected.size
+    for at, (start, end) in expected {
+      expect listed[at].starts_with(start) and listed[at].ends_with(end)
+    }
+  }
+
+  expect printed.items == in_order
+}
+
+// Drives down the printed table, and returns the chart's limit and the trainee's on the track that
+// follows a row. They aren't compared off the route, or while the first limit may still come.
+fn limits_after(rows: [Row], at: Int) -> (Int, Int?)? {
+  route = charted_lines(rows)
+  passed = charted_lines(rows[..at + 1]).size
+  believed = limit_after(written_lines(rows[..at + 1]))
+  if passed == 0 or passed == route.size or (passed == 1 and believed is none) { return none }
+  (try limit_after(route[..max(passed, 2)]), believed)
+}
+
+test "each row shows the limits in force, and TOO FAST exactly where it is" (seed: u64) {
+  rows = draw_exam(seed).printed.rows
+  for at, row in rows {
+    expect row.speeds.join("|") == match limits_after(rows, at) {
+      none => ""
+      some((limit, none)) => "{limit}||NO LIMIT"
+      some((limit, some(speed))) if speed > limit => "{limit}|{speed}|TOO FAST"
+      some((limit, some(speed))) if speed < limit => "{limit}|{speed}|too slow"
+      some((limit, some(_))) => "{limit}|{limit}"
+    }
+  }
+}
+
+// Returns the item that each run of rows with this warning calls for, with the worst first.
+fn stretch_items(rows: [Row], warning: Str, heading: Str) -> List<Text> {
+  var items = List<(Int, Text)>(), from = 0
+  for run in rows.chunks_by(row => row.speeds.join("|")) {
+    to = from + run.size
+    if run[0].speeds is [charted, remembered, shown] and shown == warning {
+      limit = charted.to_int() else panic("a limit is a number")
+      start = charted_lines(rows[..from + 1]).last_where(line => not is_speed(line)) else ""
+      end = charted_lines(rows[to..]).first_where(line => not is_speed(line)) else ""
+      mistake = if remembered == "" { "" } else { ", not {remembered}," }
+      items.push(
+        (
+          remembered.to_int().map(speed => -(speed - limit).abs()) else limit,
+          "{heading}: the limit is {limit}{mistake} on a stretch between {start} and {end} "
+            + "(rows {from + 1}-{to + 1})",
+        )
+      )
+    }
+
+    from = to
+  }
+
+  items.sorted_by(item => item.0).map(item => item.1)
+}
+
+test "the revision list and the verdict have just the stretches that the rows warn of" (seed: u64) {
+  printed = draw_exam(seed).printed
+  too_fast = stretch_items(printed.rows, "TOO FAST", "Too fast")
+  no_limit = stretch_items(printed.rows, "NO LIMIT", "No limit remembered")
+  expect printed.items.first_items(too_fast.size) == too_fast
+  expect printed.items_under("Too fast") == too_fast
+  expect printed.items_under("No limit remembered") == no_limit
+  expect printed.items_under("Too slow") == stretch_items(printed.rows, "too slow", "Too slow")
+
+  expect printed.speed.replace("stretches", "stretch") == match (too_fast.size, no_limit.size) {
+    (0, 0) => "never too fast on this route"
+    (fast, 0) => "TOO FAST on {fast} stretch"
+    (0, unknown) => "NO LIMIT remembered on {unknown} stretch"
+    (fast, unknown) => "TOO FAST on {fast} stretch, NO LIMIT remembered on {unknown} stretch"
+  }
 }
