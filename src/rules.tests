@@ -1,6 +1,9 @@
 // Tries the rules on generated routes, from the text of a chart to the text of its report. That
 // covers the parts that the proofs don't: reading, recognizing names, the branch and the printing.
+import random { Rng }
 import ./branch
+import ./networks { Network, Slip, draw_network, is_speed }
+import ./printouts { Printout, print_out }
 import ./report
 import ./samples { answer_to, chart_of }
 
@@ -70,5 +73,135 @@ test "the report has exactly the excesses met by driving the route" (legs: List<
   expect printed.count(". Too fast: ") == expected.size
   for at, (limit, believed) in expected {
     expect printed.contains(" {at + 1}. Too fast: the limit is {limit}0, not {believed}0,")
+  }
+}
+
+// The tests below draw whole charts, with several branches and every kind of landmark.
+
+fn Printout.right_lines(self) -> List<Text> {
+  @rows.filter(row => row.is_right()).map(row => row.written)
+}
+
+fn Printout.right_places(self) -> List<Text> { @right_lines().filter(line => not is_speed(line)) }
+
+// Returns how many places are aligned, and then how many lines earn credit.
+fn Printout.likeness(self) -> (Int, Int) {
+  (@right_places().size + @rows.count(row => row.mark == "wrong kind"), @right_lines().size)
+}
+
+fn forgetting(answer: [Text], at: Size) -> List<Text> { answer[..at] + answer[at + 1..] }
+
+test "an answer that only forgets gets credit for every line, whichever branch is chosen" (
+  seed: u64,
+) {
+  var rng = random.new(seed)
+  network = draw_network(edit rng)
+  var route = network.any_route(edit rng)
+  if rng.below(2) == 0 { route.lines.swap(0, 1) }
+  answer = network.draw_answer(edit rng, route, [:forget, :forget, :misspell])
+  expect print_out(network, answer).right_lines().size == answer.size
+}
+
+test "forgetting only places spoils no limit" (seed: u64) {
+  var rng = random.new(seed)
+  network = draw_network(edit rng)
+  route = network.any_route(edit rng)
+  answer = route.lines.filter(line => is_speed(line) or rng.below(2) == 0)
+  printed = print_out(network, answer, route.name)
+  expect printed.right_lines() == answer
+  expect printed.items == printed.items_under("Forgotten")
+}
+
+// Forgets each line in turn, and expects every other place that was right to stay right.
+fn expect_forgetting_is_harmless(network: Network, answer: [Text], requested: Str? = none) {
+  before = print_out(network, answer, requested)
+  for at, line in answer {
+    after = print_out(network, forgetting(answer, at), requested)
+    expect after.right_places() == before.right_places().filter(place => place != line)
+    expect after.right_lines().size >= before.right_lines().size - 1
+  }
+}
+
+test "among wrong limits, forgetting a landmark costs at most its own point" (seed: u64) {
+  var rng = random.new(seed)
+  network = draw_network(edit rng)
+  slips: List<Slip> = [:wrong_limit, :wrong_limit, :add_speed, :forget, :misspell, :invent]
+  answer = network.draw_answer(edit rng, network.any_route(edit rng), slips)
+  expect_forgetting_is_harmless(network, answer)
+}
+
+// Moves one place past at least three others. With fewer, one forgotten landmark could leave it
+// open which of two places is out of order (see NOTES.md).
+fn with_place_moved(edit rng: Rng, take lines: List<Text>) -> List<Text>? {
+  var moves = List<(Size, Size)>()
+  for from, line in lines {
+    for to in 0..lines.size {
+      places = lines[min(from, to)..max(from, to) + 1].count(other => not is_speed(other))
+      if not is_speed(line) and places > 3 { moves.push((from, to)) }
+    }
+  }
+
+  (from, to) = try rng.choice(moves)
+  place = lines.remove(from)
+  lines.insert(to, place)
+  lines
+}
+
+test "beside a place that's out of order, forgetting a landmark costs at most its own point" (
+  seed: u64,
+) {
+  var rng = random.new(seed)
+  network = draw_network(edit rng)
+  route = network.any_route(edit rng)
+  in_order = network.draw_answer(edit rng, route, [:wrong_limit, :misspell])
+  answer = with_place_moved(edit rng, in_order) else return
+
+  // The route is named, since what's left may be a fair answer for the line that runs back.
+  expect print_out(network, answer, route.name).items_under("Out of order").size == 1
+  expect_forgetting_is_harmless(network, answer, route.name)
+}
+
+test "in any answer, forgetting a line costs more only if it lets another place be aligned" (
+  seed: u64,
+) {
+  var rng = random.new(seed)
+  network = draw_network(edit rng)
+  answer = network.draw_answer(edit rng, network.any_route(edit rng), Slip.all)
+  (places, credit) = print_out(network, answer).likeness()
+  for at, line in answer {
+    expect print_out(network, forgetting(answer, at)).likeness()
+      >= (places - Int(not is_speed(line)), credit - 1)
+  }
+}
+
+// Returns how well a route fits, then how short it is, and then its total excess speed.
+fn Printout.rank(self) -> ((Int, Int), Int, Int) {
+  excess = @rows.sum(row => if row.speeds is [limit, speed, "TOO FAST"] {
+    (speed.to_int() else panic("not a speed")) - (limit.to_int() else panic("not a limit"))
+  } else {
+    0
+  })
+
+  (@likeness(), -@rows.count(row => row.charted != ""), excess)
+}
+
+test "the branch and its rivals agree with marking against each route in turn" (seed: u64) {
+  var rng = random.new(seed)
+  network = draw_network(edit rng)
+  answer = network.draw_answer(edit rng, network.any_route(edit rng), Slip.all)
+  on_each = network.routes.map(route => print_out(network, answer, route.name))
+  expect on_each.map(printed => printed.route) == network.routes.map(route => route.name)
+
+  described = print_out(network, answer)
+  expect on_each.first_where(one => on_each.all(other => one.rank() >= other.rank())) == described
+
+  for printed in on_each {
+    expect printed.checks
+      == on_each
+        .filter(other => other.route != printed.route and other.likeness() >= printed.likeness())
+        .map(rival => {
+          warning = if rival.speed.contains("TOO FAST") { ", and is TOO FAST there" } else { "" }
+          "the answer fits {rival.route} at least as well{warning}"
+        })
   }
 }
