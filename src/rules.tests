@@ -72,7 +72,8 @@ test "the report has exactly the excesses met by driving the route" (legs: List<
   printed = report_on(legs, middle)
   expect printed.count(". Too fast: ") == expected.size
   for at, (limit, believed) in expected {
-    expect printed.contains(" {at + 1}. Too fast: the limit is {limit}0, not {believed}0,")
+    number = "{at + 1}".pad_start(3)
+    expect printed.contains("\n{number}. Too fast: the limit is {limit}0, not {believed}0,")
   }
 }
 
