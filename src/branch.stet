@@ -35,12 +35,15 @@ fn likeness(aligned: Alignment) -> (Int, Int) { (aligned.fit.places, aligned.fit
 // A chart gives a route's first limit after its origin, but it means the same just before it.
 fn with_origin_first(route: Route, answer: [Recalled]) -> List<Recalled> {
   var lines = copy answer
-  if answer is [first, second, ..]
-      and first.written is :speed(_)
-      and route.landmarks[0] is :place(origin)
-      and second.meanings == [origin] {
+  if answer is [first, second, ..] and first.written is :speed(_) and names_origin(second, route) {
     lines.swap(0, 1)
   }
 
   lines
+}
+
+// The line could mean the origin, and nothing else on this route. What it could mean on other
+// routes doesn't matter, since they may have their own spelling of the same place.
+fn names_origin(line: Recalled, route: Route) -> Bool {
+  route.landmarks.find_last_where(each => each is :place(place) and line.meanings.has(place)) == 0
 }

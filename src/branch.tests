@@ -40,3 +40,17 @@ test "the first limit may come before the origin, but not before a terminus" {
     == 3
   expect identify(sample, answer_to(sample, "speed 40; station B")).alignment.fit.credit == 2
 }
+
+test "the first limit may come before an origin that another route spells differently" {
+  sample = chart_of(
+    "line Out; station Ashby; speed 40; station B; line Back; station B; speed 30; station Ashby Stn"
+  )
+  answer = answer_to(sample, "speed 40; station Ashby; station B")
+  expect identify(sample, answer).alignment.fit.credit == 3
+}
+
+test "a limit stays before a name that could be the origin or a later place" {
+  sample = chart_of("line M; station Marton; speed 40; station Morton")
+  answer = answer_to(sample, "speed 40; station Merton")
+  expect identify(sample, answer).alignment.answer == answer
+}
