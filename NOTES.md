@@ -34,7 +34,9 @@ SPEC.md is silent on these. Each has the answer that the program gives today.
 - The branch described is the one with the most places aligned, and then the most credit. A tie goes
   to the shortest, then to the one with the most excess speed, and then to the first on the chart.
 - An answer may give its first limit just before the origin, and is then shown with it just after.
+  It isn't moved if that name could also mean a later place on the route.
 - Limits aren't compared before the origin or beyond the terminus.
+- Any of Unicode's line breaks ends a line, including a lone CR, a vertical tab and a form feed.
 - An answer is refused if any line can't be read, or has "speed" and a number inside a name. An
   empty answer is marked, and scores 0.
 - A chart is refused if a route lists a place twice or restates its limit, or two routes share a name.

@@ -60,9 +60,7 @@ fn is_keyword(word: Str, keyword: Str) -> Bool { count_typos(word, keyword, 1) i
 
 pub fn split_lines(text: Str) -> List<Line> {
   var lines = List<Line>()
-
-  // A lone CR ends a line too, or a whole file could be taken for one long name.
-  for index, line in text.replace("\r\n", "\n").replace("\r", "\n").lines() {
+  for index, line in with_plain_line_ends(text).lines() {
     var words = unicode.words(line)
     if words.find("#") is some(comment) { words.truncate(comment) }
     first = words.first() else continue
@@ -71,6 +69,15 @@ pub fn split_lines(text: Str) -> List<Line> {
   }
 
   lines
+}
+
+// Every kind of line break ends a line, or what follows could be taken for a name or a comment.
+fn with_plain_line_ends(text: Str) -> Text {
+  unicode.split_where(text.replace("\r\n", "\n"), is_line_break).join("\n")
+}
+
+fn is_line_break(char: Char) -> Bool {
+  char is '\r' | '\u{b}' | '\u{c}' | '\u{85}' | '\u{2028}' | '\u{2029}'
 }
 
 pub fn Line.error(self, problem: Str) -> BadLine { BadLine { number: @number, problem } }

@@ -14,6 +14,13 @@ test "ignores comments, blank lines, spacing and the kind of line ending" {
   expect labels("") == ""
 }
 
+test "a comment or a name ends at any kind of line break" {
+  end = each("\n", "\r\n", "\r", "\u{b}", "\u{c}", "\u{85}", "\u{2028}", "\u{2029}")
+  expect labels("# Ann{end}speed 90{end}station A # or B{end}signal S1{end}station C")
+    == "speed 90, station A, signal S1, station C"
+  expect parse_answer("station A{end}{end}speed") fails BadLine { number: 3, .. }
+}
+
 test "a keyword may be abbreviated or have a typo" {
   expect labels("stn A\nsig B\njct C\nstaton D\nsingal E\nsped 5")
     == "station A, signal B, junction C, station D, signal E, speed 5"
