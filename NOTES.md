@@ -37,6 +37,6 @@ SPEC.md is silent on these. Each has the answer that the program gives today.
   It isn't moved if that name could also mean a later place on the route.
 - Limits aren't compared before the origin or beyond the terminus.
 - Any of Unicode's line breaks ends a line, including a lone CR, a vertical tab and a form feed.
-- An answer is refused if any line can't be read, or has "speed" and a number inside a name. An
-  empty answer is marked, and scores 0.
+- An answer is refused if any line can't be read, or has "speed" and then a number inside a name, as
+  in `signal S1, speed limit: 90`. An empty answer is marked, and scores 0.
 - A chart is refused if a route lists a place twice or restates its limit, or two routes share a name.

@@ -98,12 +98,12 @@ pub fn Line.landmark(self) -> Landmark {
 
 // If "signal S1, speed 90" were read as a name, its limit would never be compared.
 fn mentions_a_limit(name: Str) -> Bool {
-  unicode.words(name.lower_ascii())
-    .join("")
-    .split_text("speed")
-    .list()[1..]
-    .any(after => after.get(0) is some(byte) and byte.is_digit())
+  words = unicode.split_where(name.lower_ascii(), char => not is_letter_or_digit(char))
+  words.join("").split_text("speed")[1..].any(starts_with_digit)
+    or (words.find("speed") is some(at) and words[at..].any(starts_with_digit))
 }
+
+fn starts_with_digit(text: Str) -> Bool { text.get(0) is some(byte) and byte.is_digit() }
 
 fn parse_speed(text: Str) -> Speed? { Speed.of(try text.parse_digits(10)) }
 

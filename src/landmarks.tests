@@ -42,12 +42,20 @@ test "a line that can't be read is refused by its number" {
 }
 
 test "a limit can't hide in a name" {
-  expect parse_answer(each("signal S1, speed 90", "station Moor (Speed90)")) fails BadLine {
+  line = each(
+    "signal S1, speed 90",
+    "station Moor (Speed90)",
+    "signal S1, speed: 90",
+    "signal S1 linespeed=90",
+    "junction Moor - speed limit 90",
+  )
+  expect parse_answer(line) fails BadLine {
     number: 1,
     problem: "a speed change needs a line of its own",
   }
 
   expect labels("station Speedwell 2") == "station Speedwell 2"
+  expect labels("signal High Speed HS1") == "signal High Speed HS1"
 }
 
 test "any speed reads back" (limit: Speed) {
