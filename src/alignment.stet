@@ -1,6 +1,7 @@
 // Aligns an answer with one route, keeping both in their order.
 import ./landmarks { Landmark, Speed, limit_before }
 import ./omissions { is_right, only_omits }
+import ./readings { are_aligned, can_take, lead_to }
 import ./recall { Match, Recalled, compare }
 
 pub type Step =
@@ -29,7 +30,14 @@ pub data Fit {
 
 pub Fit is Ordered
 
-pub data Alignment { route: List<Landmark>, answer: List<Recalled>, rows: List<Row>, fit: Fit }
+// Only `align` makes one of these.
+pub type Alignment {
+  pub readonly route: List<Landmark>,
+  pub readonly answer: List<Recalled>,
+  pub readonly rows: List<Row>,
+  pub readonly fit: Fit,
+}
+  claim are_aligned(@rows, @route, @answer)
 
 // Returns the route's limit on the way to `route[at]`, or none if that's off either end of it.
 // The first limit follows the origin in a chart, but holds from the origin itself.
@@ -38,6 +46,8 @@ pub fn track_limit(route: [Landmark], at: Size) -> Speed? {
 }
 
 pub fn align(route: [Landmark], answer: [Recalled]) -> Alignment {
+  claim result.route == route and result.answer == answer
+
   // Each landmark of the route, and each line of the answer, is in exactly one row.
   claim every at in 0..route.size { result.rows.count(row => row.has_landmark(at)) == 1 }
   claim every at in 0..answer.size { result.rows.count(row => row.has_line(at)) == 1 }
@@ -62,6 +72,7 @@ pub fn align(route: [Landmark], answer: [Recalled]) -> Alignment {
   (steps, fit) = best_steps(route, answer)
   var rows = List<Row>(), route_at: Size = 0, answer_at: Size = 0
   while route_at < route.size or answer_at < answer.size {
+    invariant lead_to(rows, route, answer, route_at, answer_at)
     invariant every at in 0..route.size {
       rows.count(row => row.has_landmark(at)) == if at < route_at { 1 } else { 0 }
     }
@@ -205,7 +216,9 @@ spec fn loses_no_credit(step: Step, route: [Landmark], answer: [Recalled], i: In
 
 spec fn are_sound(steps: [Step], route: [Landmark], answer: [Recalled], i: Int) -> Bool {
   steps.size == answer.size and every j in 0..steps.size {
-    is_fair(steps[j], route, answer, i, j) and loses_no_credit(steps[j], route, answer, i, j)
+    can_take(steps[j], route, answer, i, j)
+      and is_fair(steps[j], route, answer, i, j)
+      and loses_no_credit(steps[j], route, answer, i, j)
   }
 }
 

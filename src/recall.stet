@@ -2,6 +2,8 @@
 import ./chart { Chart }
 import ./landmarks { Landmark, Place }
 import ./names { NameKey }
+import ./omissions { is_right }
+import ./readings { can_pair }
 
 // A line of an answer. It has several meanings only if they're equally close to what was written.
 pub data Recalled { written: Landmark, meanings: List<Place> = [], is_misspelled: Bool = false }
@@ -16,6 +18,9 @@ pub table Match | earns_credit: Bool {
 
 // Returns none if the two can't be aligned.
 pub fn compare(charted: Landmark, recalled: Recalled) -> Match? {
+  claim (result is not none) == can_pair(charted, recalled)
+  claim (result is some(found) and found.earns_credit) == is_right(charted, recalled)
+
   match (charted, recalled.written) {
     (:speed(limit), :speed(remembered)) => if limit == remembered { :right } else { :wrong_limit }
     (:place(place), :place(written)) if recalled.meanings.has(place) => {
