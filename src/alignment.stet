@@ -3,6 +3,7 @@ import ./landmarks { Landmark, Speed, limit_before }
 import ./omissions { is_right, only_omits }
 import ./readings { are_aligned, can_take, lead_to }
 import ./recall { Match, Recalled, compare }
+import ./worth { best_by, best_from, excess_at, full_only_if_omits, none_beats_best, worth_of }
 
 pub type Step =
   | paired(Match)  // the route's next landmark, with the answer's next line
@@ -38,6 +39,19 @@ pub type Alignment {
   pub readonly fit: Fit,
 }
   claim are_aligned(@rows, @route, @answer)
+
+  // The fit is what these rows add up to, and is the best there is.
+  claim worth_of(@rows, @route, @answer).is_fit(@fit)
+  claim best_from(@route, @answer, 0, 0).is_fit(@fit)
+
+// No other way to align the answer has more places, or else more credit, pairs or danger.
+pub proof fn is_the_best(aligned: Alignment, other: [Row]) {
+  require are_aligned(other, aligned.route, aligned.answer)
+  claim worth_of(aligned.rows, aligned.route, aligned.answer)
+    .is_at_least(worth_of(other, aligned.route, aligned.answer))
+
+  none_beats_best(other, aligned.route, aligned.answer, other.size)
+}
 
 // Returns the route's limit on the way to `route[at]`, or none if that's off either end of it.
 // The first limit follows the origin in a chart, but holds from the origin itself.
@@ -82,10 +96,8 @@ pub fn align(route: [Landmark], answer: [Recalled]) -> Alignment {
     }
 
     invariant rows.count(row => row.earns_credit()) <= min(route_at, answer_at)
-    invariant if only_omits(route, answer, 0, 0) {
-      only_omits(route, answer, route_at, answer_at)
-        and rows.count(row => row.earns_credit()) == answer_at
-    }
+    invariant worth_of(rows, route, answer).plus(best_from(route, answer, route_at, answer_at))
+      == best_from(route, answer, 0, 0)
 
     step: Step = if route_at == route.size {
       :extra
@@ -95,26 +107,27 @@ pub fn align(route: [Landmark], answer: [Recalled]) -> Alignment {
       steps[route_at][answer_at]
     }
 
+    prove is_sound(step, route, answer, route_at, answer_at)
     rows.push(Row { step, route_at, answer_at })
     if step is not :extra { route_at += 1 }
     if step is not :missed { answer_at += 1 }
   }
 
+  proof full_only_if_omits(route, answer, 0, 0)
   Alignment { route, answer, rows, fit }
 }
 
 // Returns the best first step for `route[i..]` and `answer[j..]` at `[i][j]`, and the best fit of
 // the whole. It works back from the ends, and keeps the fits of just one landmark at a time.
 fn best_steps(route: [Landmark], answer: [Recalled]) -> (List<List<Step>>, Fit) {
-  claim result.0.size == route.size
+  claim result.0.size == route.size and best_from(route, answer, 0, 0).is_fit(result.1)
   claim every at in 0..route.size { are_sound(result.0[at], route, answer, at) }
 
   written = answer.map(line => line.written)
   beliefs = List.filled_by(answer.size + 1, at => limit_before(written, at))
   var steps = List.filled(route.size, List<Step>()), fits = List.filled(answer.size + 1, Fit {})
   for at in reverse 0..route.size {
-    // This is why the best fit never gives up credit that the rest of the answer could earn.
-    invariant every j in 0..fits.size { ranks_rightly(fits[j], route, answer, at, j) }
+    invariant every j in 0..fits.size { best_from(route, answer, at, j).is_fit(fits[j]) }
 
     limit = track_limit(route, at)
     excesses = beliefs.map(believed => excess(believed, limit))
@@ -136,19 +149,23 @@ fn best_steps_at(
   excesses: [Int],
   later: [Fit],
 ) -> (List<Step>, List<Fit>) {
-  proved require route_at < route.size and later.size == answer.size + 1
+  proved require route_at < route.size
+    and later.size == answer.size + 1
+    and excesses.size == later.size
   proved require every j in 0..later.size {
-    ranks_rightly(later[j], route, answer, route_at + 1, j)
+    best_from(route, answer, route_at + 1, j).is_fit(later[j])
+      and excesses[j] == excess_at(route, answer, route_at, j)
   }
 
   claim are_sound(result.0, route, answer, route_at) and result.1.size == later.size
-  claim every j in 0..later.size { ranks_rightly(result.1[j], route, answer, route_at, j) }
+  claim every j in 0..later.size { best_from(route, answer, route_at, j).is_fit(result.1[j]) }
 
   var steps = List.filled(answer.size, Step.missed)
   var fits = List.filled(later.size, later[answer.size])
   fits[answer.size].danger += excesses[answer.size]
   for at in reverse 0..answer.size {
-    invariant every j in at..later.size { ranks_rightly(fits[j], route, answer, route_at, j) }
+    invariant every j in at..later.size { best_from(route, answer, route_at, j).is_fit(fits[j]) }
+    invariant every j in at..answer.size { is_sound(steps[j], route, answer, route_at, j) }
 
     (step, fit) = best_step(
       route[route_at],
@@ -204,37 +221,12 @@ spec fn is_fair(step: Step, route: [Landmark], answer: [Recalled], i: Int, j: In
   }
 }
 
-// If all the lines from here on could earn credit, the step keeps it that way.
-spec fn loses_no_credit(step: Step, route: [Landmark], answer: [Recalled], i: Int, j: Int) -> Bool {
-  if not only_omits(route, answer, i, j) { return true }
-  match step {
-    :paired(found) => found.earns_credit and only_omits(route, answer, i + 1, j + 1)
-    :missed => only_omits(route, answer, i + 1, j)
-    :extra => false
-  }
+// The step is the first of a best alignment from here on.
+spec fn is_sound(step: Step, route: [Landmark], answer: [Recalled], i: Int, j: Int) -> Bool {
+  can_take(step, route, answer, i, j)
+    and best_by(step, route, answer, i, j) == best_from(route, answer, i, j)
 }
 
 spec fn are_sound(steps: [Step], route: [Landmark], answer: [Recalled], i: Int) -> Bool {
-  steps.size == answer.size and every j in 0..steps.size {
-    can_take(steps[j], route, answer, i, j)
-      and is_fair(steps[j], route, answer, i, j)
-      and loses_no_credit(steps[j], route, answer, i, j)
-  }
-}
-
-// The fit has the most places and credit that it could, exactly when the answer only omits.
-spec fn ranks_rightly(fit: Fit, route: [Landmark], answer: [Recalled], i: Int, j: Int) -> Bool {
-  if only_omits(route, answer, i, j) {
-    fit.places == places_from(answer, j) and fit.credit == answer.size - j
-  } else {
-    fit.places <= places_from(answer, j) and fit.credit < answer.size - j
-  }
-}
-
-spec fn places_from(answer: [Recalled], j: Int) -> Int {
-  decreases answer.size - j
-  claim result >= 0
-
-  line = answer.get(j) else return 0
-  places_from(answer, j + 1) + if line.written is :place(_) { 1 } else { 0 }
+  steps.size == answer.size and every j in 0..steps.size { is_sound(steps[j], route, answer, i, j) }
 }

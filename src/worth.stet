@@ -1,0 +1,145 @@
+// Defines, for the claims, what makes one alignment better than another. Nothing here runs.
+// Throughout, `i` is a position in the route and `j` is one in the answer.
+import ./alignment { Fit, Row, Step }
+import ./landmarks { Landmark, Speed, limit_in_force }
+import ./omissions { is_right, only_omits }
+import ./readings { are_aligned, can_pair, taken_before }
+import ./recall { Recalled }
+
+// A Fit whose numbers have no limit.
+pub spec data Worth { places: Int = 0, credit: Int = 0, pairs: Int = 0, danger: Int = 0 }
+
+pub spec fn Worth.is_fit(self, fit: Fit) -> Bool {
+  @places == fit.places and @credit == fit.credit and @pairs == fit.pairs and @danger == fit.danger
+}
+
+// Each field only breaks a tie in those before it.
+pub spec fn Worth.is_at_least(self, other: Worth) -> Bool {
+  if @places != other.places { return @places > other.places }
+  if @credit != other.credit { return @credit > other.credit }
+  if @pairs != other.pairs { return @pairs > other.pairs }
+  @danger >= other.danger
+}
+
+pub spec fn Worth.plus(self, other: Worth) -> Worth {
+  Worth {
+    places: @places + other.places,
+    credit: @credit + other.credit,
+    pairs: @pairs + other.pairs,
+    danger: @danger + other.danger,
+  }
+}
+
+// The chart's limit on the way to `route[i]`. The first limit holds from the origin.
+pub spec fn route_limit(route: [Landmark], i: Int) -> Speed? {
+  if i <= 0 or i >= route.size { none } else { limit_in_force(route, max(i, 2)) }
+}
+
+// The trainee's limit on the way to `answer[j]`.
+pub spec fn answer_limit(answer: [Recalled], j: Int) -> Speed? {
+  limit_in_force(answer.map(line => line.written), j)
+}
+
+// How far the trainee's limit is above the chart's, or 0 if it isn't.
+pub spec fn excess_at(route: [Landmark], answer: [Recalled], i: Int, j: Int) -> Int {
+  limit = route_limit(route, i) else return 0
+  believed = answer_limit(answer, j) else return 0
+  max(believed - limit, 0)
+}
+
+pub spec fn worth_of(rows: [Row], route: [Landmark], answer: [Recalled]) -> Worth {
+  Worth {
+    places: rows.count(
+      row => row.step is :paired(_) and route.get(row.route_at) is some(:place(_))
+    ),
+    credit: rows.count(row => row.earns_credit()),
+    pairs: rows.count(row => row.step is :paired(_)),
+    danger: rows.sum(row => excess_at(route, answer, row.route_at, row.answer_at)),
+  }
+}
+
+// The most that any alignment of `route[i..]` with `answer[j..]` is worth.
+pub spec fn best_from(route: [Landmark], answer: [Recalled], i: Int, j: Int) -> Worth {
+  decreases (route.size - i, answer.size - j)
+
+  charted = route.get(i) else return Worth {}
+  var best = best_from(route, answer, i + 1, j)
+  if answer.get(j) is some(line) {
+    best = better(best, best_from(route, answer, i, j + 1))
+    if can_pair(charted, line) {
+      best = better(best, pair_worth(charted, line).plus(best_from(route, answer, i + 1, j + 1)))
+    }
+  }
+
+  best.plus(Worth { danger: excess_at(route, answer, i, j) })
+}
+
+spec fn better(a: Worth, b: Worth) -> Worth {
+  if a.is_at_least(b) { a } else { b }
+}
+
+spec fn pair_worth(charted: Landmark, line: Recalled) -> Worth {
+  Worth { places: Int(charted is :place(_)), credit: Int(is_right(charted, line)), pairs: 1 }
+}
+
+// The most that an alignment of `route[i..]` with `answer[j..]` is worth, if it starts with `step`.
+pub spec fn best_by(step: Step, route: [Landmark], answer: [Recalled], i: Int, j: Int) -> Worth {
+  rest = match step {
+    :missed => best_from(route, answer, i + 1, j)
+    :extra => best_from(route, answer, i, j + 1)
+    :paired(found) => best_from(route, answer, i + 1, j + 1).plus(Worth {
+      places: Int(route.get(i) is some(:place(_))),
+      credit: Int(found.earns_credit),
+      pairs: 1,
+    })
+  }
+
+  rest.plus(Worth { danger: excess_at(route, answer, i, j) })
+}
+
+// However an alignment begins, it can't go on to beat the best.
+pub proof fn none_beats_best(rows: [Row], route: [Landmark], answer: [Recalled], count: Int) {
+  require are_aligned(rows, route, answer), 0 <= count <= rows.size
+
+  spec taken = taken_before(rows, count)
+  claim best_from(route, answer, 0, 0).is_at_least(
+    worth_of(rows[..count], route, answer).plus(best_from(route, answer, taken.0, taken.1))
+  )
+
+  if count > 0 {
+    none_beats_best(rows, route, answer, count - 1)
+    row = rows[count - 1]
+    prove rows[..count] == rows[..count - 1] + [row]
+    prove best_from(route, answer, row.route_at, row.answer_at)
+      .is_at_least(best_by(row.step, route, answer, row.route_at, row.answer_at))
+  }
+}
+
+// The best alignment has every place and every point, exactly when the answer only omits.
+pub proof fn full_only_if_omits(route: [Landmark], answer: [Recalled], i: Int, j: Int) {
+  require 0 <= i <= route.size, 0 <= j <= answer.size
+  decreases (route.size - i, answer.size - j)
+
+  spec best = best_from(route, answer, i, j)
+  claim if only_omits(route, answer, i, j) {
+    best.places == places_from(answer, j) and best.credit == answer.size - j
+  } else {
+    best.places <= places_from(answer, j) and best.credit < answer.size - j
+  }
+
+  if i < route.size {
+    full_only_if_omits(route, answer, i + 1, j)
+    if j < answer.size {
+      full_only_if_omits(route, answer, i, j + 1)
+      full_only_if_omits(route, answer, i + 1, j + 1)
+    }
+  }
+}
+
+pub spec fn places_from(answer: [Recalled], j: Int) -> Int {
+  decreases answer.size - j
+  claim result >= 0
+
+  line = answer.get(j) else return 0
+  places_from(answer, j + 1) + if line.written is :place(_) { 1 } else { 0 }
+}
