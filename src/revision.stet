@@ -3,6 +3,7 @@ import ./alignment { Alignment }
 import ./landmarks { Kind, Landmark }
 import ./marks { Mark }
 import ./stretches { Stretch, charted_limit, remembered_limit }
+import ./worth { excess_at }
 
 // These are in order, from the most serious.
 pub table Fault | heading: Str {
@@ -33,6 +34,9 @@ pub fn list(aligned: Alignment) -> List<Item> {
   // A stretch is called too fast exactly when it is.
   claim every item in result { item.is_true_to(aligned) }
 
+  // The fit has some danger exactly when the list warns of a stretch.
+  claim (aligned.fit.danger > 0) == any item in result { item.fault is :too_fast }
+
   // Driving too fast comes before everything else, and the largest excess comes first.
   claim every later in 0..result.size {
     every earlier in 0..later { result[earlier].excess() >= result[later].excess() }
@@ -40,6 +44,7 @@ pub fn list(aligned: Alignment) -> List<Item> {
 
   var items = stretches.split(aligned).filter_map(speed_item) + place_items(aligned)
   items.sort_by(item => item.rank())
+  proof danger_is_listed(aligned, items)
   items
 }
 
@@ -127,5 +132,23 @@ spec fn Item.excess(self) -> Int {
     max(speed - stretch.limit, 0)
   } else {
     0
+  }
+}
+
+proof fn danger_is_listed(aligned: Alignment, items: [Item]) {
+  require every item in items { item.is_true_to(aligned) }
+  require every row in 1..aligned.rows.size {
+    if is_too_fast(aligned, row) {
+      any item in items { item.warns_of(aligned, row) }
+    }
+  }
+
+  claim (aligned.fit.danger > 0) == any item in items { item.fault is :too_fast }
+
+  worth.danger_is_on_a_row(aligned.rows, aligned.route, aligned.answer)
+  if aligned.rows.find_where(
+    row => excess_at(aligned.route, aligned.answer, row.route_at, row.answer_at) > 0
+  ) is some(at) {
+    prove at > 0 and is_too_fast(aligned, at)
   }
 }

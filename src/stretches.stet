@@ -1,6 +1,7 @@
 // Compares the chart's limit with the trainee's, all the way along an alignment.
 import ./alignment { Alignment, track_limit }
-import ./landmarks { Speed, limit_before, limit_in_force }
+import ./landmarks { Speed, limit_before }
+import ./worth { answer_limit, route_limit }
 
 // The track from one row to a later one, over which neither limit changes. The trainee believes
 // that a limit holds until the next one that they wrote, and has none before their first.
@@ -9,14 +10,13 @@ pub data Stretch { from: Size, to: Size, limit: Speed, believed: Speed? }
 // The chart's limit on the track that leads to a row.
 pub spec fn charted_limit(aligned: Alignment, to: Int) -> Speed? {
   row = try aligned.rows.get(to)
-  if row.route_at == 0 or row.route_at >= aligned.route.size { return none }
-  limit_in_force(aligned.route, max(row.route_at, 2))
+  route_limit(aligned.route, row.route_at)
 }
 
 // The trainee's limit on the track that leads to a row.
 pub spec fn remembered_limit(aligned: Alignment, to: Int) -> Speed? {
   row = try aligned.rows.get(to)
-  limit_in_force(aligned.answer.map(line => line.written), row.answer_at)
+  answer_limit(aligned.answer, row.answer_at)
 }
 
 pub spec fn Stretch.leads_to(self, row: Int) -> Bool { @from < row <= @to }

@@ -58,6 +58,15 @@ pub spec fn worth_of(rows: [Row], route: [Landmark], answer: [Recalled]) -> Wort
   }
 }
 
+pub proof fn danger_is_on_a_row(rows: [Row], route: [Landmark], answer: [Recalled]) {
+  spec danger = worth_of(rows, route, answer).danger
+  claim danger >= 0
+  claim (danger > 0)
+    == any row in rows { excess_at(route, answer, row.route_at, row.answer_at) > 0 }
+
+  if rows.size > 0 { danger_is_on_a_row(rows[..rows.size - 1], route, answer) }
+}
+
 // The most that any alignment of `route[i..]` with `answer[j..]` is worth.
 pub spec fn best_from(route: [Landmark], answer: [Recalled], i: Int, j: Int) -> Worth {
   decreases (route.size - i, answer.size - j)
