@@ -1,7 +1,11 @@
 // Identifies the branch that an answer describes.
 import ./alignment { Alignment, align }
 import ./chart { Chart, Route }
-import ./recall { Recalled }
+import ./landmarks { Landmark }
+import ./omissions { only_omits }
+import ./readings { can_pair }
+import ./recall { Recalled, compare }
+import ./worth { Worth, best_from, full_only_if_omits, places_in }
 
 pub data Branch { name: Text, alignment: Alignment, rivals: List<Rival> }
 
@@ -10,8 +14,31 @@ pub data Rival { name: Text, is_too_fast: Bool }
 
 // `requested` is the position of a route to mark against, however well the others fit.
 pub fn identify(chart: Chart, answer: [Recalled], requested: Size? = none) -> Branch {
+  // What's marked is the route that's named, and the lines that were written.
+  claim any route in chart.routes { result.is_marked_on(route, answer) }
+  claim if requested is some(at) { result.is_marked_on(chart.routes[at], answer) }
+
+  // No route has more places aligned, or as many and more credit.
+  claim if requested is none {
+    every route in chart.routes { fits_as_well(result.worth(), worth_on(route, answer)) }
+  }
+
+  // An answer that only leaves things out of a route gets credit for every line, even if it's
+  // marked against another route, or gives its first limit before the origin.
+  claim every at, route in chart.routes {
+    if (requested is none or requested == at)
+        and (only_omits(route.landmarks, answer, 0, 0)
+          or only_omits(route.landmarks, as_marked(route, answer), 0, 0)) {
+      result.alignment.rows.count(row => row.earns_credit()) == answer.size
+    }
+  }
+
   alignments = chart.routes.map(route => align(route.landmarks, with_origin_first(route, answer)))
   chosen = requested else likeliest(alignments)
+  prove every at, route in chart.routes { worth_on(route, answer).is_fit(alignments[at].fit) }
+  prove every route in chart.routes { is_full_if_omits(route, answer) } by {
+    full_if_omits(route, answer)
+  }
 
   var rivals = List<Rival>()
   for at, other in alignments {
@@ -34,6 +61,8 @@ fn likeness(aligned: Alignment) -> (Int, Int) { (aligned.fit.places, aligned.fit
 
 // A chart gives a route's first limit after its origin, but it means the same just before it.
 fn with_origin_first(route: Route, answer: [Recalled]) -> List<Recalled> {
+  claim result == as_marked(route, answer)
+
   var lines = copy answer
   if answer is [first, second, ..] and first.written is :speed(_) and names_origin(second, route) {
     lines.swap(0, 1)
@@ -45,5 +74,70 @@ fn with_origin_first(route: Route, answer: [Recalled]) -> List<Recalled> {
 // The line could mean the origin, and nothing else on this route. What it could mean on other
 // routes doesn't matter, since they may have their own spelling of the same place.
 fn names_origin(line: Recalled, route: Route) -> Bool {
-  route.landmarks.find_last_where(each => each is :place(place) and line.meanings.has(place)) == 0
+  route.landmarks.find_last_where(charted => compare(charted, line) is not none) == 0
+}
+
+// The rest of this file defines terms for the claims of `identify`, and proves them.
+
+// The answer as it was written, except that a limit just before the origin is moved just after it.
+pub spec fn as_marked(route: Route, answer: [Recalled]) -> [Recalled] {
+  if has_limit_before_origin(route.landmarks, answer) {
+    [answer[1], answer[0]] + answer[2..]
+  } else {
+    answer
+  }
+}
+
+spec fn has_limit_before_origin(route: [Landmark], answer: [Recalled]) -> Bool {
+  route.size > 0
+    and answer.size > 1
+    and answer[0].written is :speed(_)
+    and every at, charted in route { can_pair(charted, answer[1]) == (at == 0) }
+}
+
+pub spec fn Branch.is_marked_on(self, route: Route, answer: [Recalled]) -> Bool {
+  @name == route.name
+    and @alignment.route == route.landmarks
+    and @alignment.answer == as_marked(route, answer)
+}
+
+pub spec fn Branch.worth(self) -> Worth { best_from(@alignment.route, @alignment.answer, 0, 0) }
+
+pub spec fn worth_on(route: Route, answer: [Recalled]) -> Worth {
+  best_from(route.landmarks, as_marked(route, answer), 0, 0)
+}
+
+pub spec fn fits_as_well(one: Worth, other: Worth) -> Bool {
+  one.places > other.places or (one.places == other.places and one.credit >= other.credit)
+}
+
+spec fn is_full_if_omits(route: Route, answer: [Recalled]) -> Bool {
+  worth = worth_on(route, answer)
+  if only_omits(route.landmarks, answer, 0, 0)
+      or only_omits(route.landmarks, as_marked(route, answer), 0, 0) {
+    worth.places == places_in(answer) and worth.credit == answer.size
+  } else {
+    worth.places <= places_in(answer) and worth.credit < answer.size
+  }
+}
+
+proof fn full_if_omits(route: Route, answer: [Recalled]) {
+  claim is_full_if_omits(route, answer)
+
+  full_only_if_omits(route.landmarks, as_marked(route, answer), 0, 0)
+  if has_limit_before_origin(route.landmarks, answer) {
+    origin_is_out_of_order(route.landmarks, answer, 0)
+    prove answer == [answer[0], answer[1]] + answer[2..]
+    prove places_in(as_marked(route, answer)) == places_in(answer)
+  }
+}
+
+// So an answer that only omits never has its lines moved.
+proof fn origin_is_out_of_order(route: [Landmark], answer: [Recalled], i: Int) {
+  require has_limit_before_origin(route, answer), 0 <= i <= route.size
+  decreases route.size - i
+  claim not only_omits(route, answer, i, 0)
+  claim i == 0 or not only_omits(route, answer, i, 1)
+
+  if i < route.size { origin_is_out_of_order(route, answer, i + 1) }
 }

@@ -131,24 +131,19 @@ pub proof fn full_only_if_omits(route: [Landmark], answer: [Recalled], i: Int, j
 
   spec best = best_from(route, answer, i, j)
   claim if only_omits(route, answer, i, j) {
-    best.places == places_from(answer, j) and best.credit == answer.size - j
+    best.places == places_in(answer[j..]) and best.credit == answer.size - j
   } else {
-    best.places <= places_from(answer, j) and best.credit < answer.size - j
+    best.places <= places_in(answer[j..]) and best.credit < answer.size - j
   }
 
   if i < route.size {
     full_only_if_omits(route, answer, i + 1, j)
     if j < answer.size {
+      prove answer[j..] == [answer[j]] + answer[j + 1..]
       full_only_if_omits(route, answer, i, j + 1)
       full_only_if_omits(route, answer, i + 1, j + 1)
     }
   }
 }
 
-pub spec fn places_from(answer: [Recalled], j: Int) -> Int {
-  decreases answer.size - j
-  claim result >= 0
-
-  line = answer.get(j) else return 0
-  places_from(answer, j + 1) + if line.written is :place(_) { 1 } else { 0 }
-}
+pub spec fn places_in(answer: [Recalled]) -> Int { answer.count(line => line.written is :place(_)) }
