@@ -23,6 +23,27 @@ pub fn identify(chart: Chart, answer: [Recalled], requested: Size? = none) -> Br
     every route in chart.routes { fits_as_well(result.worth(), worth_on(route, answer)) }
   }
 
+  // Of those that fit as well, none is shorter, or as short and more dangerous.
+  claim every route in chart.routes {
+    if requested is none and fits_as_well(worth_on(route, answer), result.worth()) {
+      (-result.alignment.route.size, result.worth().danger)
+        >= (-route.landmarks.size, worth_on(route, answer).danger)
+    }
+  }
+
+  // Every other route that fits as well is a rival, and every rival is a route that fits as well.
+  claim every route in chart.routes {
+    if route.name != result.name and fits_as_well(worth_on(route, answer), result.worth()) {
+      any rival in result.rivals { rival.describes(route, answer) }
+    }
+  }
+
+  claim every rival in result.rivals {
+    any route in chart.routes {
+      rival.describes(route, answer) and fits_as_well(worth_on(route, answer), result.worth())
+    }
+  }
+
   // An answer that only leaves things out of a route gets credit for every line, even if it's
   // marked against another route, or gives its first limit before the origin.
   claim every at, route in chart.routes {
@@ -42,6 +63,19 @@ pub fn identify(chart: Chart, answer: [Recalled], requested: Size? = none) -> Br
 
   var rivals = List<Rival>()
   for at, other in alignments {
+    invariant every earlier in 0..at {
+      if earlier != chosen and likeness(alignments[earlier]) >= likeness(alignments[chosen]) {
+        any rival in rivals { rival.describes(chart.routes[earlier], answer) }
+      }
+    }
+
+    invariant every rival in rivals {
+      any earlier in 0..at {
+        rival.describes(chart.routes[earlier], answer)
+          and likeness(alignments[earlier]) >= likeness(alignments[chosen])
+      }
+    }
+
     if at != chosen and likeness(other) >= likeness(alignments[chosen]) {
       rivals.push(Rival { name: chart.routes[at].name, is_too_fast: other.fit.danger > 0 })
     }
@@ -99,6 +133,10 @@ pub spec fn Branch.is_marked_on(self, route: Route, answer: [Recalled]) -> Bool 
   @name == route.name
     and @alignment.route == route.landmarks
     and @alignment.answer == as_marked(route, answer)
+}
+
+pub spec fn Rival.describes(self, route: Route, answer: [Recalled]) -> Bool {
+  @name == route.name and @is_too_fast == (worth_on(route, answer).danger > 0)
 }
 
 pub spec fn Branch.worth(self) -> Worth { best_from(@alignment.route, @alignment.answer, 0, 0) }
