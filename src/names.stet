@@ -32,6 +32,9 @@ pub fn NameKey.is_same(self, other: NameKey) -> Bool { @text == other.text }
 
 // Returns how many typos turn this charted name into `written`, or none if it's another name.
 pub fn NameKey.typos_in(self, written: NameKey) -> Int? {
+  claim if self == written { result == 0 }
+  claim if result is some(typos) { typos >= 0 }
+
   if @whole == written.whole { return 0 }
   if @digits != written.digits or @points_away_from(written) { return none }
   letters = @text.char_count() - @digits.char_count()

@@ -34,6 +34,13 @@ pub fn compare(charted: Landmark, recalled: Recalled) -> Match? {
 // Names are looked up in the whole chart, so that the name of a place on one branch is never taken
 // for a misspelling of a place on another.
 pub fn recognize(chart: Chart, answer: [Landmark]) -> List<Recalled> {
+  claim result.map(line => line.written) == answer
+
+  // A landmark that's written just as the chart has it is always recognized.
+  claim every at, written in answer {
+    if any route in chart.routes { route.landmarks.has(written) } { is_right(written, result[at]) }
+  }
+
   places = index_places(chart)
   answer.map(written => match written {
     :place(place) => recognize_place(places, place)
@@ -42,6 +49,14 @@ pub fn recognize(chart: Chart, answer: [Landmark]) -> List<Recalled> {
 }
 
 fn index_places(chart: Chart) -> Map<Place, NameKey> {
+  claim every route in chart.routes {
+    every landmark in route.landmarks {
+      if landmark is :place(place) { result.has(place) }
+    }
+  }
+
+  claim every place, key in result { key == NameKey(place) }
+
   var places = Map<Place, NameKey>()
   for route in chart.routes {
     for landmark in route.landmarks {
@@ -54,9 +69,17 @@ fn index_places(chart: Chart) -> Map<Place, NameKey> {
 
 // The closest names win, and among those, the ones of the kind that was written.
 fn recognize_place(places: Map<Place, NameKey>, written: Place) -> Recalled {
+  claim result.written == :place(written)
+  claim if places.get(written) == NameKey(written) { result.meanings.has(written) }
+
   written_key = NameKey(written)
   var candidates = List<(Place, (Int, Bool))>()
   for place, key in places {
+    invariant every candidate in candidates { candidate.1.0 >= 0 }
+    invariant if places.get(written) == written_key and not _rest.has(written) {
+      candidates.has((written, (0, false)))
+    }
+
     typos = key.typos_in(written_key) else continue
     candidates.push((place, (typos, place.kind != written.kind)))
   }
