@@ -31,6 +31,12 @@ pub table describe(mark: Mark) -> Str {
 
 // Returns a mark for each row.
 pub fn mark_rows(aligned: Alignment) -> List<Mark> {
+  // Every row has a mark, and is marked right exactly when it earns credit.
+  claim result.size == aligned.rows.size
+  claim every at, row in aligned.rows {
+    (result[at] is :paired(:right) | :paired(:misspelled)) == row.earns_credit()
+  }
+
   var missed = Set<Place>(), written_elsewhere = Set<Place>()
   for row in aligned.rows {
     if row.step is :extra {

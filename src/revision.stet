@@ -31,6 +31,13 @@ pub fn list(aligned: Alignment) -> List<Item> {
     }
   }
 
+  // So does an item wherever no limit is remembered, once the chart has given its first.
+  claim every row in 1..aligned.rows.size {
+    if has_no_limit(aligned, row) {
+      any item in result { item.fault is :no_limit and item.is_about(aligned, row) }
+    }
+  }
+
   // A stretch is called too fast exactly when it is.
   claim every item in result { item.is_true_to(aligned) }
 
@@ -76,6 +83,8 @@ fn speed_item(stretch: Stretch) -> Item? {
 
 // A mistaken speed change has no item of its own, since the stretch that it spoils has one.
 fn place_items(aligned: Alignment) -> List<Item> {
+  claim every item in result { item.subject is :place(_, _) and item.fault is not :too_fast }
+
   var items = List<Item>()
   for at, mark in marks.mark_rows(aligned) {
     row = aligned.rows[at]
@@ -114,11 +123,18 @@ spec fn is_too_fast(aligned: Alignment, row: Int) -> Bool {
     and speed > limit
 }
 
+spec fn has_no_limit(aligned: Alignment, row: Int) -> Bool {
+  charted_limit(aligned, row) is not none
+    and remembered_limit(aligned, row) is none
+    and aligned.rows[row].route_at > 1
+}
+
 spec fn Item.warns_of(self, aligned: Alignment, row: Int) -> Bool {
-  @fault is :too_fast
-    and @subject is :stretch(stretch)
-    and stretch.leads_to(row)
-    and stretch.is_true_to(aligned)
+  @fault is :too_fast and @is_about(aligned, row)
+}
+
+spec fn Item.is_about(self, aligned: Alignment, row: Int) -> Bool {
+  @subject is :stretch(stretch) and stretch.leads_to(row) and stretch.is_true_to(aligned)
 }
 
 spec fn Item.is_true_to(self, aligned: Alignment) -> Bool {

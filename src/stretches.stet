@@ -28,10 +28,12 @@ pub spec fn Stretch.is_true_to(self, aligned: Alignment) -> Bool {
   }
 }
 
-// Wherever both have a limit, up to the row before `end`, there's a stretch.
+// Wherever both have a limit, or the trainee should have by now, there's a stretch. This is about
+// the rows before `end`.
 spec fn cover(stretches: [Stretch], aligned: Alignment, end: Int) -> Bool {
   every row in 1..end {
-    if charted_limit(aligned, row) is not none and remembered_limit(aligned, row) is not none {
+    if charted_limit(aligned, row) is not none
+        and (remembered_limit(aligned, row) is not none or aligned.rows[row].route_at > 1) {
       any stretch in stretches { stretch.leads_to(row) }
     }
   }
@@ -42,11 +44,15 @@ pub fn split(aligned: Alignment) -> List<Stretch> {
   claim cover(result, aligned, aligned.rows.size)
   claim every stretch in result { stretch.is_true_to(aligned) }
 
+  // No two overlap, so a row never has two pairs of limits.
+  claim every at in 1..result.size { result[at - 1].to <= result[at].from }
+
   written = aligned.answer.map(line => line.written)
   var stretches = List<Stretch>()
   for to in 1..aligned.rows.size {
     invariant cover(stretches, aligned, to)
-    invariant every stretch in stretches { stretch.is_true_to(aligned) }
+    invariant every stretch in stretches { stretch.is_true_to(aligned) and stretch.to < to }
+    invariant every at in 1..stretches.size { stretches[at - 1].to <= stretches[at].from }
 
     row = aligned.rows[to]
     limit = track_limit(aligned.route, row.route_at) else continue
