@@ -29,6 +29,7 @@ pub fn Landmark.label(self) -> Text {
 // A speed change sets the limit, and any other landmark leaves it as it was.
 pub spec fn limit_in_force(landmarks: [Landmark], passed: Int) -> Speed? {
   decreases passed
+  claim if result is some(limit) { landmarks.has(:speed(limit)) }
 
   latest = try landmarks.get(passed - 1)
   if latest is :speed(limit) { limit } else { limit_in_force(landmarks, passed - 1) }

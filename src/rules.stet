@@ -1,12 +1,16 @@
 // States the rules for the calls that main and the report make, from a chart and the lines of an
 // answer to the score and the revision list. Nothing here runs.
+import ./alignment { Alignment }
 import ./branch { identify }
 import ./chart { Chart }
-import ./landmarks { Landmark }
+import ./landmarks { Landmark, Speed }
 import ./marks { score }
 import ./omissions { only_omits }
 import ./recall { Recalled, recognize }
-import ./revision
+import ./revision { Item }
+import ./stretches { charted_limit, remembered_limit }
+import ./worth { answer_limit, route_limit }
+import ./readings
 
 // `written[j..]` is `route[i..]`, letter for letter, with any number of its landmarks left out.
 spec fn is_copied_from(route: [Landmark], written: [Landmark], i: Int, j: Int) -> Bool {
@@ -48,6 +52,88 @@ proof fn copy_only_omits(
   if i < route.size {
     copy_only_omits(route, written, answer, i + 1, j)
     copy_only_omits(route, written, answer, i + 1, j + 1)
+  }
+}
+
+// Wherever a row finds the trainee's limit above the chart's, the revision list gives both. They're
+// looked up here in the chart itself and in the answer.
+pub proof fn too_fast_is_reported(chart: Chart, answer: [Recalled], requested: Size?) {
+  claim if identify(chart, answer, requested) returns described
+      and revision.list(described.alignment) returns items {
+    any route in chart.routes {
+      route.name == described.name and every row in described.alignment.rows {
+        if route_limit(route.landmarks, row.route_at) is some(limit)
+            and answer_limit(branch.as_marked(route, answer), row.answer_at) is some(speed)
+            and speed > limit {
+          any item in items { says_too_fast(item, limit, speed) }
+        }
+      }
+    }
+  }
+
+  if identify(chart, answer, requested) returns described {
+    aligned = described.alignment
+    prove every at, row in aligned.rows {
+      charted_limit(aligned, at) == route_limit(aligned.route, row.route_at)
+        and remembered_limit(aligned, at) == answer_limit(aligned.answer, row.answer_at)
+    }
+  }
+}
+
+spec fn says_too_fast(item: Item, limit: Int, speed: Int) -> Bool {
+  item.fault is :too_fast
+    and item.subject is :stretch(stretch)
+    and stretch.limit == limit
+    and stretch.believed == speed
+}
+
+// The next two are about harm, and hold however the answer is aligned.
+
+// Nobody is warned of a limit that the route doesn't have, or for a speed that they didn't write.
+pub proof fn no_warning_is_made_up(aligned: Alignment) {
+  claim if revision.list(aligned) returns items {
+    every item in items {
+      if item.fault is :too_fast {
+        item.subject is :stretch(stretch)
+          and stretch.believed is some(speed)
+          and speed > stretch.limit
+          and aligned.route.has(:speed(stretch.limit))
+          and aligned.answer.map(line => line.written).has(:speed(speed))
+      }
+    }
+  }
+
+  if revision.list(aligned) returns items {
+    prove every item in items {
+      if item.subject is :stretch(stretch) {
+        charted_limit(aligned, stretch.to) == stretch.limit
+          and remembered_limit(aligned, stretch.to) == stretch.believed
+      }
+    }
+  }
+}
+
+// Nobody goes unwarned who never wrote a speed that's low enough for some part of the route.
+pub proof fn a_low_limit_is_never_missed(aligned: Alignment, at: Size, limit: Speed) {
+  require at + 1 < aligned.route.size, 0 < at, aligned.route[at] == :speed(limit)
+  require every line in aligned.answer {
+    if line.written is :speed(speed) { speed > limit }
+  }
+
+  claim if revision.list(aligned) returns items {
+    any item in items { item.fault is :too_fast | :no_limit }
+  }
+
+  readings.every_landmark_is_reached(
+    aligned.rows,
+    aligned.route,
+    aligned.answer,
+    aligned.rows.size,
+    at + 1,
+  )
+  if aligned.rows.find_where(row => row.route_at == at + 1) is some(row) {
+    prove charted_limit(aligned, row) == limit and row > 0
+    prove if remembered_limit(aligned, row) is some(speed) { speed > limit }
   }
 }
 
