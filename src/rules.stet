@@ -9,7 +9,7 @@ import ./omissions { only_omits }
 import ./recall { Recalled, recognize }
 import ./revision { Item }
 import ./stretches { charted_limit, remembered_limit }
-import ./worth { answer_limit, route_limit }
+import ./worth { answer_limit, places_in, route_limit }
 import ./readings
 
 // `written[j..]` is `route[i..]`, letter for letter, with any number of its landmarks left out.
@@ -53,6 +53,17 @@ proof fn copy_only_omits(
     copy_only_omits(route, written, answer, i + 1, j)
     copy_only_omits(route, written, answer, i + 1, j + 1)
   }
+}
+
+// If the places that an answer names are all on the route and in order, forgetting any one line
+// costs at most one point, whatever limits the answer gives.
+pub proof fn forgetting_costs_one_point(before: Alignment, after: Alignment, forgotten: Size) {
+  require forgotten < before.answer.size, before.fit.places == places_in(before.answer)
+  require after.route == before.route, after.answer == before.answer.without(forgotten)
+  claim score(after) >= score(before) - 1
+
+  worth.best_without_a_line(before.route, before.answer, forgotten, 0, 0)
+  worth.full_only_if_omits(after.route, after.answer, 0, 0)
 }
 
 // Wherever a row finds the trainee's limit above the chart's, the revision list gives both. They're

@@ -147,3 +147,23 @@ pub proof fn full_only_if_omits(route: [Landmark], answer: [Recalled], i: Int, j
 }
 
 pub spec fn places_in(answer: [Recalled]) -> Int { answer.count(line => line.written is :place(_)) }
+
+// Without the line `answer[gone]`, the best alignment loses no more than that line could add.
+pub proof fn best_without_a_line(route: [Landmark], answer: [Recalled], gone: Int, i: Int, j: Int) {
+  require 0 <= gone < answer.size, 0 <= i <= route.size, 0 <= j <= answer.size
+  decreases (route.size - i, answer.size - j)
+
+  spec before = best_from(route, answer, i, j)
+  spec after = best_from(route, answer.without(gone), i, if j > gone { j - 1 } else { j })
+  spec places = after.places + Int(j <= gone and answer[gone].written is :place(_))
+  spec credit = after.credit + Int(j <= gone)
+  claim places > before.places or (places == before.places and credit >= before.credit)
+
+  if i < route.size {
+    best_without_a_line(route, answer, gone, i + 1, j)
+    if j < answer.size {
+      best_without_a_line(route, answer, gone, i, j + 1)
+      best_without_a_line(route, answer, gone, i + 1, j + 1)
+    }
+  }
+}
