@@ -29,6 +29,13 @@ test "a branch leaves the nearest route above it that lists the junction" {
   )[2] == "Yard: station B; speed 30; junction J; signal Y1"
 }
 
+test "a branch that only inherits a junction doesn't count as listing it" {
+  out = "line Out; station A; speed 40; junction J; junction K; station B"
+  back = "line Back; station B; speed 30; junction J; station A"
+  expect routes("{out}; {back}; branch Dock from K; station C; branch Yard from J; signal Y1")[3]
+    == "Yard: station B; speed 30; junction J; signal Y1"
+}
+
 test "places of different kinds, or on different routes, may share a name" {
   expect problem("{main_line}; junction B; branch Loop from J; signal L1; station B") == "accepted"
 }

@@ -24,6 +24,8 @@ test "a comment or a name ends at any kind of line break" {
 test "a keyword may be abbreviated or have a typo" {
   expect labels("stn A\nsig B\njct C\nstaton D\nsingal E\nsped 5")
     == "station A, signal B, junction C, station D, signal E, speed 5"
+  expect labels(each("jn A", "jcn A", "junc A")) == "junction A"
+  expect parse_answer(each("stton A", "sgnl A", "spd 5")) fails BadLine { number: 1, .. }
 }
 
 test "a line that can't be read is refused by its number" {

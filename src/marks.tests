@@ -1,5 +1,5 @@
 import ./alignment { align }
-import ./samples { answer_to, dock_end, forked_chart, trunk }
+import ./samples { answer_to, chart_of, dock_end, forked_chart, trunk }
 
 // Returns the score on the branch to the dock, and every mark but "right".
 fn summary(answer: Str) -> Text {
@@ -28,4 +28,12 @@ test "an extra line says why it's extra, and earns nothing" {
 
 test "writing the route out twice earns no more than writing it once" {
   expect summary("{trunk}; {dock_end}; {trunk}; {dock_end}").starts_with("7: ")
+}
+
+test "a name that could also be on another branch is taken for the place on this one" {
+  way = "station Marton; speed 40; junction J; station B"
+  sample = chart_of("line M; {way}; branch N from J; station Morton")
+  (answer, mark) = each((way, Mark.repeated), ("speed 40; junction J; station B", :out_of_order))
+  aligned = align(sample.routes[0].landmarks, answer_to(sample, "{answer}; station Merton"))
+  expect mark_rows(aligned).last() == mark
 }

@@ -30,6 +30,8 @@ test "longer names allow more typos" {
   expect typos_between("Fenwick", "Fennik") is none
   expect typos_between("Saltmere", "Soltmeer") == 2
     and typos_between("Saltmere", "Soldmeer") is none
+  expect typos_between("Scarborough", "Scarborou") == 2
+    and typos_between("Scarborough", "Scarboro") is none
   expect typos_between("Kingsborough", "Kingsboro") == 3
     and typos_between("Kingsborough", "Kingsbro") is none
 }

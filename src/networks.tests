@@ -17,8 +17,10 @@ pub fn limit_after(lines: [Text]) -> Int? { lines.filter_map(line => speed_in(li
 pub fn misspelled(line: Str) -> Text { line.replace("Halt", "Hlat") }
 pub fn respelled(line: Str) -> Text { line.replace("Hlat", "Halt") }
 
-// There are only four limits, so that they often repeat and tie.
-fn any_speed(edit rng: Rng) -> Text { "speed {1 + rng.below(4)}0" }
+// There are only four limits, so that they often repeat and tie, and two differ by just one.
+const limits: List<Int> = [10, 11, 20, 30]
+
+fn any_speed(edit rng: Rng) -> Text { "speed {limits[rng.below(limits.size)]}" }
 
 fn new_places(edit rng: Rng, route_number: Int, count: Int) -> List<Text> {
   List.filled_by(count, at => "{kinds[rng.below(kinds.size)]} Halt {route_number}{at}")
