@@ -63,19 +63,6 @@ pub fn identify(chart: Chart, answer: [Recalled], requested: Size? = none) -> Br
 
   var rivals = List<Rival>()
   for at, other in alignments {
-    invariant every earlier in 0..at {
-      if earlier != chosen and likeness(alignments[earlier]) >= likeness(alignments[chosen]) {
-        any rival in rivals { rival.describes(chart.routes[earlier], answer) }
-      }
-    }
-
-    invariant every rival in rivals {
-      any earlier in 0..at {
-        rival.describes(chart.routes[earlier], answer)
-          and likeness(alignments[earlier]) >= likeness(alignments[chosen])
-      }
-    }
-
     if at != chosen and likeness(other) >= likeness(alignments[chosen]) {
       rivals.push(Rival { name: chart.routes[at].name, is_too_fast: other.fit.danger > 0 })
     }
@@ -165,8 +152,6 @@ proof fn full_if_omits(route: Route, answer: [Recalled]) {
   full_only_if_omits(route.landmarks, as_marked(route, answer), 0, 0)
   if has_limit_before_origin(route.landmarks, answer) {
     origin_is_out_of_order(route.landmarks, answer, 0)
-    prove answer == [answer[0], answer[1]] + answer[2..]
-    prove places_in(as_marked(route, answer)) == places_in(answer)
   }
 }
 

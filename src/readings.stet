@@ -43,18 +43,3 @@ pub spec fn can_pair(charted: Landmark, line: Recalled) -> Bool {
     :place(place) => line.written is :place(_) and line.meanings.has(place)
   }
 }
-
-// The first `count` rows skip no landmark on the way.
-pub proof fn every_landmark_is_reached(
-  rows: [Row],
-  route: [Landmark],
-  answer: [Recalled],
-  count: Int,
-  i: Int,
-) {
-  require are_aligned(rows, route, answer), 0 <= count <= rows.size
-  require 0 <= i < taken_before(rows, count).0
-  claim any row in rows { row.route_at == i }
-
-  if rows[count - 1].route_at > i { every_landmark_is_reached(rows, route, answer, count - 1, i) }
-}

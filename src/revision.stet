@@ -3,7 +3,7 @@ import ./alignment { Alignment }
 import ./landmarks { Kind, Landmark }
 import ./marks { Mark }
 import ./stretches { Stretch, charted_limit, remembered_limit }
-import ./worth { excess_at }
+import ./worth
 
 // These are in order, from the most serious.
 pub table Fault | heading: Str {
@@ -162,9 +162,4 @@ proof fn danger_is_listed(aligned: Alignment, items: [Item]) {
   claim (aligned.fit.danger > 0) == any item in items { item.fault is :too_fast }
 
   worth.danger_is_on_a_row(aligned.rows, aligned.route, aligned.answer)
-  if aligned.rows.find_where(
-    row => excess_at(aligned.route, aligned.answer, row.route_at, row.answer_at) > 0
-  ) is some(at) {
-    prove at > 0 and is_too_fast(aligned, at)
-  }
 }

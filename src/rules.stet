@@ -10,7 +10,6 @@ import ./recall { Recalled, recognize }
 import ./revision { Item }
 import ./stretches { charted_limit, remembered_limit }
 import ./worth { answer_limit, places_in, route_limit }
-import ./readings
 
 // `written[j..]` is `route[i..]`, letter for letter, with any number of its landmarks left out.
 spec fn is_copied_from(route: [Landmark], written: [Landmark], i: Int, j: Int) -> Bool {
@@ -135,13 +134,6 @@ pub proof fn a_low_limit_is_never_missed(aligned: Alignment, at: Size, limit: Sp
     any item in items { item.fault is :too_fast | :no_limit }
   }
 
-  readings.every_landmark_is_reached(
-    aligned.rows,
-    aligned.route,
-    aligned.answer,
-    aligned.rows.size,
-    at + 1,
-  )
   if aligned.rows.find_where(row => row.route_at == at + 1) is some(row) {
     prove charted_limit(aligned, row) == limit and row > 0
     prove if remembered_limit(aligned, row) is some(speed) { speed > limit }

@@ -16,8 +16,6 @@ pub fn count_typos(expected: Str, written: Str, allowed: Int) -> Int? {
 
     var current: List<Int> = [i]
     for j in 1..=b.size {
-      invariant every count in current { count >= 0 }
-
       replaced = previous[j - 1] + if a[i - 1] == b[j - 1] { 0 } else { 1 }
       fewest = min(replaced, min(previous[j], current[j - 1]) + 1)
       is_swap = i > 1 and j > 1 and a[i - 1] == b[j - 2] and a[i - 2] == b[j - 1]

@@ -118,7 +118,6 @@ pub proof fn none_beats_best(rows: [Row], route: [Landmark], answer: [Recalled],
   if count > 0 {
     none_beats_best(rows, route, answer, count - 1)
     row = rows[count - 1]
-    prove rows[..count] == rows[..count - 1] + [row]
     prove best_from(route, answer, row.route_at, row.answer_at)
       .is_at_least(best_by(row.step, route, answer, row.route_at, row.answer_at))
   }
@@ -139,7 +138,6 @@ pub proof fn full_only_if_omits(route: [Landmark], answer: [Recalled], i: Int, j
   if i < route.size {
     full_only_if_omits(route, answer, i + 1, j)
     if j < answer.size {
-      prove answer[j..] == [answer[j]] + answer[j + 1..]
       full_only_if_omits(route, answer, i, j + 1)
       full_only_if_omits(route, answer, i + 1, j + 1)
     }
