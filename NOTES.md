@@ -8,9 +8,12 @@ SPEC.md is silent on these. Each has the answer that the program gives today.
   that was written is taken to hold to the end. So a lower limit further on is reported as too fast.
 - **What if an answer fits several branches equally?** It's marked against the shortest, and the
   report names the others, and says on which of them the answer would be too fast.
-- **Which lines are the "correct" ones when an answer also has places out of order?** The most places
-  that are in order are taken as correct. Forgetting one of them can tip that choice, so that other
-  lines are called out of order: on a route A, B, C, the answer "C, B" could be blamed on either.
+- **Which lines are the "correct" ones when an answer also has places out of order?** The most
+  places that are in order are taken as correct. Forgetting one of them can tip that choice, so that
+  other lines are called out of order: on a route A, B, C, the answer "C, B" could be blamed on
+  either. The limits between them follow that choice. On "A, 10, 20, 30, B", the answer "B, A, 10,
+  20, 30" scores 4, but without A it scores 1, since its limits then lie beyond B. What's left may
+  also fit another route better. Does the spec's "never" (rule 1) reach that far?
 - **Can a branch rejoin a line?** Only by listing the shared landmarks again.
 
 ## Rules that must always hold
@@ -39,4 +42,5 @@ SPEC.md is silent on these. Each has the answer that the program gives today.
 - Any of Unicode's line breaks ends a line, including a lone CR, a vertical tab and a form feed.
 - An answer is refused if any line can't be read, or has "speed" and then a number inside a name, as
   in `signal S1, speed limit: 90`. An empty answer is marked, and scores 0.
-- A chart is refused if a route lists a place twice or restates its limit, or two routes share a name.
+- A chart is refused if a route lists a place twice or restates its limit, or two routes share a
+  name.

@@ -84,17 +84,45 @@ its point, and extra lines cost nothing. The revision list is in this order:
 
 ## What's proved, and what's tested
 
-These are proved for every route and answer, once the names are recognized and the route is chosen:
+These are proved for every chart and answer, once the files have been read and up to the point of
+printing. `stet prove --list-claims` lists the claims, and src/rules.stet has the main ones.
 
-- If an answer is right apart from what it leaves out, all of its lines earn credit, however many
-  landmarks are forgotten.
-- Each landmark earns credit at most once, and only from a line that's right. Each landmark and each
-  line is in exactly one row of the alignment.
-- Every aligned stretch where the remembered limit is too high is on the revision list, with both
-  limits, and nothing else on the list is called too fast.
-- Those stretches come first on the list, with the largest excess first.
+- **Forgetting.** If an answer copies a route of the chart and leaves out any number of landmarks,
+  every line of it earns credit, whichever branch the program chooses. That also holds with
+  `--branch` for that route, with the first limit before the origin, and with misspelled names once
+  they're recognized.
+- **Forgetting, among wrong limits.** If the places that an answer names are all on the route and in
+  order, forgetting one more line costs at most one point. That's proved for one route, and after
+  the first limit has been moved.
+- **Credit.** Each landmark earns credit at most once. A landmark and the line beside it earn
+  credit, and are marked right, exactly when the line is right.
+- **The alignment** has each landmark of the route that's named, and each line of the answer, in
+  exactly one row. Both keep their order, except that a limit just before the origin moves just
+  after it. No other alignment is better, by the order in NOTES.md.
+- **The branch** is the one that was asked for. Otherwise it has the most places aligned, and then
+  the most credit, and a tie goes to the shortest and then to the most dangerous.
+- **Speed.** Every aligned stretch where the remembered limit is too high is on the revision list,
+  with both limits, and nothing else on the list is called too fast. Those stretches come first,
+  with the largest excess first. A stretch with no limit remembered is listed too, unless it's
+  between the origin and the chart's first limit.
+- **However the answer is aligned,** a warning that it's too fast gives a limit that the route has
+  and a speed that the trainee wrote. If every speed that they wrote is above one of the route's
+  limits, the list has a stretch that's too fast or has no limit.
+- **Other branches.** Every other branch that fits as well is named, and is called too fast exactly
+  when its own revision list would have a stretch that's too fast. That relies on routes having
+  different names, which is checked as the chart is read.
 
-The rest is only tested: reading the files, recognizing misspelled names, choosing the branch, the
-rest of the list and its order, the printed text, and that the program doesn't crash. So is finding
-the best alignment, which decides where the stretches begin and end. That's compared with a search
-of all alignments on small inputs. NOTES.md has the finer rules and the open questions.
+The proofs say nothing about a run that crashes. These are only tested:
+
+- Reading the files, including how a branch becomes a whole route, and that no line is skipped.
+- Which misspellings are recognized, and that a wrong name isn't taken for a charted one.
+- Forgetting a line of an answer that has a place out of order. That usually costs one point at
+  most, but not always, as the open questions in NOTES.md explain.
+- Which mark a mistake gets, whether a name is called misspelled, and the rest of the revision list
+  and its order.
+- The command line, the printed text, and that the program doesn't crash.
+
+The tests generate charts with several branches and answers with every kind of slip, and read the
+printed report back. They check that it has every line that was written, and that its marks, limits,
+score, warnings and revision list agree with each other and with the chart. NOTES.md has the finer
+rules and the open questions.
