@@ -28,6 +28,10 @@ test "a keyword may be abbreviated or have a typo" {
   expect parse_answer(each("stton A", "sgnl A", "spd 5")) fails BadLine { number: 1, .. }
 }
 
+test "a digit that slips into the keyword isn't dropped as a typo" {
+  expect parse_answer(each("speed1 20", "signal1 2")) fails BadLine { number: 1, .. }
+}
+
 test "a line that can't be read is refused by its number" {
   line = each(
     "speed",

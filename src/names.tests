@@ -43,3 +43,7 @@ test "another number or compass point is another place" {
   expect typos_between("Fenwick East", "Fenwick West") is none
   expect typos_between("Ashby North", "Ashby Nroth") == 1
 }
+
+test "a number that's joined to the kind at the end of a name still counts" {
+  expect typos_between("Ashby Signal1", each("Ashby Signal2", "Ashby"), :signal) is none
+}
