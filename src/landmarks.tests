@@ -67,3 +67,31 @@ test "a limit can't hide in a name" {
 test "any speed reads back" (limit: Speed) {
   expect parse_answer("speed {limit}") == [Landmark.speed(limit)]
 }
+
+fn digits_in(text: Str) -> List<Char> { text.char_list().filter(char => unicode.is_digit(char)) }
+
+// Returns the line with each single typo that these keys can make, wherever it falls.
+fn mistypings(line: Str, keys: Str) -> List<Text> {
+  var lines = List<Text>()
+  for at in 0..line.size {
+    (before, after) = (line[..at], line[at + 1..])
+    lines.push(before + after)
+    if not after.is_empty() {
+      lines.push("{before}{after[..1]}{line[at..at + 1]}{after[1..]}")
+    }
+
+    for key in keys.chars {
+      lines.extend(["{before}{key}{after}", "{before}{key}{line[at..]}"])
+    }
+  }
+
+  lines
+}
+
+test "however a line is mistyped, it's refused or read with every digit that it has" {
+  line = each("speed 125", "signal 12", "sig 12", "station 4 Oaks", "junction 31", "jn 31")
+  for typed in mistypings(line, "7\u{ff17}x -") {
+    answer = parse_answer(typed) catch _ { continue }
+    expect answer.flat_map(landmark => digits_in(landmark.label())) == digits_in(typed)
+  }
+}
