@@ -29,7 +29,8 @@ SPEC.md is silent on these. Each has the answer that the program gives today.
   its own kind or not, so `junction Moor` is `junction Moor Junction`.
 - A name of 4 to 7 letters may have one typo, one of 8 to 11 two, and a longer one three. Another
   number or compass point is never a typo. A name means the closest ones on the whole chart.
-- A landmark's keyword may have one typo, or be `stn`, `sig`, `jn`, `jct`, `jcn` or `junc`.
+- A landmark's keyword may have one typo, or be `stn`, `sig`, `jn`, `jct`, `jcn` or `junc`. A digit
+  is never that typo, so `speed1 20` is refused.
 - A place of the wrong kind, or a speed change with the wrong limit, is aligned but earns nothing.
 - The best alignment has the most places, then the most credit, then the most speed changes paired.
   If that's a tie, the one with the most excess speed, added up over its rows, is taken.

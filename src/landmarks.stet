@@ -57,7 +57,10 @@ pub fn Kind.from_word(word: Str) -> Kind? {
   }
 }
 
-fn is_keyword(word: Str, keyword: Str) -> Bool { count_typos(word, keyword, 1) is not none }
+// A digit is never a typo, since it may belong to the number, as in "speed1 20".
+fn is_keyword(word: Str, keyword: Str) -> Bool {
+  not word.chars.any(unicode.is_digit) and count_typos(word, keyword, 1) is not none
+}
 
 pub fn split_lines(text: Str) -> List<Line> {
   var lines = List<Line>()
