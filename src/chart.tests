@@ -65,3 +65,8 @@ test "mistakes in headings" {
   expect problem("{main_line}; branch MAIN from J")
     == "6: there's already a line or branch called \"MAIN\""
 }
+
+test "a line speed isn't taken for the heading of another line" {
+  expect problem("{main_line}; line speed 20; signal S2; speed 60; station C")
+    == "6: \"line\" starts a route, so write a limit as in \"speed 40\""
+}

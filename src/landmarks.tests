@@ -64,6 +64,14 @@ test "a limit can't hide in a name" {
   expect labels("signal High Speed HS1") == "signal High Speed HS1"
 }
 
+test "a limit can't hide in a name behind a unit, a typo or wide digits" {
+  line = each("station Fenwick 90 mph", "signal S1 sped 90", "signal S1 speed \u{ff19}\u{ff10}")
+  expect parse_answer(line) fails BadLine {
+    number: 1,
+    problem: "a speed change needs a line of its own",
+  }
+}
+
 test "any speed reads back" (limit: Speed) {
   expect parse_answer("speed {limit}") == [Landmark.speed(limit)]
 }
