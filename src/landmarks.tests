@@ -1,3 +1,5 @@
+import ./chart
+
 fn labels(text: Str) -> Text {
   parse_answer(text).map(landmark => landmark.label()).join(", ")
 }
@@ -102,4 +104,27 @@ test "however a line is mistyped, it's refused or read with every digit that it 
     answer = parse_answer(typed) catch _ { continue }
     expect answer.flat_map(landmark => digits_in(landmark.label())) == digits_in(typed)
   }
+}
+
+// Returns the lines that are read as this limit, and the limit with each way to write a unit.
+fn ways_to_write(limit: Speed) -> List<Text> {
+  units = ["mph", "MPH", "m.p.h.", "km/h", "kmh", "kph", "kmph"]
+  mistypings("speed {limit}", "ex").filter(line => {
+    (parse_answer(line) catch _ { return false }) == [Landmark.speed(limit)]
+  }) + units.flat_map(unit => ["{limit} {unit}", "{limit}{unit}"])
+}
+
+test "a limit that shares its line with a place is refused, in an answer or a chart" {
+  place = each("signal S1", "station Ash Vale", "jn 4")
+  gap = each(" ", ", ", " (", "/", " - ")
+  for limit in ways_to_write(each(5, 125)) {
+    line = "{place}{gap}{limit}"
+    expect parse_answer(line) fails BadLine { number: 1, .. }
+    expect chart.parse("line M\nstation A\nspeed 40\n{line}") fails BadLine { number: 4, .. }
+  }
+}
+
+test "a name that only looks like a limit is read as a name" {
+  name = each("Speen 2", "North Speen", "Yard Limit 1", "MPH 12", "Mile 90", "12 Km Post")
+  expect labels("signal {name}") == "signal {name}"
 }
