@@ -41,7 +41,9 @@ SPEC.md is silent on these. Each has the answer that the program gives today.
   It isn't moved if that name could also mean a later place on the route.
 - Limits aren't compared before the origin or beyond the terminus.
 - Any of Unicode's line breaks ends a line, including a lone CR, a vertical tab and a form feed.
-- An answer is refused if any line can't be read, or has "speed" and then a number inside a name, as
-  in `signal S1, speed limit: 90`. An empty answer is marked, and scores 0.
+- An answer is refused if any line can't be read. An empty answer is marked, and scores 0.
+- An answer or a chart is refused if a place's name holds a limit: "speed" and a later number, a
+  misspelled "speed" between a name and a number, or a number with mph or km/h. So is a chart with
+  `line speed 20`, though a route may be called High Speed 1.
 - A chart is refused if a route lists a place twice or restates its limit, or two routes share a
   name.

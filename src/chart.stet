@@ -1,6 +1,8 @@
 // Reads a training chart, and spells out each of its lines and branches as a whole route.
 import unicode
-import ./landmarks { BadLine, Kind, Landmark, Line, Place, limit_before, split_lines }
+import ./landmarks {
+  BadLine, Kind, Landmark, Line, Place, limit_before, mentions_a_limit, split_lines,
+}
 import ./names { NameKey }
 
 // A branch's route includes the line that it leaves, from the start as far as the junction.
@@ -47,6 +49,10 @@ fn start_route(heading: Line, earlier: [Draft]) -> Draft {
   }
 
   if draft.name.is_empty() { fail heading.error("this line needs a name") }
+  if draft.name.lower_ascii().starts_with("speed") and mentions_a_limit(draft.name) {
+    fail heading.error("\"line\" starts a route, so write a limit as in \"speed 40\"")
+  }
+
   if earlier.any(other => is_same_name(other.name, draft.name)) {
     fail heading.error("there's already a line or branch called \"{draft.name}\"")
   }

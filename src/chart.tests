@@ -69,4 +69,6 @@ test "mistakes in headings" {
 test "a line speed isn't taken for the heading of another line" {
   expect problem("{main_line}; line speed 20; signal S2; speed 60; station C")
     == "6: \"line\" starts a route, so write a limit as in \"speed 40\""
+  name = each("High Speed 1", "Speedwell 2")
+  expect problem(main_line.replace("Main", name)) == "accepted"
 }

@@ -100,14 +100,37 @@ pub fn Line.landmark(self) -> Landmark {
   :place(Place { kind, name: @rest })
 }
 
-// If "signal S1, speed 90" were read as a name, its limit would never be compared.
-fn mentions_a_limit(name: Str) -> Bool {
-  words = unicode.split_where(name.lower_ascii(), char => not is_letter_or_digit(char))
+// If "signal S1, speed 90" or "signal S1, 90 mph" were read as a name, its limit would never be
+// compared.
+pub fn mentions_a_limit(name: Str) -> Bool {
+  words = unicode
+    .split_where(name.lower_ascii(), char => not is_letter_or_digit(char))
+    .filter(word => not word.is_empty())
+  has_speed_then_number(words) or has_number_then_unit(words)
+}
+
+// A misspelled "speed" could be a name, such as Speen, so it counts only between a name and a
+// number.
+fn has_speed_then_number(words: [Str]) -> Bool {
+  for at in 2..words.size {
+    if is_keyword(words[at - 1], "speed") and starts_with_digit(words[at]) { return true }
+  }
+
   words.join("").split_text("speed")[1..].any(starts_with_digit)
     or (words.find("speed") is some(at) and words[at..].any(starts_with_digit))
 }
 
-fn starts_with_digit(text: Str) -> Bool { text.get(0) is some(byte) and byte.is_digit() }
+// These have a space in place of any punctuation.
+const speed_units: List<Text> = ["mph", "m p h", "kph", "k p h", "kmph", "kmh", "km h"]
+
+fn has_number_then_unit(words: [Str]) -> Bool {
+  after_digits = unicode.split_where(words.join(" ") + " ", unicode.is_digit)
+  after_digits[1..].any(text => speed_units.any(unit => text.trim_start().starts_with("{unit} ")))
+}
+
+fn starts_with_digit(text: Str) -> Bool {
+  text.chars.first() is some(char) and unicode.is_digit(char)
+}
 
 fn parse_speed(text: Str) -> Speed? { Speed.of(try text.parse_digits(10)) }
 
