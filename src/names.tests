@@ -47,3 +47,9 @@ test "another number or compass point is another place" {
 test "a number that's joined to the kind at the end of a name still counts" {
   expect typos_between("Ashby Signal1", each("Ashby Signal2", "Ashby"), :signal) is none
 }
+
+test "another compass point is another place, even if it's joined to the name or misspelled" {
+  expect typos_between("Northfield", "Southfield") is none
+  expect typos_between("Ashby North", each("AshbySouth", "Ashby Soth")) is none
+  expect typos_between("West Lowestoft", "East Lowestoft") is none
+}
