@@ -53,3 +53,18 @@ test "another compass point is another place, even if it's joined to the name or
   expect typos_between("Ashby North", each("AshbySouth", "Ashby Soth")) is none
   expect typos_between("West Lowestoft", "East Lowestoft") is none
 }
+
+test "wherever a compass point stands, its opposite is another place, and one typo in it isn't" {
+  (point, opposite, typo) = each(
+    ("North", "South", "Nroth"),
+    ("South", "North", "Soth"),
+    ("East", "West", "Weast"),
+    ("West", "East", "Weast"),
+  )
+  name =
+    each("* Marlbrook", "Marlbrook *", "Great * Road", "North * Yard", "Lowestoft *", "Eastleigh *")
+  (charted, written) =
+    (name.replace(" ", each(" ", "-", "")), name.replace(" ", each(" ", "-", "")))
+  expect typos_between(charted.replace("*", point), written.replace("*", opposite)) is none
+  expect typos_between(charted.replace("*", point), written.replace("*", typo)) == 1
+}
