@@ -28,7 +28,8 @@ SPEC.md is silent on these. Each has the answer that the program gives today.
 - Case, accents, spaces and punctuation don't count in a name, `&` is "and", and a name may end with
   its own kind or not, so `junction Moor` is `junction Moor Junction`.
 - A name of 4 to 7 letters may have one typo, one of 8 to 11 two, and a longer one three. Another
-  number or compass point is never a typo. A name means the closest ones on the whole chart.
+  number or compass point is never a typo, even inside a word, as in Northfield and Southfield. A
+  name means the closest ones on the whole chart.
 - A landmark's keyword may have one typo, or be `stn`, `sig`, `jn`, `jct`, `jcn` or `junc`. A digit
   is never that typo, so `speed1 20` is refused.
 - A place of the wrong kind, or a speed change with the wrong limit, is aligned but earns nothing.

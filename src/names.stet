@@ -6,9 +6,9 @@ import ./typos { count_typos }
 
 const compass_points: List<Text> = ["north", "south", "east", "west"]
 
-// A name without its case, accents, spaces and punctuation. Its digits and compass points are also
-// kept apart, since a small change in those names another place.
-pub type NameKey { whole: Text, text: Text, digits: Text, compass_points: List<Text> }
+// A name without its case, accents, spaces and punctuation. Its digits are also kept apart, since
+// any change in those names another place.
+pub type NameKey { whole: Text, text: Text, digits: Text }
 
 // A last word that only repeats the kind is dropped from `text`, so "Moor Jn" is junction "Moor".
 pub fn NameKey.new(place: Place) -> NameKey {
@@ -20,7 +20,6 @@ pub fn NameKey.new(place: Place) -> NameKey {
   text = words.join("")
   NameKey {
     digits: unicode.split_where(text, char => not unicode.is_digit(char)).join(""),
-    compass_points: compass_points.filter(point => words.any(word => word == point)),
     whole,
     text,
   }
@@ -36,14 +35,33 @@ pub fn NameKey.typos_in(self, written: NameKey) -> Int? {
   claim if result is some(typos) { typos >= 0 }
 
   if @whole == written.whole { return 0 }
-  if @digits != written.digits or @points_away_from(written) { return none }
-  letters = @text.char_count() - @digits.char_count()
-  count_typos(@text, written.text, typos_allowed(letters))
+  if @digits != written.digits { return none }
+  @typos_in_text(written.text)
 }
 
-fn NameKey.points_away_from(self, other: NameKey) -> Bool {
-  @compass_points.any(point => not other.text.contains(point))
-    and other.compass_points.any(point => not @text.contains(point))
+// Text that's closer to this name with another compass point in it names another place.
+fn NameKey.typos_in_text(self, text: Str) -> Int? {
+  claim if result is some(typos) { typos >= 0 }
+
+  letters = @text.char_count() - @digits.char_count()
+  typos = try count_typos(@text, text, typos_allowed(letters))
+  is_closer = with_other_points(@text).any(other => count_typos(other, text, typos - 1) is not none)
+  if is_closer { none } else { typos }
+}
+
+// Returns each name that differs from this one in just one compass point.
+fn with_other_points(name: Str) -> List<Text> {
+  var names = List<Text>()
+  for (at, _) in unicode.char_indices(name) {
+    for point in compass_points {
+      rest = name[at..].strip_prefix(point) else continue
+      for other in compass_points {
+        if other != point { names.push("{name[..at]}{other}{rest}") }
+      }
+    }
+  }
+
+  names
 }
 
 table typos_allowed(letters: Int) -> Int {

@@ -52,6 +52,7 @@ test "another compass point is another place, even if it's joined to the name or
   expect typos_between("Northfield", "Southfield") is none
   expect typos_between("Ashby North", each("AshbySouth", "Ashby Soth")) is none
   expect typos_between("West Lowestoft", "East Lowestoft") is none
+  expect typos_between("Кремль Northgate", "Кремль Southgate") is none
 }
 
 test "wherever a compass point stands, its opposite is another place, and one typo in it isn't" {
