@@ -44,3 +44,15 @@ test "the highest possible speed is compared like any other" {
   expect items(route, "station Ashby; speed {Int.max_value()}; junction B; signal C; station D")
     == "too_fast 10, too_fast 30, too_fast 60"
 }
+
+test "a slip in the word Junction doesn't hide that the junction is passed too fast" {
+  (charted, written) = each(
+    ("junction Moor Junction", "junction Moor Junktoin"),
+    ("junction Moor Junction", "station Moor Jn"),
+    ("junction Moor", "station Moor Junction"),
+  )
+  expect items(
+    "station A; speed 30; {charted}; speed 60; station B",
+    "station A; speed 30; speed 60; {written}; station B",
+  ).starts_with("too_fast 30")
+}
