@@ -69,3 +69,17 @@ test "wherever a compass point stands, its opposite is another place, and one ty
   expect typos_between(charted.replace("*", point), written.replace("*", opposite)) is none
   expect typos_between(charted.replace("*", point), written.replace("*", typo)) == 1
 }
+
+test "a name is known however the chart and the answer end it, and whichever kind is written" {
+  (kind, endings) = each(
+    (Kind.junction, [" Junction", " Jn", " Junctoin", " Junktoin", "Junction"]),
+    (Kind.station, [" Station", " Stn.", " Staton", " Statoin", "Station"]),
+    (Kind.signal, [" Signal", " Sig", " Singal", " Signall", "Signal"]),
+  )
+  charted = NameKey(Place { kind, name: "Moor" + each("", endings[0], endings[1]) })
+  (written_kind, ending) = (each(Kind.all), each("", each(endings)))
+  for (name, is_moor) in [("Moor", true), ("Mour", true), ("Mill", false), ("Moorend", false)] {
+    typos = charted.typos_in(NameKey(Place { kind: written_kind, name: name + ending }))
+    expect (typos is not none) == is_moor
+  }
+}

@@ -28,3 +28,10 @@ test "a speed change can be aligned with any other" {
   expect readings("speed 40") == "speed 40: right"
   expect readings("speed 41") == "speed 40: wrong_limit"
 }
+
+test "a station that's named after a junction is told from the junction" {
+  sample = chart_of("line M; station Moor Junction; speed 40; junction Moor")
+  kind = each("station", "junction")
+  line = answer_to(sample, "{kind} Moor {each("Junction", "Junctoin", "Junktoin", "Jn")}")[0]
+  expect line.meanings.map(place => place.kind.name).join(", ") == kind
+}
