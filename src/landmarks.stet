@@ -49,11 +49,15 @@ pub fn limit_before(landmarks: [Landmark], at: Size) -> Speed? {
 
 // Returns the kind that a lower-case word stands for. It may be abbreviated, or have one typo.
 pub fn Kind.from_word(word: Str) -> Kind? {
+  Kind.from_abbreviation(word) else Kind.all.first_where(kind => is_keyword(word, kind.name))
+}
+
+pub fn Kind.from_abbreviation(word: Str) -> Kind? {
   match word {
     "sig" => :signal
     "jn" | "jct" | "jcn" | "junc" => :junction
     "stn" => :station
-    else => Kind.all.first_where(kind => is_keyword(word, kind.name))
+    else => none
   }
 }
 

@@ -8,20 +8,29 @@ const compass_points: List<Text> = ["north", "south", "east", "west"]
 
 // A name without its case, accents, spaces and punctuation. Its digits are also kept apart, since
 // any change in those names another place.
-pub type NameKey { whole: Text, text: Text, digits: Text }
+pub type NameKey {
+  kind: Kind,
+  whole: Text,
+  text: Text,  // without a last word that only repeats the kind, so "Moor Jn" is junction "Moor"
+  stem: Text,  // without its last word, whatever that is
+  last_word: Text,  // spelled out, if it's an abbreviation of any kind
+  digits: Text,
+}
 
-// A last word that only repeats the kind is dropped from `text`, so "Moor Jn" is junction "Moor".
 pub fn NameKey.new(place: Place) -> NameKey {
   folded = text_search.fold(unicode.nfc(place.name)).replace("&", " and ")
   var words = unicode.split_where(folded, is_separator).filter(word => not word.is_empty())
   whole = words.join("")
-  if words.size > 1 and Kind.from_word(words[words.size - 1]) == place.kind { _ = words.pop() }
-
-  text = words.join("")
+  last_word = words.pop() else ""
+  stem = words.join("")
+  repeats_kind = not stem.is_empty() and Kind.from_word(last_word) == place.kind
   NameKey {
-    digits: unicode.split_where(text, char => not unicode.is_digit(char)).join(""),
+    kind: place.kind,
+    text: if repeats_kind { stem } else { whole },
+    last_word: if Kind.from_abbreviation(last_word) is some(kind) { kind.name } else { last_word },
+    digits: unicode.split_where(whole, char => not unicode.is_digit(char)).join(""),
     whole,
-    text,
+    stem,
   }
 }
 
@@ -36,7 +45,20 @@ pub fn NameKey.typos_in(self, written: NameKey) -> Int? {
 
   if @whole == written.whole { return 0 }
   if @digits != written.digits { return none }
-  @typos_in_text(written.text)
+  written.readings(@kind).filter_map(((text, typos)) => typos + try @typos_in_text(text)).min()
+}
+
+// Returns what this written name may be, as the name of a place of the charted kind, since it may
+// end with that kind whichever kind its line gives. Each has the typos in the ending that it drops.
+fn NameKey.readings(self, charted: Kind) -> List<(Text, Int)> {
+  var readings: List<(Text, Int)> = [(@text, 0), (@stem + @last_word, 0)]
+  if @whole.strip_suffix(charted.name) is some(name) { readings.push((name, 0)) }
+  if count_typos(charted.name, @last_word, typos_allowed(charted.name.size)) is some(typos) {
+    readings.push((@stem, typos))
+  }
+
+  readings.dedup()
+  readings
 }
 
 // Text that's closer to this name with another compass point in it names another place.
