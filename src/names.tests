@@ -9,6 +9,12 @@ test "case, accents, spaces and punctuation aren't typos" {
   expect typos_between("AV12", "av-12", :signal) == 0
 }
 
+test "a character that can't be seen isn't a typo" {
+  unseen = each("\u{200b}", "\u{200d}", "\u{2060}", "\u{feff}", "\u{ad}", "\u{200e}")
+  expect typos_between("S1", each("S1{unseen}", "S{unseen}1"), :signal) == 0
+  expect typos_between("S1{unseen}", "S1", :signal) == 0
+}
+
 test "a name may repeat its own kind, but another kind is part of the name" {
   expect typos_between("Moor Junction", each("Moor", "Moor Jn."), :junction) == 0
   expect typos_between("Moor Junction", "Moor", :station) is none
