@@ -25,9 +25,10 @@ SPEC.md is silent on these. Each has the answer that the program gives today.
 6. Nothing that the trainee wrote is passed over: each line is marked, or the answer is refused.
 
 ## Other rules
-- Case, accents, spaces and punctuation don't count in a name, `&` is "and", and a name may end with
-  its own kind or not, so `junction Moor` is `junction Moor Junction`. That last word may be
-  abbreviated or have typos of its own, and `station Moor Jn` is that junction with the wrong kind.
+- Case, accents, spaces, punctuation and invisible characters don't count in a name, and `&` is "and".
+- A name may end with its own kind or not, so `junction Moor` is `junction Moor Junction`. That last
+  word may be abbreviated or have typos of its own, and `station Moor Jn` is that junction with the
+  wrong kind.
 - A name of 4 to 7 letters may have one typo, one of 8 to 11 two, and a longer one three. Another
   number or compass point is never a typo, even inside a word, as in Northfield and Southfield. A
   name means the closest ones on the whole chart.

@@ -34,7 +34,9 @@ pub fn NameKey.new(place: Place) -> NameKey {
   }
 }
 
-fn is_separator(char: Char) -> Bool { char == ' ' or unicode.is_punctuation_or_symbol(char) }
+fn is_separator(char: Char) -> Bool {
+  char == ' ' or unicode.is_punctuation_or_symbol(char) or unicode.is_default_ignorable(char)
+}
 
 pub fn NameKey.is_same(self, other: NameKey) -> Bool { @text == other.text }
 
