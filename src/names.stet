@@ -53,7 +53,7 @@ pub fn NameKey.typos_in(self, written: NameKey) -> Int? {
 // Returns what this written name may be, as the name of a place of the charted kind, since it may
 // end with that kind whichever kind its line gives. Each has the typos in the ending that it drops.
 fn NameKey.readings(self, charted: Kind) -> List<(Text, Int)> {
-  var readings: List<(Text, Int)> = [(@text, 0), (@stem + @last_word, 0)]
+  var readings: List<(Text, Int)> = [(@text, 0), (@whole, 0), (@stem + @last_word, 0)]
   if @whole.strip_suffix(charted.name) is some(name) { readings.push((name, 0)) }
   if count_typos(charted.name, @last_word, typos_allowed(charted.name.size)) is some(typos) {
     readings.push((@stem, typos))

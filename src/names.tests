@@ -26,6 +26,11 @@ test "a name that ends with its kind is still known when the kind is mistaken" {
   expect charted.typos_in(NameKey(Place { kind: :station, name: "Moor Junction" })) == 0
 }
 
+test "a name that the chart ends with an abbreviation is known with a typo and the wrong kind" {
+  charted = NameKey(Place { kind: :station, name: "Moor Jn" })
+  expect charted.typos_in(NameKey(Place { kind: :junction, name: "Mour Jn" })) == 1
+}
+
 test "a letter that's missing, extra, wrong or swapped with the next is one typo" {
   expect typos_between("Ashby", each("Ashy", "Ashbey", "Ashbi", "Ahsby")) == 1
 }
