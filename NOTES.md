@@ -3,17 +3,34 @@
 ## Open questions
 SPEC.md is silent on these. Each has the answer that the program gives today.
 
+- **Which comes first when rules 1 and 2 disagree?** Today it's rule 2. Places are aligned first, and
+  the limits are judged against them. So if an answer also has a place that's out of order or from
+  another branch, forgetting one more can make later lines wrong.
+  - On examples/valley.chart, the Main line with Saltmere in place of Fenwick scores 10. Without
+    signal FW3 it scores 8, and is too fast, since it now reads as the way to Saltmere at 90.
+  - On "A, 10, 20, 30, B", the answer "B, A, 10, 20, 30" scores 4, but without A it scores 1, since
+    its limits then lie beyond B.
+
+  Aligning for the most credit instead would never cost more than the one point, but would tell the
+  first trainee that they were never too fast. Or the score and the warnings could each have an
+  alignment of their own, and sometimes disagree.
+- **Should a limit be compared at a place that isn't aligned?** It isn't. On "A, 30, S1, S2, 60, B",
+  the answer "A, 30, S2, 60, S1, B" has S1 out of order and is never too fast, though it passes S1
+  at 60. The same goes for a name that's misspelled too badly to be recognized.
+- **Which small changes make a name another place?** Only its digits and compass points. So Lower
+  Marlbrook earns the point for Upper Marlbrook, Ashby 12B for Ashby 12A, and Ashby S for Ashby N,
+  unless the chart has both. Signals 1.25 and 12.5 are the same, since punctuation doesn't count.
+  A stricter rule would cost some real misspellings their point.
+- **Is a number after a name a limit?** Only with "speed" or a unit. `signal S1, 90` and `signal S1
+  limit 90` are marked as not on the chart, and the 90 isn't compared. In turn, no place can be
+  called High Speed 1. Quotes around such names would settle both.
+- **Does a limit from before the origin hold past it?** Yes, until the next that's written. So "90,
+  A, 40" is too fast between A and its first limit of 40, even if the 90 was meant for the approach.
 - **Is there a pass mark?** None is given, so the program gives a score and no verdict.
 - **What if an answer stops early?** The rest of the route counts as forgotten, and the last limit
   that was written is taken to hold to the end. So a lower limit further on is reported as too fast.
 - **What if an answer fits several branches equally?** It's marked against the shortest, and the
   report names the others, and says on which of them the answer would be too fast.
-- **Which lines are the "correct" ones when an answer also has places out of order?** The most
-  places that are in order are taken as correct. Forgetting one of them can tip that choice, so that
-  other lines are called out of order: on a route A, B, C, the answer "C, B" could be blamed on
-  either. The limits between them follow that choice. On "A, 10, 20, 30, B", the answer "B, A, 10,
-  20, 30" scores 4, but without A it scores 1, since its limits then lie beyond B. What's left may
-  also fit another route better. Does the spec's "never" (rule 1) reach that far?
 - **Can a branch rejoin a line?** Only by listing the shared landmarks again.
 
 ## Rules that must always hold
@@ -25,7 +42,7 @@ SPEC.md is silent on these. Each has the answer that the program gives today.
 6. Nothing that the trainee wrote is passed over: each line is marked, or the answer is refused.
 
 ## Other rules
-- Case, accents, spaces, punctuation and invisible characters don't count in a name, and `&` is "and".
+- Case, accents, spaces, punctuation and invisible characters don't count in a name. `&` is "and".
 - A name may end with its own kind or not, so `junction Moor` is `junction Moor Junction`. That last
   word may be abbreviated or have typos of its own, and `station Moor Jn` is that junction with the
   wrong kind.
@@ -37,6 +54,7 @@ SPEC.md is silent on these. Each has the answer that the program gives today.
 - A place of the wrong kind, or a speed change with the wrong limit, is aligned but earns nothing.
 - The best alignment has the most places, then the most credit, then the most speed changes paired.
   If that's a tie, the one with the most excess speed, added up over its rows, is taken.
+- If a line that's out of order could mean two places that are missing, both are called out of order.
 - A speed change on the wrong side of an aligned place earns nothing, even with the right limit.
 - The branch described is the one with the most places aligned, and then the most credit. A tie goes
   to the shortest, then to the one with the most excess speed, and then to the first on the chart.

@@ -47,7 +47,8 @@ To mark against the branch that was set, whichever one is described, add `--bran
     tmp/route-recall --branch "Main line" examples/valley.chart examples/ann.txt examples/ben.txt
 
 The exit code is 0 if every answer was marked, however badly it did. It's 1 if an answer couldn't be
-read (the others are still marked), and 2 for a mistake in the chart or the command line.
+read (the others are still marked), 2 for a mistake in the chart or the command line, and 101 if the
+report couldn't be written.
 
 ## Answers and charts
 
@@ -115,9 +116,11 @@ printing. `stet prove --list-claims` lists the claims, and src/rules.stet has th
 The proofs say nothing about a run that crashes. These are only tested:
 
 - Reading the files, including how a branch becomes a whole route, and that no line is skipped.
-- Which misspellings are recognized, and that a wrong name isn't taken for a charted one.
-- Forgetting a line of an answer that has a place out of order. That usually costs one point at
-  most, but not always, as the open questions in NOTES.md explain.
+- Which misspellings are recognized, and that a wrong name isn't taken for a charted one. The proofs
+  take that as given. A place that isn't recognized, or is out of order, isn't aligned, so a limit on
+  the wrong side of it may get no warning.
+- Forgetting a line of an answer that has a place out of order or from another branch. That usually
+  costs one point at most, but not always, as the open questions in NOTES.md explain.
 - Which mark a mistake gets, whether a name is called misspelled, and the rest of the revision list
   and its order.
 - The command line, the printed text, and that the program doesn't crash.
