@@ -3,9 +3,9 @@
 ## Open questions
 SPEC.md is silent on these. Each has the answer that the program gives today.
 
-- **Which comes first when rules 1 and 2 disagree?** Today it's rule 2. Places are aligned first, and
-  the limits are judged against them. So if an answer also has a place that's out of order or from
-  another branch, forgetting one more can make later lines wrong.
+- **Which comes first when rules 1 and 2 disagree?** Today it's rule 2. Places are aligned first,
+  and the limits are judged against them. So if an answer also has a place that's out of order or
+  from another branch, forgetting one more can make later lines wrong.
   - On examples/valley.chart, the Main line with Saltmere in place of Fenwick scores 10. Without
     signal FW3 it scores 8, and is too fast, since it now reads as the way to Saltmere at 90.
   - On "A, 10, 20, 30, B", the answer "B, A, 10, 20, 30" scores 4, but without A it scores 1, since
@@ -54,7 +54,8 @@ SPEC.md is silent on these. Each has the answer that the program gives today.
 - A place of the wrong kind, or a speed change with the wrong limit, is aligned but earns nothing.
 - The best alignment has the most places, then the most credit, then the most speed changes paired.
   If that's a tie, the one with the most excess speed, added up over its rows, is taken.
-- If a line that's out of order could mean two places that are missing, both are called out of order.
+- If a line that's out of order could mean two places that are missing, both are called out of
+  order.
 - A speed change on the wrong side of an aligned place earns nothing, even with the right limit.
 - The branch described is the one with the most places aligned, and then the most credit. A tie goes
   to the shortest, then to the one with the most excess speed, and then to the first on the chart.
