@@ -60,6 +60,58 @@ test "the instructor may choose the branch" with scenarios {
   })
 }
 
+// Marks one answer, which has semicolons between its lines.
+fn mark(answer: Str) -> CommandResult {
+  scenarios.write_file("a.txt", answer.replace("; ", "\n"))
+  run_command("chart a.txt")
+}
+
+const to_moor = "station Ashby Central; speed 40; signal AC12; speed 70; station Marlbrook; "
+  + "signal AC18; junction Moor Junction"
+
+test "beside a place from another branch, a forgotten signal spoils no limit" with scenarios {
+  with_tool(() => {
+    expect mark("{to_moor}; speed 90; signal FW3; speed 50; station Saltmere").stdout
+      .contains("Score:   10 of 11\n")
+    expect mark("{to_moor}; speed 90; speed 50; station Saltmere").stdout == """
+      Answer:  a.txt
+      Route:   Main line
+      Check:   the answer fits Harbour branch at least as well, and is TOO FAST there
+      Check:   the answer fits Quarry spur at least as well, and is TOO FAST there
+      Score:   9 of 11
+      Speed:   never too fast on this route
+
+      Marked answer
+      Row  Chart                   Answer                  Mark               Limit  Remembered
+        1  station Ashby Central   station Ashby Central   right
+        2  speed 40                speed 40                right                 40          40
+        3  signal AC12             signal AC12             right                 40          40
+        4  speed 70                speed 70                right                 70          70
+        5  station Marlbrook       station Marlbrook       right                 70          70
+        6  signal AC18             signal AC18             right                 70          70
+        7  junction Moor Junction  junction Moor Junction  right                 70          70
+        8  speed 90                speed 90                right                 90          90
+        9  signal FW3              -                       forgotten             90          90
+       10  speed 50                speed 50                right                 50          50
+       11  station Fenwick         -                       forgotten
+       12  -                       station Saltmere        on another branch
+
+      Revision list
+        1. From another branch: station Saltmere (row 12)
+        2. Forgotten: signal FW3, which follows junction Moor Junction (row 9)
+        3. Forgotten: station Fenwick, which follows signal FW3 (row 11)
+
+      """
+  })
+}
+
+test "of two branches with the same score, the one with more places is marked" with scenarios {
+  with_tool(() => {
+    expect mark("{to_moor}; speed 90; station Harbour Quay").stdout
+      .contains("Route:   Harbour branch\nScore:   8 of 15\nSpeed:   TOO FAST on 3 stretches\n")
+  })
+}
+
 // Changes one byte, or cuts the text short there.
 fn damaged(original: [u8], position: u16, new_byte: u8?) -> Text {
   var input = copy original
