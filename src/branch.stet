@@ -109,7 +109,7 @@ pub spec fn as_marked(route: Route, answer: [Recalled]) -> [Recalled] {
   }
 }
 
-spec fn has_limit_before_origin(route: [Landmark], answer: [Recalled]) -> Bool {
+pub spec fn has_limit_before_origin(route: [Landmark], answer: [Recalled]) -> Bool {
   route.size > 0
     and answer.size > 1
     and answer[0].written is :speed(_)

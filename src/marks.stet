@@ -1,6 +1,7 @@
 // Gives each row of an alignment its mark.
 import ./alignment { Alignment, align }
 import ./landmarks { Landmark, Place }
+import ./readings { is_on_route }
 import ./recall { Match, Recalled }
 
 pub type Mark =
@@ -35,6 +36,13 @@ pub fn mark_rows(aligned: Alignment) -> List<Mark> {
   claim result.size == aligned.rows.size
   claim every at, row in aligned.rows {
     (result[at] is :paired(:right) | :paired(:misspelled)) == row.earns_credit()
+  }
+
+  // A place of the route that's written but isn't aligned is out of order or repeated.
+  claim every at, row in aligned.rows {
+    if row.step is :extra and is_on_route(aligned.route, aligned.answer[row.answer_at]) {
+      result[at] is :out_of_order | :repeated
+    }
   }
 
   var missed = Set<Place>(), written_elsewhere = Set<Place>()

@@ -43,3 +43,8 @@ pub spec fn can_pair(charted: Landmark, line: Recalled) -> Bool {
     :place(place) => line.written is :place(_) and line.meanings.has(place)
   }
 }
+
+// The line could mean one of this route's places.
+pub spec fn is_on_route(route: [Landmark], line: Recalled) -> Bool {
+  line.written is :place(_) and any place in line.meanings { route.has(:place(place)) }
+}

@@ -3,13 +3,14 @@
 import ./alignment { Alignment }
 import ./branch { identify }
 import ./chart { Chart }
+import ./forgetting
 import ./landmarks { Landmark, Speed }
-import ./marks { score }
+import ./marks { mark_rows, score }
 import ./omissions { only_omits }
 import ./recall { Recalled, recognize }
 import ./revision { Item }
 import ./stretches { charted_limit, remembered_limit }
-import ./worth { answer_limit, places_in, route_limit }
+import ./worth { answer_limit, route_limit }
 
 // `written[j..]` is `route[i..]`, letter for letter, with any number of its landmarks left out.
 spec fn is_copied_from(route: [Landmark], written: [Landmark], i: Int, j: Int) -> Bool {
@@ -54,15 +55,35 @@ proof fn copy_only_omits(
   }
 }
 
-// If the places that an answer names are all on the route and in order, forgetting any one line
-// costs at most one point, whatever limits the answer gives.
-pub proof fn forgetting_costs_one_point(before: Alignment, after: Alignment, forgotten: Size) {
-  require forgotten < before.answer.size, before.fit.places == places_in(before.answer)
-  require after.route == before.route, after.answer == before.answer.without(forgotten)
-  claim score(after) >= score(before) - 1
+// If no line is marked out of order or repeated, forgetting any one line costs at most one point.
+// That's so whichever branch is then chosen, and whatever limits and other places the answer gives.
+pub proof fn forgetting_costs_one_point(
+  chart: Chart,
+  answer: [Recalled],
+  requested: Size?,
+  forgotten: Size,
+) {
+  require forgotten < answer.size
+  claim if identify(chart, answer, requested) returns before
+      and identify(chart, answer.without(forgotten), requested) returns after
+      and mark_rows(before.alignment) returns marks
+      and not marks.any(mark => mark is :out_of_order | :repeated) {
+    score(after.alignment) >= score(before.alignment) - 1
+  }
 
-  worth.best_without_a_line(before.route, before.answer, forgotten, 0, 0)
-  worth.full_only_if_omits(after.route, after.answer, 0, 0)
+  if identify(chart, answer, requested) returns before
+      and mark_rows(before.alignment) returns marks
+      and not marks.any(mark => mark is :out_of_order | :repeated) {
+    prove every route in chart.routes {
+      if before.is_marked_on(route, answer) {
+        branch.worth_on(route, answer.without(forgotten)).credit >= score(before.alignment) - 1
+      }
+    } by {
+      if before.is_marked_on(route, answer) {
+        forgetting.loses_one_point(route, answer, before.alignment, forgotten)
+      }
+    }
+  }
 }
 
 // Wherever a row finds the trainee's limit above the chart's, the revision list gives both. They're

@@ -131,6 +131,24 @@ test "among wrong limits, forgetting a landmark costs at most its own point" (se
   expect_forgetting_is_harmless(network, answer)
 }
 
+test "beside places from other branches, forgetting a line costs at most one point" (seed: u64) {
+  var rng = random.new(seed)
+  network = draw_network(edit rng)
+  route = network.any_route(edit rng)
+  var answer = network.draw_answer(edit rng, route, [:forget, :wrong_limit, :swap_first_two])
+  strays = network.any_route(edit rng).lines
+    .filter(line => not is_speed(line) and not route.lines.has(line))
+  answer.truncate(answer.size - min(rng.below(3), answer.size))
+  answer.extend(strays.filter(_ => rng.below(2) == 0))
+
+  before = print_out(network, answer)
+  if before.rows.any(row => row.mark is "out of order" | "repeated") { return }
+  for at in 0..answer.size {
+    expect print_out(network, forgetting(answer, at)).right_lines().size
+      >= before.right_lines().size - 1
+  }
+}
+
 // Moves one place past at least three others. With fewer, one forgotten landmark could leave it
 // open which of two places is out of order (see NOTES.md).
 fn with_place_moved(edit rng: Rng, take lines: List<Text>) -> List<Text>? {

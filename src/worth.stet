@@ -3,7 +3,7 @@
 import ./alignment { Fit, Row, Step }
 import ./landmarks { Landmark, Speed, limit_in_force }
 import ./omissions { is_right, only_omits }
-import ./readings { are_aligned, can_pair, taken_before }
+import ./readings { are_aligned, can_pair, is_on_route, taken_before }
 import ./recall { Recalled }
 
 // A Fit whose numbers have no limit.
@@ -153,7 +153,7 @@ pub proof fn best_without_a_line(route: [Landmark], answer: [Recalled], gone: In
 
   spec before = best_from(route, answer, i, j)
   spec after = best_from(route, answer.without(gone), i, if j > gone { j - 1 } else { j })
-  spec places = after.places + Int(j <= gone and answer[gone].written is :place(_))
+  spec places = after.places + Int(j <= gone and is_on_route(route, answer[gone]))
   spec credit = after.credit + Int(j <= gone)
   claim places > before.places or (places == before.places and credit >= before.credit)
 
