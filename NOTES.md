@@ -3,17 +3,6 @@
 ## Open questions
 SPEC.md is silent on these. Each has the answer that the program gives today.
 
-- **Which comes first when rules 1 and 2 disagree?** Today it's rule 2. Places are aligned first,
-  and the limits are judged against them. So if an answer also has a place that's out of order or
-  from another branch, forgetting one more can make later lines wrong.
-  - On examples/valley.chart, the Main line with Saltmere in place of Fenwick scores 10. Without
-    signal FW3 it scores 8, and is too fast, since it now reads as the way to Saltmere at 90.
-  - On "A, 10, 20, 30, B", the answer "B, A, 10, 20, 30" scores 4, but without A it scores 1, since
-    its limits then lie beyond B.
-
-  Aligning for the most credit instead would never cost more than the one point, but would tell the
-  first trainee that they were never too fast. Or the score and the warnings could each have an
-  alignment of their own, and sometimes disagree.
 - **Should a limit be compared at a place that isn't aligned?** It isn't. On "A, 30, S1, S2, 60, B",
   the answer "A, 30, S2, 60, S1, B" has S1 out of order and is never too fast, though it passes S1
   at 60. The same goes for a name that's misspelled too badly to be recognized.
@@ -34,12 +23,18 @@ SPEC.md is silent on these. Each has the answer that the program gives today.
 - **Can a branch rejoin a line?** Only by listing the shared landmarks again.
 
 ## Rules that must always hold
-1. One forgotten landmark never makes the correct ones after it wrong.
+1. One forgotten landmark never makes the correct ones after it wrong. A limit on the wrong side of
+   an aligned place isn't a correct line. And where two branches score the same, forgetting a line
+   may change which is chosen, and so which lines are right.
 2. Every aligned stretch where the remembered limit is too high is reported, whatever the score.
 3. Each landmark on the chart earns credit at most once.
 4. Nobody is told that they'd be too fast on a stretch where their limit isn't above the chart's.
 5. The revision list puts driving too fast before everything else, and the worst excess first.
 6. Nothing that the trainee wrote is passed over: each line is marked, or the answer is refused.
+7. If no place of the marked route is out of order or repeated, forgetting one more line costs at
+   most one point, whichever branch is then chosen, even with places from another branch.
+8. If another branch aligns more of the answer's places, and the answer is too fast there, the
+   report says so.
 
 ## Other rules
 - Case, accents, spaces, punctuation and invisible characters don't count in a name. `&` is "and".
@@ -57,8 +52,11 @@ SPEC.md is silent on these. Each has the answer that the program gives today.
 - If a line that's out of order could mean two places that are missing, both are called out of
   order.
 - A speed change on the wrong side of an aligned place earns nothing, even with the right limit.
-- The branch described is the one with the most places aligned, and then the most credit. A tie goes
-  to the shortest, then to the one with the most excess speed, and then to the first on the chart.
+- The branch described is the one on which the answer scores most, and then the one with the most
+  places aligned. A tie goes to the shortest, then to the one with the most excess speed, and then
+  to the first on the chart.
+- A Check line names each other route with more places aligned, or as many and at least the score,
+  and says if the answer is too fast there.
 - An answer may give its first limit just before the origin, and is then shown with it just after.
   It isn't moved if that name could also mean a later place on the route.
 - Limits aren't compared before the origin or beyond the terminus.

@@ -83,6 +83,19 @@ its point, and extra lines cost nothing. The revision list is in this order:
 4. Stretches that are too slow, with the largest difference first.
 5. Places that are repeated, and then misspellings.
 
+The answer is marked on the branch where it scores most, and then where most of its places are
+aligned. A `Check:` line names each other route with more places aligned, or as many and at least
+the score, and says if the answer is too fast there. Read those too, since the `Speed:` line is only
+about the marked route.
+
+A forgotten landmark doesn't make the correct lines after it wrong. That rule has two limits:
+
+- On any one route the places are aligned first, and a limit on the wrong side of an aligned place
+  isn't a correct line. So on "A, 10, 20, 30, B", the answer "B, A, 10, 20, 30" scores 4, but without
+  A it scores 1, since its limits then lie beyond B.
+- Where two branches score the same, with the line or without it, forgetting that line may change
+  which is chosen, and so which lines are right.
+
 ## What's proved, and what's tested
 
 These are proved for every chart and answer, once the files have been read and up to the point of
@@ -92,16 +105,16 @@ printing. `stet prove --list-claims` lists the claims, and src/rules.stet has th
   every line of it earns credit, whichever branch the program chooses. That also holds with
   `--branch` for that route, with the first limit before the origin, and with misspelled names once
   they're recognized.
-- **Forgetting, among wrong limits.** If the places that an answer names are all on the route and in
-  order, forgetting one more line costs at most one point. That's proved for one route, and after
-  the first limit has been moved.
+- **Forgetting, among other mistakes.** If no line is marked out of order or repeated, forgetting
+  one more costs at most one point, whichever branch is then chosen. The answer may have wrong
+  limits, and places from another branch or from none.
 - **Credit.** Each landmark earns credit at most once. A landmark and the line beside it earn
   credit, and are marked right, exactly when the line is right.
 - **The alignment** has each landmark of the route that's named, and each line of the answer, in
   exactly one row. Both keep their order, except that a limit just before the origin moves just
   after it. No other alignment is better, by the order in NOTES.md.
-- **The branch** is the one that was asked for. Otherwise it has the most places aligned, and then
-  the most credit, and a tie goes to the shortest and then to the most dangerous.
+- **The branch** is the one that was asked for. Otherwise it has the highest score, and then the
+  most places aligned, and a tie goes to the shortest and then to the most dangerous.
 - **Speed.** Every aligned stretch where the remembered limit is too high is on the revision list,
   with both limits, and nothing else on the list is called too fast. Those stretches come first,
   with the largest excess first. A stretch with no limit remembered is listed too, unless it's
@@ -109,9 +122,9 @@ printing. `stet prove --list-claims` lists the claims, and src/rules.stet has th
 - **However the answer is aligned,** a warning that it's too fast gives a limit that the route has
   and a speed that the trainee wrote. If every speed that they wrote is above one of the route's
   limits, the list has a stretch that's too fast or has no limit.
-- **Other branches.** Every other branch that fits as well is named, and is called too fast exactly
-  when its own revision list would have a stretch that's too fast. That relies on routes having
-  different names, which is checked as the chart is read.
+- **Other branches.** Every other route with more places aligned, or as many and at least the score,
+  is named, and is called too fast exactly when its own revision list would have a stretch that's
+  too fast. That relies on routes having different names, which is checked as the chart is read.
 
 The proofs say nothing about a run that crashes. These are only tested:
 
@@ -119,8 +132,8 @@ The proofs say nothing about a run that crashes. These are only tested:
 - Which misspellings are recognized, and that a wrong name isn't taken for a charted one. The proofs
   take that as given. A place that isn't recognized, or is out of order, isn't aligned, so a limit on
   the wrong side of it may get no warning.
-- Forgetting a line of an answer that has a place out of order or from another branch. That usually
-  costs one point at most, but not always, as the open questions in NOTES.md explain.
+- Forgetting a line of an answer that has a place out of order or repeated. That usually costs one
+  point at most, but not always, as "Marking" shows.
 - Which mark a mistake gets, whether a name is called misspelled, and the rest of the revision list
   and its order.
 - The command line, the printed text, and that the program doesn't crash.

@@ -18,14 +18,14 @@ pub fn identify(chart: Chart, answer: [Recalled], requested: Size? = none) -> Br
   claim any route in chart.routes { result.is_marked_on(route, answer) }
   claim if requested is some(at) { result.is_marked_on(chart.routes[at], answer) }
 
-  // No route has more places aligned, or as many and more credit.
+  // No route has more credit, or as much and more places aligned.
   claim if requested is none {
-    every route in chart.routes { fits_as_well(result.worth(), worth_on(route, answer)) }
+    every route in chart.routes { scores_as_well(result.worth(), worth_on(route, answer)) }
   }
 
-  // Of those that fit as well, none is shorter, or as short and more dangerous.
+  // Of those that are level on both, none is shorter, or as short and more dangerous.
   claim every route in chart.routes {
-    if requested is none and fits_as_well(worth_on(route, answer), result.worth()) {
+    if requested is none and scores_as_well(worth_on(route, answer), result.worth()) {
       (-result.alignment.route.size, result.worth().danger)
         >= (-route.landmarks.size, worth_on(route, answer).danger)
     }
@@ -71,13 +71,17 @@ pub fn identify(chart: Chart, answer: [Recalled], requested: Size? = none) -> Br
   Branch { name: chart.routes[chosen].name, alignment: alignments[chosen], rivals }
 }
 
-// Of the branches that fit best, this takes the shortest, on which the least was forgotten. If
-// that's a tie too, it takes the one on which the answer is most dangerous.
+// The score comes first, or one forgotten place could tip an answer onto a branch where its limits
+// are wrong. After the places aligned, this takes the shortest branch, on which the least was
+// forgotten, and then the one on which the answer is most dangerous.
 fn likeliest(alignments: [Alignment]) -> Size {
-  alignments.find_max_by(each => (likeness(each), -each.route.size, each.fit.danger))
-    else panic("a chart has at least one route")
+  alignments.find_max_by(
+    each => (each.fit.credit, each.fit.places, -each.route.size, each.fit.danger)
+  ) else panic("a chart has at least one route")
 }
 
+// Here the places come first, so that a branch which the trainee may have meant is named even if
+// their limits for it are too wrong to score.
 fn likeness(aligned: Alignment) -> (Int, Int) { (aligned.fit.places, aligned.fit.credit) }
 
 // A chart gives a route's first limit after its origin, but it means the same just before it.
@@ -130,6 +134,10 @@ pub spec fn Branch.worth(self) -> Worth { best_from(@alignment.route, @alignment
 
 pub spec fn worth_on(route: Route, answer: [Recalled]) -> Worth {
   best_from(route.landmarks, as_marked(route, answer), 0, 0)
+}
+
+spec fn scores_as_well(one: Worth, other: Worth) -> Bool {
+  one.credit > other.credit or (one.credit == other.credit and one.places >= other.places)
 }
 
 pub spec fn fits_as_well(one: Worth, other: Worth) -> Bool {

@@ -6,7 +6,7 @@ fn names(sample: Chart, answer: Str) -> Text {
   ([found.name] + found.rivals.map(rival => rival.name)).join(" ")
 }
 
-test "the branch with the most aligned places is the one described" {
+test "the branch on which the answer scores most is the one described" {
   expect names(forked_chart(), "{trunk}; {main_end}") == "Main"
   expect names(forked_chart(), "{trunk}; {dock_end}") == "Dock"
   expect names(forked_chart(), "station Fenwik") == "Main"
@@ -20,6 +20,13 @@ test "the main line's speed doesn't move an answer off a slow branch" {
 
 test "speeds decide when places don't" {
   expect names(forked_chart(), "{trunk}; speed 80") == "Main"
+}
+
+test "a branch with more places but a lower score isn't chosen, and is named" {
+  sample =
+    chart_of("line Fast; {trunk}; speed 80; speed 70; station F; branch Slow from Moor; station S")
+  expect names(sample, "{trunk}; speed 80; speed 70; station S") == "Fast Slow"
+  expect names(sample, "{trunk}; speed 80; station S") == "Slow"
 }
 
 test "a tie goes to the shortest branch, and the others are named" {

@@ -113,12 +113,18 @@ test "forgetting only places spoils no limit" (seed: u64) {
   expect printed.items == printed.items_under("Forgotten")
 }
 
-// Forgets each line in turn, and expects every other place that was right to stay right.
+fn Printout.has_places_in_order(self) -> Bool {
+  not @rows.any(row => row.mark is "out of order" | "repeated")
+}
+
+// Forgets each line in turn, and expects every other place that was right to stay right on that
+// route. Another branch may draw level and be chosen, but the score still drops by one at most.
 fn expect_forgetting_is_harmless(network: Network, answer: [Text], requested: Str? = none) {
   before = print_out(network, answer, requested)
   for at, line in answer {
+    on_same_route = print_out(network, forgetting(answer, at), before.route)
+    expect on_same_route.right_places() == before.right_places().filter(place => place != line)
     after = print_out(network, forgetting(answer, at), requested)
-    expect after.right_places() == before.right_places().filter(place => place != line)
     expect after.right_lines().size >= before.right_lines().size - 1
   }
 }
@@ -127,8 +133,14 @@ test "among wrong limits, forgetting a landmark costs at most its own point" (se
   var rng = random.new(seed)
   network = draw_network(edit rng)
   slips: List<Slip> = [:wrong_limit, :wrong_limit, :add_speed, :forget, :misspell, :invent]
-  answer = network.draw_answer(edit rng, network.any_route(edit rng), slips)
-  expect_forgetting_is_harmless(network, answer)
+  route = network.any_route(edit rng)
+  answer = network.draw_answer(edit rng, route, slips)
+  expect_forgetting_is_harmless(network, answer, route.name)
+
+  // Its limits may score more on the line that runs back, where its places are out of order.
+  if print_out(network, answer).has_places_in_order() {
+    expect_forgetting_is_harmless(network, answer)
+  }
 }
 
 test "beside places from other branches, forgetting a line costs at most one point" (seed: u64) {
@@ -141,11 +153,8 @@ test "beside places from other branches, forgetting a line costs at most one poi
   answer.truncate(answer.size - min(rng.below(3), answer.size))
   answer.extend(strays.filter(_ => rng.below(2) == 0))
 
-  before = print_out(network, answer)
-  if before.rows.any(row => row.mark is "out of order" | "repeated") { return }
-  for at in 0..answer.size {
-    expect print_out(network, forgetting(answer, at)).right_lines().size
-      >= before.right_lines().size - 1
+  if print_out(network, answer).has_places_in_order() {
+    expect_forgetting_is_harmless(network, answer)
   }
 }
 
@@ -180,28 +189,31 @@ test "beside a place that's out of order, forgetting a landmark costs at most it
   expect_forgetting_is_harmless(network, answer, route.name)
 }
 
-test "in any answer, forgetting a line costs more only if it lets another place be aligned" (
+test "on any one route, forgetting a line costs more only if it lets another place be aligned" (
   seed: u64,
 ) {
   var rng = random.new(seed)
   network = draw_network(edit rng)
   answer = network.draw_answer(edit rng, network.any_route(edit rng), Slip.all)
-  (places, credit) = print_out(network, answer).likeness()
-  for at, line in answer {
-    expect print_out(network, forgetting(answer, at)).likeness()
-      >= (places - Int(not is_speed(line)), credit - 1)
+  for route in network.routes {
+    (places, credit) = print_out(network, answer, route.name).likeness()
+    for at, line in answer {
+      expect print_out(network, forgetting(answer, at), route.name).likeness()
+        >= (places - Int(not is_speed(line)), credit - 1)
+    }
   }
 }
 
-// Returns how well a route fits, then how short it is, and then its total excess speed.
-fn Printout.rank(self) -> ((Int, Int), Int, Int) {
+// Returns the score, then the places aligned, how short the route is, and its total excess speed.
+fn Printout.rank(self) -> (Int, Int, Int, Int) {
   excess = @rows.sum(row => if row.speeds is [limit, speed, "TOO FAST"] {
     (speed.to_int() else panic("not a speed")) - (limit.to_int() else panic("not a limit"))
   } else {
     0
   })
 
-  (@likeness(), -@rows.count(row => row.charted != ""), excess)
+  (places, credit) = @likeness()
+  (credit, places, -@rows.count(row => row.charted != ""), excess)
 }
 
 test "the branch and its rivals agree with marking against each route in turn" (seed: u64) {
