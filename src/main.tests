@@ -112,6 +112,25 @@ test "of two branches with the same score, the one with more places is marked" w
   })
 }
 
+test "a limit after a name is refused, just as it is with the word speed" with scenarios {
+  line = each(
+    "signal AC18, speed 90",
+    "signal AC18, 90",
+    "station Marlbrook limit 90",
+    "station Marlbrooke limit 90",
+  )
+  next = each("station Fenwick", "tunnel Long")
+  with_tool(() => {
+    expect mark("station Ashby Central; speed 40; {line}; {next}") == CommandResult {
+      exit_code: 1,
+      stderr: "route-recall: a.txt:3: a speed change needs a line of its own\n",
+    }
+
+    expect run_command("chart a.txt ann")
+      == CommandResult { ..run_command("chart a.txt"), stdout: run_command("chart ann").stdout }
+  })
+}
+
 // Changes one byte, or cuts the text short there.
 fn damaged(original: [u8], position: u16, new_byte: u8?) -> Text {
   var input = copy original
