@@ -1,3 +1,6 @@
+import random
+import ./landmarks { BadLine }
+import ./networks { draw_network, is_speed, misspelled }
 import ./samples { answer_to, chart_of }
 
 // Returns each landmark of a small chart that a line can be aligned with, and how well.
@@ -34,4 +37,48 @@ test "a station that's named after a junction is told from the junction" {
   kind = each("station", "junction")
   line = answer_to(sample, "{kind} Moor {each("Junction", "Junctoin", "Junktoin", "Jn")}")[0]
   expect line.meanings.map(place => place.kind.name).join(", ") == kind
+}
+
+const gaps: List<Text> = [" ", ", ", ",", " (", "/", " - ", "=", ": ", " & ", "\u{a0}"]
+const remarks: List<Text> = ["limit", "max", "then", "at", "Halt", "A1"]
+const numbers: List<Text> = ["5", "90", "125", "0", "\u{ff19}\u{ff10}"]
+
+fn one_of(edit rng: random.Rng, choices: [Text]) -> Text { choices[rng.below(choices.size)] }
+
+test "a number after a charted place is refused, whatever stands around it" (seed: u64) {
+  var rng = random.new(seed)
+  network = draw_network(edit rng)
+  sample = chart_of(network.chart)
+  route = network.any_route(edit rng)
+  for at, place in route.lines {
+    if is_speed(place) { continue }
+    var words = List.filled_by(rng.below(3), _ => one_of(edit rng, remarks))
+    words.insert(rng.below(words.size + 1), one_of(edit rng, numbers))
+    var lines = copy route.lines
+    if rng.below(2) == 0 { lines[at] = misspelled(place) }
+    expect answer_to(sample, lines.join(";")).size == lines.size
+
+    for word in words { lines[at] += one_of(edit rng, gaps) + word }
+    expect answer_to(sample, lines.join(";")) fails BadLine { number: at + 1, .. }
+  }
+}
+
+// These names often begin with one another, and end in numbers.
+type Word = dock | dick | upper | lower | a | b | one | two | signal
+type Name = List<Word> where 1 <= it.size <= 4
+
+fn spelled(name: [Word]) -> Text {
+  name.map(word => word.name).join(" ").replace("one", "1").replace("two", "2")
+}
+
+test "a place that's written as the chart has it is right, whatever else is charted" (
+  places: List<(landmarks.Kind, Name)>,
+) {
+  lines = places.map(((kind, name)) => "{kind.name} {spelled(name)}")
+  var text = "line Main; station Origin; speed 40; junction Fork; station End"
+  for at, line in lines { text.add("; branch B{at} from Fork; {line}") }
+  sample = chart_of(text)
+  for at, recalled in answer_to(sample, lines.join(";")) {
+    expect compare(sample.routes[at + 1].landmarks[3], recalled) == :right
+  }
 }
