@@ -10,9 +10,6 @@ SPEC.md is silent on these. Each has the answer that the program gives today.
   Marlbrook earns the point for Upper Marlbrook, Ashby 12B for Ashby 12A, and Ashby S for Ashby N,
   unless the chart has both. Signals 1.25 and 12.5 are the same, since punctuation doesn't count.
   A stricter rule would cost some real misspellings their point.
-- **Is a number after a name a limit?** Only with "speed" or a unit. `signal S1, 90` and `signal S1
-  limit 90` are marked as not on the chart, and the 90 isn't compared. In turn, no place can be
-  called High Speed 1. Quotes around such names would settle both.
 - **Does a limit from before the origin hold past it?** Yes, until the next that's written. So "90,
   A, 40" is too fast between A and its first limit of 40, even if the 90 was meant for the approach.
 - **Is there a pass mark?** None is given, so the program gives a score and no verdict.
@@ -35,6 +32,7 @@ SPEC.md is silent on these. Each has the answer that the program gives today.
    most one point, whichever branch is then chosen, even with places from another branch.
 8. If another branch aligns more of the answer's places, and the answer is too fast there, the
    report says so.
+9. A place that's written as the chart has it is always recognized, and never refused.
 
 ## Other rules
 - Case, accents, spaces, punctuation and invisible characters don't count in a name. `&` is "and".
@@ -64,6 +62,6 @@ SPEC.md is silent on these. Each has the answer that the program gives today.
 - An answer is refused if any line can't be read. An empty answer is marked, and scores 0.
 - An answer or a chart is refused if a place's name holds a limit: "speed" and a later number, a
   misspelled "speed" between a name and a number, or a number with mph or km/h. So is a chart with
-  `line speed 20`, though a route may be called High Speed 1.
+  `line speed 20`. No place can be called High Speed 1, though a route may be.
 - A chart is refused if a route lists a place twice or restates its limit, or two routes share a
   name.

@@ -71,6 +71,19 @@ A line starts with a place (a station, signal or junction) and then its first sp
 ends at a place. A branch leaves the nearest junction of that name above it, which may be on another
 branch, and its route includes the way to that junction. For the other direction, add another `line`.
 
+A limit needs a line of its own, so an answer with `signal AC18, speed 90` or `signal AC18 90 mph` is
+refused. So is one with `signal AC18, 90` or `station Marlbrook limit 90`. That takes a name which
+means nothing on the chart, whose first word or words would be recognized as a charted place of the
+kind written, and which has a later word that's all digits. Spaces and punctuation part the words.
+
+That rule stops there. `station Dock 3` is refused if the chart only has a station Dock, even if no
+limit was meant. These are marked, and their numbers are never compared as limits:
+
+- A name that means something on the chart. That includes `signal S1, 90` if there's a signal S190.
+- A number after a place that isn't recognized, or is of another kind, as in `signal Ashby 21` where
+  Ashby is a station.
+- A number that comes before the name, is spelled out, or is joined to a word, as in `limit90`.
+
 ## Marking
 
 Each landmark of the route, including each speed change, is worth one point. A misspelled name earns
@@ -98,9 +111,11 @@ A forgotten landmark doesn't make the correct lines after it wrong. That rule ha
 
 ## What's proved, and what's tested
 
-These are proved for every chart and answer, once the files have been read and up to the point of
-printing. `stet prove --list-claims` lists the claims, and src/rules.stet has the main ones.
+These are proved for every chart and answer, once the files have been split into lines and the chart
+has been read, and up to the point of printing. `stet prove --list-claims` lists the claims, and src/rules.stet has the main ones.
 
+- **Names.** A place that's written as the chart has it is always recognized. An answer whose lines
+  all read as landmarks of the chart is never refused, and no line of an answer is skipped.
 - **Forgetting.** If an answer copies a route of the chart and leaves out any number of landmarks,
   every line of it earns credit, whichever branch the program chooses. That also holds with
   `--branch` for that route, with the first limit before the origin, and with misspelled names once
@@ -128,7 +143,8 @@ printing. `stet prove --list-claims` lists the claims, and src/rules.stet has th
 
 The proofs say nothing about a run that crashes. These are only tested:
 
-- Reading the files, including how a branch becomes a whole route, and that no line is skipped.
+- Reading the files, including how a branch becomes a whole route, that the split into lines loses
+  none, and which names are refused for holding a limit.
 - Which misspellings are recognized, and that a wrong name isn't taken for a charted one. The proofs
   take that as given. A place that isn't recognized, or is out of order, isn't aligned, so a limit on
   the wrong side of it may get no warning.

@@ -90,6 +90,8 @@ fn is_line_break(char: Char) -> Bool {
 
 pub fn Line.error(self, problem: Str) -> BadLine { BadLine { number: @number, problem } }
 
+pub fn Line.hidden_limit(self) -> BadLine { @error("a speed change needs a line of its own") }
+
 pub fn Line.landmark(self) -> Landmark {
   if is_keyword(@keyword, "speed") {
     limit = parse_speed(@rest)
@@ -100,7 +102,7 @@ pub fn Line.landmark(self) -> Landmark {
   kind = Kind.from_word(@keyword)
     else fail @error("expected station, signal, junction or speed, but found \"{@keyword}\"")
   if not @rest.chars.any(is_letter_or_digit) { fail @error("this {kind.name} needs a name") }
-  if mentions_a_limit(@rest) { fail @error("a speed change needs a line of its own") }
+  if mentions_a_limit(@rest) { fail @hidden_limit() }
   :place(Place { kind, name: @rest })
 }
 
@@ -139,6 +141,3 @@ fn starts_with_digit(text: Str) -> Bool {
 fn parse_speed(text: Str) -> Speed? { Speed.of(try text.parse_digits(10)) }
 
 pub fn is_letter_or_digit(char: Char) -> Bool { unicode.is_letter(char) or unicode.is_digit(char) }
-
-// A line that can't be read refuses the whole answer, since skipping it could hide a wrong speed.
-pub fn parse_answer(text: Str) -> List<Landmark> { split_lines(text).map(line => line.landmark()) }

@@ -1,5 +1,7 @@
 import ./chart
 
+fn parse_answer(text: Str) -> List<Landmark> { split_lines(text).map(line => line.landmark()) }
+
 fn labels(text: Str) -> Text {
   parse_answer(text).map(landmark => landmark.label()).join(", ")
 }

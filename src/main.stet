@@ -6,7 +6,7 @@ import io
 import system
 import ./branch
 import ./chart { Chart }
-import ./landmarks { BadLine }
+import ./landmarks { BadLine, split_lines }
 import ./recall
 import ./report
 
@@ -43,12 +43,15 @@ fn report_error(exit_code: u8, message: Str) -> u8 {
 fn mark_answers(training_chart: Chart, files: [cli.File], requested: Size?) -> u8 {
   var exit_code: u8 = 0, is_first = true
   for file in files {
-    answer = read_file(file, landmarks.parse_answer) catch bad {
+    answer = read_file(
+      file,
+      text => recall.recognize(training_chart, split_lines(text)),
+    ) catch bad {
       exit_code = report_error(answer_refused, bad.message)
       continue
     }
 
-    described = branch.identify(training_chart, recall.recognize(training_chart, answer), requested)
+    described = branch.identify(training_chart, answer, requested)
     if not is_first { Console.print("\n{"=".repeat(72)}\n") }
     Console.print(report.write(file.text(), described).trim_end())
     is_first = false

@@ -147,9 +147,8 @@ test "a damaged chart or answer is marked or refused" (
   chart_text = if in_chart { damaged(valley, position, new_byte) } else { valley.utf8_lossy() }
   answer_text = if in_chart { ben.utf8_lossy() } else { damaged(ben, position, new_byte) }
   sample = chart.parse(chart_text) catch _ { return }
-  answer = landmarks.parse_answer(answer_text) catch _ { return }
-  expect report.write("ben", branch.identify(sample, recall.recognize(sample, answer)))
-    .contains("Revision list\n")
+  answer = recall.recognize(sample, split_lines(answer_text)) catch _ { return }
+  expect report.write("ben", branch.identify(sample, answer)).contains("Revision list\n")
 }
 
 test "a reader that goes away ends the tool with 141" with scenarios {

@@ -18,8 +18,7 @@ pub type NameKey {
 }
 
 pub fn NameKey.new(place: Place) -> NameKey {
-  folded = text_search.fold(unicode.nfc(place.name)).replace("&", " and ")
-  var words = unicode.split_where(folded, is_separator).filter(word => not word.is_empty())
+  var words = words_in(place.name)
   whole = words.join("")
   last_word = words.pop() else ""
   stem = words.join("")
@@ -34,11 +33,24 @@ pub fn NameKey.new(place: Place) -> NameKey {
   }
 }
 
+// Returns the words of a name, without their case and accents.
+pub fn words_in(name: Str) -> List<Text> {
+  folded = text_search.fold(unicode.nfc(name)).replace("&", " and ")
+  unicode.split_where(folded, is_separator)
+    .filter(word => not word.is_empty())
+    .map(word => "{word}")
+}
+
 fn is_separator(char: Char) -> Bool {
   char == ' ' or unicode.is_punctuation_or_symbol(char) or unicode.is_default_ignorable(char)
 }
 
 pub fn NameKey.is_same(self, other: NameKey) -> Bool { @text == other.text }
+
+// A name with more words than this isn't taken for this charted one, even at a letter to a word.
+pub fn NameKey.most_words(self) -> Int {
+  @whole.size + typos_allowed(@whole.size) + @kind.name.size
+}
 
 // Returns how many typos turn this charted name into `written`, or none if it's another name.
 pub fn NameKey.typos_in(self, written: NameKey) -> Int? {

@@ -1,7 +1,8 @@
 // Works out which charted places each line of an answer could mean, before any line is aligned.
+import unicode
 import ./chart { Chart }
-import ./landmarks { Landmark, Place }
-import ./names { NameKey }
+import ./landmarks { Landmark, Line, Place }
+import ./names { NameKey, words_in }
 import ./omissions { is_right }
 import ./readings { can_pair }
 
@@ -32,20 +33,60 @@ pub fn compare(charted: Landmark, recalled: Recalled) -> Match? {
 }
 
 // Names are looked up in the whole chart, so that the name of a place on one branch is never taken
-// for a misspelling of a place on another.
-pub fn recognize(chart: Chart, answer: [Landmark]) -> List<Recalled> {
-  claim result.map(line => line.written) == answer
+// for a misspelling of a place on another. A line that can't be read refuses the whole answer,
+// since skipping it could hide a wrong speed.
+pub fn recognize(chart: Chart, lines: [Line]) -> List<Recalled> {
+  claim if succeeds {
+    result.size == lines.size and every at, line in lines {
+      line.landmark() returns written and result[at].written == written
+    }
+  }
 
   // A landmark that's written just as the chart has it is always recognized.
-  claim every at, written in answer {
-    if any route in chart.routes { route.landmarks.has(written) } { is_right(written, result[at]) }
+  claim if succeeds {
+    every line in result {
+      if is_charted(chart, line.written) { is_right(line.written, line) }
+    }
+  }
+
+  // If an answer is refused, it has a line that isn't written as the chart has it.
+  claim if fails {
+    any line in lines {
+      not (line.landmark() returns written and is_charted(chart, written))
+    }
   }
 
   places = index_places(chart)
-  answer.map(written => match written {
-    :place(place) => recognize_place(places, place)
-    :speed(_) => Recalled { written }
+  lines.map(line => match line.landmark() {
+    :place(place) => {
+      recalled = recognize_place(places, place)
+      if recalled.meanings.is_empty() and hides_a_limit(places, place) { fail line.hidden_limit() }
+      recalled
+    }
+    :speed(limit) => Recalled { written: :speed(limit) }
   })
+}
+
+spec fn is_charted(chart: Chart, landmark: Landmark) -> Bool {
+  any route in chart.routes { route.landmarks.has(landmark) }
+}
+
+// The name starts with a charted place of its own kind, and has a number after that, as in
+// "signal AC18, 90".
+fn hides_a_limit(places: Map<Place, NameKey>, written: Place) -> Bool {
+  words = words_in(written.name)
+  last_number = words.find_last_where(word => word.chars.all(unicode.is_digit)) else return false
+
+  // Trying the longer starts too would take minutes on a very long line.
+  most_words = places.map((_, key) => key.most_words()).max() else return false
+  for count in 1..=min(last_number, most_words) {
+    start = Place { ..written, name: words[..count].join(" ") }
+    if recognize_place(places, start).meanings.any(place => place.kind == written.kind) {
+      return true
+    }
+  }
+
+  false
 }
 
 fn index_places(chart: Chart) -> Map<Place, NameKey> {

@@ -39,6 +39,44 @@ test "a station that's named after a junction is told from the junction" {
   expect line.meanings.map(place => place.kind.name).join(", ") == kind
 }
 
+const town = "line Town; station Ashby; speed 30; signal Ashby 12A; station Hope & Anchor; "
+  + "signal S1; signal S190; junction Yard 3; station Yard; station Dock 2; station Dock"
+
+test "a number is a limit only after a place of the kind written, in a name that means nothing" {
+  refused = each(
+    "station Dock 3",
+    "signal S-1 at 9 or so",
+    "stn hope and anchor stn 5",
+    "signal Ashby 12A 5",
+  )
+  expect answer_to(chart_of(town), refused) fails BadLine { number: 1, .. }
+}
+
+test "a number is found after the longest way to write a place, however far after" {
+  sample = chart_of("line M; station A; speed 30; junction Moor")
+  expect answer_to(
+    sample,
+    "junction M o o x r J u n c t i o n {"and ".repeat(each(0, 99))}90",
+  ) fails BadLine { number: 1, .. }
+}
+
+test "any other name with a number in it is marked" {
+  (line, meanings) = each(
+    ("station Dock 2", "station Dock 2"),
+    ("station Dok 2", "station Dock 2"),
+    ("station Yard 3", "junction Yard 3"),
+    ("signal S1, 90", "signal S190"),
+    ("signal Ashby 21", ""),
+    ("station Leeds 90", ""),
+    ("station Hope 90", ""),
+    ("station 90 Ashby", ""),
+    ("station Ashby limit90", ""),
+    ("station 90", ""),
+  )
+  expect answer_to(chart_of(town), line)[0].meanings.map(place => place.label()).join(", ")
+    == meanings
+}
+
 const gaps: List<Text> = [" ", ", ", ",", " (", "/", " - ", "=", ": ", " & ", "\u{a0}"]
 const remarks: List<Text> = ["limit", "max", "then", "at", "Halt", "A1"]
 const numbers: List<Text> = ["5", "90", "125", "0", "\u{ff19}\u{ff10}"]

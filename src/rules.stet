@@ -4,7 +4,7 @@ import ./alignment { Alignment }
 import ./branch { identify }
 import ./chart { Chart }
 import ./forgetting
-import ./landmarks { Landmark, Speed }
+import ./landmarks { Landmark, Line, Speed }
 import ./marks { mark_rows, score }
 import ./omissions { only_omits }
 import ./recall { Recalled, recognize }
@@ -23,14 +23,16 @@ spec fn is_copied_from(route: [Landmark], written: [Landmark], i: Int, j: Int) -
 }
 
 // Whichever landmarks are left out of a route of the chart, each line that remains scores a point.
-pub proof fn forgetting_spoils_nothing(chart: Chart, at: Size, written: [Landmark]) {
-  require at < chart.routes.size, is_copied_from(chart.routes[at].landmarks, written, 0, 0)
-  claim if recognize(chart, written) returns answer and identify(chart, answer) returns described {
-    score(described.alignment) == written.size
+pub proof fn forgetting_spoils_nothing(chart: Chart, at: Size, lines: [Line]) {
+  require at < chart.routes.size
+  claim if recognize(chart, lines) returns answer
+      and is_copied_from(chart.routes[at].landmarks, answer.map(line => line.written), 0, 0)
+      and identify(chart, answer) returns described {
+    score(described.alignment) == lines.size
   }
 
-  if recognize(chart, written) returns answer {
-    copy_only_omits(chart.routes[at].landmarks, written, answer, 0, 0)
+  if recognize(chart, lines) returns answer {
+    copy_only_omits(chart.routes[at].landmarks, answer.map(line => line.written), answer, 0, 0)
   }
 }
 

@@ -6,7 +6,7 @@ import ./recall { Recalled }
 pub fn chart_of(text: Str) -> Chart { chart.parse(text.replace(";", "\n")) }
 
 pub fn answer_to(training_chart: Chart, text: Str) -> List<Recalled> {
-  recall.recognize(training_chart, landmarks.parse_answer(text.replace(";", "\n")))
+  recall.recognize(training_chart, landmarks.split_lines(text.replace(";", "\n")))
 }
 
 pub const trunk = "station Ashby; speed 60; signal S1; junction Moor"

@@ -22,3 +22,8 @@ grep -qxF 'Route:   Spur 10' out
 grep -qxF 'Score:   1951 of 2002' out
 grep -qxF 'Speed:   TOO FAST on 1 stretch' out
 grep -qF '  1. Too fast: the limit is 10, not 30, on a stretch between junction J500 and' out
+
+# One line of 100,000 words, which ends in a number but starts with no charted place.
+awk 'BEGIN { printf "station"; for (i = 0; i < 100000; i++) printf " word"; print " 90" }' > answer
+"$PROGRAM" chart answer > out
+grep -qF 'Not on the chart: station word word' out
