@@ -15,6 +15,10 @@ test "a character that can't be seen isn't a typo" {
   expect typos_between("S1{unseen}", "S1", :signal) == 0
 }
 
+test "a character that can't be seen doesn't part a word" {
+  expect typos_between("Moor Junc\u{200d}tion", "Moor", :junction) == 0
+}
+
 test "a name may repeat its own kind, but another kind is part of the name" {
   expect typos_between("Moor Junction", each("Moor", "Moor Jn."), :junction) == 0
   expect typos_between("Moor Junction", "Moor", :station) is none
