@@ -19,6 +19,14 @@ test "a character that can't be seen doesn't part a word" {
   expect typos_between("Moor Junc\u{200d}tion", "Moor", :junction) == 0
 }
 
+test "wherever a character that can't be seen stands, the name has the same words" {
+  unseen = each("\u{200b}", "\u{200d}", "\u{2060}", "\u{feff}", "\u{ad}", "\u{200e}")
+  name = "Upper Moor, 12A Junction"
+  for at in 0..=name.size {
+    expect words_in("{name[..at]}{unseen}{name[at..]}") == ["upper", "moor", "12a", "junction"]
+  }
+}
+
 test "a name may repeat its own kind, but another kind is part of the name" {
   expect typos_between("Moor Junction", each("Moor", "Moor Jn."), :junction) == 0
   expect typos_between("Moor Junction", "Moor", :station) is none
