@@ -35,15 +35,14 @@ pub fn NameKey.new(place: Place) -> NameKey {
 
 // Returns the words of a name, without their case and accents.
 pub fn words_in(name: Str) -> List<Text> {
-  folded = text_search.fold(unicode.nfc(name)).replace("&", " and ")
+  visible = unicode.split_where(name, unicode.is_default_ignorable).join("")
+  folded = text_search.fold(unicode.nfc(visible)).replace("&", " and ")
   unicode.split_where(folded, is_separator)
     .filter(word => not word.is_empty())
     .map(word => "{word}")
 }
 
-fn is_separator(char: Char) -> Bool {
-  char == ' ' or unicode.is_punctuation_or_symbol(char) or unicode.is_default_ignorable(char)
-}
+fn is_separator(char: Char) -> Bool { char == ' ' or unicode.is_punctuation_or_symbol(char) }
 
 pub fn NameKey.is_same(self, other: NameKey) -> Bool { @text == other.text }
 
