@@ -131,6 +131,48 @@ test "a limit after a name is refused, just as it is with the word speed" with s
   })
 }
 
+const town = "station Ashby; speed 30; signal Ashby 12A; speed 60; station Upper Marlbrook; "
+  + "signal Fenwick Outer Home; speed 20; station Dock 2; station Dock"
+
+// Marks an answer against the town's chart, and expects this score and revision list.
+fn expect_in_town(answer: Str, score: Int, items: [Str]) {
+  scenarios.write_file("chart", "line Town line; {town}".replace("; ", "\n"))
+  result = mark(answer)
+  expect result.exit_code == 0
+  expect result.stdout.contains("Score:   {score} of 9\nSpeed:   never too fast on this route\n")
+  expect result.stdout.ends_with("Revision list\n  {items.join("\n  ")}\n")
+}
+
+test "an opposite name, or another last letter, is another place" with scenarios {
+  with_tool(() => {
+    expect_in_town(town.replace("Upper", "Lower").replace("Outer", "Inner"), 7, [
+      "1. Forgotten: signal Fenwick Outer Home, which follows station Upper Marlbrook (row 6)",
+      "2. Forgotten: station Upper Marlbrook, which follows signal Ashby 12A (row 5)",
+      "3. Not on the chart: signal Fenwick Inner Home (row 8)",
+      "4. Not on the chart: station Lower Marlbrook (row 7)",
+    ])
+    expect_in_town(town.replace("12A", "12B"), 8, [
+      "1. Forgotten: signal Ashby 12A, which follows station Ashby (row 3)",
+      "2. Not on the chart: signal Ashby 12B (row 4)",
+    ])
+  })
+}
+
+test "a misspelled name, or one that ends in its own number, is still marked" with scenarios {
+  with_tool(() => {
+    expect_in_town(
+      town.replace("12A", "21").replace("Upper", "Uper").replace("Outer", "Outre"),
+      8,
+      [
+        "1. Forgotten: signal Ashby 12A, which follows station Ashby (row 3)",
+        "2. Not on the chart: signal Ashby 21 (row 4)",
+        "3. Misspelled: signal Fenwick Outer Home, written as signal Fenwick Outre Home (row 7)",
+        "4. Misspelled: station Upper Marlbrook, written as station Uper Marlbrook (row 6)",
+      ],
+    )
+  })
+}
+
 // Changes one byte, or cuts the text short there.
 fn damaged(original: [u8], position: u16, new_byte: u8?) -> Text {
   var input = copy original
