@@ -106,3 +106,63 @@ test "a name is known however the chart and the answer end it, and whichever kin
     expect (typos is not none) == is_moor
   }
 }
+
+test "wherever a word has an opposite, that's another place, and one typo in the word isn't" {
+  (word, opposite, typo) = each(
+    ("Upper", "Lower", "Uper"),
+    ("Lower", "UPPER", "Lowre"),
+    ("Inner", "Outer", "Iner"),
+    ("Outer", "Inner", "Outre"),
+    ("Old", "New", "Olde"),
+    ("New", "Old", "Now"),
+  )
+  name = each(
+    "* Marlbrook Road",
+    "Marlbrook Road *",
+    "Fenwick-*-Home",
+    "Marlbrook Road (*) 12",
+    "Old New * Upper Lower",
+    "* Inner Outer Newtown",
+  )
+  charted = name.replace("*", word) + each("", " Station")
+  written = name + each("", " Stn")
+  expect typos_between(charted, written.replace("*", opposite)) is none
+  expect typos_between(charted, written.replace("*", typo)) == 1
+}
+
+test "an opposite counts only as a whole word, in the other's place" {
+  expect typos_between("Newton Marlbrook", "Oldton Marlbrook") == 3
+  expect typos_between("Upper Marlbrook", "LowerMarlbrook") == 3
+  expect typos_between("UpperMarlbrook", "Lower Marlbrook") == 3
+  expect typos_between("Fenwick Outer Home", "Fenwick Iner Home") == 3
+  expect typos_between("Old Newtown Road", "Olde New Town Road") == 1
+  expect typos_between("Marlbrook Old Road", "Marlbrook New Old Road") == 3
+}
+
+test "another last letter is another place, however the chart and the answer end the name" {
+  (kind, endings) = each(
+    (Kind.junction, ["", " Junction", " Jn", " Junktoin"]),
+    (Kind.signal, ["", " Signal", " Sig.", " Singal"]),
+  )
+  (start, written_start) = each(
+    ("Ashby ", "Ashby-"),
+    ("Ashby 12", "Ashby 12"),
+    ("Ashby 12", "Ashby 12 "),
+    ("Marlbrook Road 12/", "Marlbrok Road 12"),
+  )
+  charted = NameKey(Place { kind, name: "{start}N{each(endings[..3])}" })
+  written_kind = each(Kind.all)
+  ending = each(each(endings), " {written_kind.name}")
+  for (letter, is_same) in [("n", true), ("Ñ", true), ("S", false), ("Ж", false)] {
+    written = NameKey(Place { kind: written_kind, name: "{written_start}{letter}{ending}" })
+    expect (charted.typos_in(written) is not none) == is_same
+  }
+}
+
+test "a letter is a typo unless both names end in a single one" {
+  expect typos_between("Ashby 12A", each("Ashby 12", "Ashby 12AB", "Ashbi 12A"), :signal) == 1
+  expect typos_between("Ashby N", each("Ashby", "AshbyS", "Ashby NE")) == 1
+  expect typos_between("Ashby 12AB", "Ashby 12AC", :signal) == 1
+  expect typos_between("Ashby N Box", "Ashby S Box", :signal) == 1
+  expect typos_between("Ashby 12", "Ashby 12B", :signal) == 1
+}
