@@ -6,10 +6,6 @@ SPEC.md is silent on these. Each has the answer that the program gives today.
 - **Should a limit be compared at a place that isn't aligned?** It isn't. On "A, 30, S1, S2, 60, B",
   the answer "A, 30, S2, 60, S1, B" has S1 out of order and is never too fast, though it passes S1
   at 60. The same goes for a name that's misspelled too badly to be recognized.
-- **Which small changes make a name another place?** Only its digits and compass points. So Lower
-  Marlbrook earns the point for Upper Marlbrook, Ashby 12B for Ashby 12A, and Ashby S for Ashby N,
-  unless the chart has both. Signals 1.25 and 12.5 are the same, since punctuation doesn't count.
-  A stricter rule would cost some real misspellings their point.
 - **Does a limit from before the origin hold past it?** Yes, until the next that's written. So "90,
   A, 40" is too fast between A and its first limit of 40, even if the 90 was meant for the approach.
 - **Is there a pass mark?** None is given, so the program gives a score and no verdict.

@@ -96,6 +96,24 @@ its point, and extra lines cost nothing. The revision list is in this order:
 4. Stretches that are too slow, with the largest difference first.
 5. Places that are repeated, and then misspellings.
 
+Some small changes are never typos. The charted place is then forgotten, and the written one is not
+on the chart:
+
+- Another number or compass point.
+- Upper for Lower, Inner for Outer or Old for New, either way round, as whole words.
+- Another last letter, where both names end in a single letter that stands alone or follows a digit,
+  leaving aside a last word that gives the kind. So Ashby 12B isn't Ashby 12A, and Ashby S isn't
+  Ashby N.
+
+That rule stops there, and any other change counts as typos, so "Uper Marlbrook" earns its point.
+Unless the chart has a closer name, so do these:
+
+- An opposite that's joined to another word or misspelled, as in "LowerMarlbrook" for Upper
+  Marlbrook, or "Fenwick Iner Home" for Fenwick Outer Home.
+- Another pair of words, as in "Marlbrook Road In" for Marlbrook Road Out.
+- A letter that's missing or isn't last, as in "Ashby 12" for Ashby 12A, or "Ashby S Box" for Ashby
+  N Box.
+
 The answer is marked on the branch where it scores most, and then where most of its places are
 aligned. A `Check:` line names each other route with more places aligned, or as many and at least
 the score, and says if the answer is too fast there. Read those too, since the `Speed:` line is only

@@ -6,12 +6,23 @@ import ./typos { count_typos }
 
 const compass_points: List<Text> = ["north", "south", "east", "west"]
 
+table opposite_of(word: Str) -> Str? {
+  "upper" => "lower"
+  "lower" => "upper"
+  "inner" => "outer"
+  "outer" => "inner"
+  "old"   => "new"
+  "new"   => "old"
+  else    => none
+}
+
 // A name without its case, accents, spaces and punctuation. Its digits are also kept apart, since
 // any change in those names another place.
 pub type NameKey {
   kind: Kind,
   whole: Text,
   text: Text,  // without a last word that only repeats the kind, so "Moor Jn" is junction "Moor"
+  words: List<Text>,  // those that make up `text`
   stem: Text,  // without its last word, whatever that is
   last_word: Text,  // spelled out, if it's an abbreviation of any kind
   digits: Text,
@@ -23,12 +34,14 @@ pub fn NameKey.new(place: Place) -> NameKey {
   last_word = words.pop() else ""
   stem = words.join("")
   repeats_kind = not stem.is_empty() and Kind.from_word(last_word) == place.kind
+  if not repeats_kind { words.push(last_word) }
   NameKey {
     kind: place.kind,
-    text: if repeats_kind { stem } else { whole },
+    text: words.join(""),
     last_word: if Kind.from_abbreviation(last_word) is some(kind) { kind.name } else { last_word },
     digits: unicode.split_where(whole, char => not unicode.is_digit(char)).join(""),
     whole,
+    words,
     stem,
   }
 }
@@ -58,7 +71,30 @@ pub fn NameKey.typos_in(self, written: NameKey) -> Int? {
 
   if @whole == written.whole { return 0 }
   if @digits != written.digits { return none }
-  written.readings(@kind).filter_map(((text, typos)) => typos + try @typos_in_text(text)).min()
+  fewest = try written.readings(@kind)
+    .filter_map(((text, typos)) => typos + try @typos_in_text(text, written.words))
+    .min()
+  if @has_other_last_letter(written) { none } else { fewest }
+}
+
+fn NameKey.has_other_last_letter(self, written: NameKey) -> Bool {
+  @last_letter(@kind) is some(letter)
+    and written.last_letter(@kind) is some(other)
+    and letter != other
+}
+
+// Returns the letter that ends this name, if it stands alone or follows a digit. A last word that
+// gives this name's kind, or the charted one, is left aside.
+fn NameKey.last_letter(self, charted: Kind) -> Char? {
+  ends_with_charted = @text == @whole and @typos_in_ending(charted) is not none
+  word = try @words.get(@words.size - if ends_with_charted { 2 } else { 1 })
+  [letter] = (try unicode.split_where(word, unicode.is_digit).last()).char_list() else return none
+  if unicode.is_letter(letter) { letter } else { none }
+}
+
+// Returns none if the last word isn't that kind.
+fn NameKey.typos_in_ending(self, kind: Kind) -> Int? {
+  count_typos(kind.name, @last_word, typos_allowed(kind.name.size))
 }
 
 // Returns what this written name may be, as the name of a place of the charted kind, since it may
@@ -66,21 +102,21 @@ pub fn NameKey.typos_in(self, written: NameKey) -> Int? {
 fn NameKey.readings(self, charted: Kind) -> List<(Text, Int)> {
   var readings: List<(Text, Int)> = [(@text, 0), (@whole, 0), (@stem + @last_word, 0)]
   if @whole.strip_suffix(charted.name) is some(name) { readings.push((name, 0)) }
-  if count_typos(charted.name, @last_word, typos_allowed(charted.name.size)) is some(typos) {
-    readings.push((@stem, typos))
-  }
+  if @typos_in_ending(charted) is some(typos) { readings.push((@stem, typos)) }
 
   readings.dedup()
   readings
 }
 
-// Text that's closer to this name with another compass point in it names another place.
-fn NameKey.typos_in_text(self, text: Str) -> Int? {
+// Text that's closer to this name with another compass point in it, or with the opposite of one of
+// its words, names another place.
+fn NameKey.typos_in_text(self, text: Str, written_words: [Text]) -> Int? {
   claim if result is some(typos) { typos >= 0 }
 
   letters = @text.char_count() - @digits.char_count()
   typos = try count_typos(@text, text, typos_allowed(letters))
-  is_closer = with_other_points(@text).any(other => count_typos(other, text, typos - 1) is not none)
+  others = with_other_points(@text) + with_opposites(@words, written_words)
+  is_closer = others.any(other => count_typos(other, text, typos - 1) is not none)
   if is_closer { none } else { typos }
 }
 
@@ -93,6 +129,19 @@ fn with_other_points(name: Str) -> List<Text> {
       for other in compass_points {
         if other != point { names.push("{name[..at]}{other}{rest}") }
       }
+    }
+  }
+
+  names
+}
+
+// Returns each name that differs from this one in just one word, whose opposite was written as a
+// whole word.
+fn with_opposites(words: [Text], written_words: [Text]) -> List<Text> {
+  var names = List<Text>()
+  for at, word in words {
+    if opposite_of(word) is some(opposite) and written_words.has(opposite) {
+      names.push("{words[..at].join("")}{opposite}{words[at + 1..].join("")}")
     }
   }
 
