@@ -71,13 +71,15 @@ A line starts with a place (a station, signal or junction) and then its first sp
 ends at a place. A branch leaves the nearest junction of that name above it, which may be on another
 branch, and its route includes the way to that junction. For the other direction, add another `line`.
 
-A limit needs a line of its own, so an answer with `signal AC18, speed 90` or `signal AC18 90 mph` is
-refused. So is one with `signal AC18, 90` or `station Marlbrook limit 90`. That takes a name which
-means nothing on the chart, whose first word or words would be recognized as a charted place of the
-kind written, and which has a later word that's all digits. Spaces and punctuation part the words.
+A limit needs a line of its own, so an answer with `signal AC18, speed 90` or `signal AC18 90 mph`
+is refused. So is one with `signal AC18, 90` or `station Marlbrook limit 90`. That takes a name
+which means nothing on the chart, whose first word or words would be recognized as a charted place
+of the kind written, and which has a later word that's all digits. Spaces and punctuation part the
+words.
 
 That rule stops there. `station Dock 3` is refused if the chart only has a station Dock, even if no
-limit was meant. These are marked, and their numbers are never compared as limits:
+limit was meant. Unless they have "speed" or a unit, these are marked, and their numbers are never
+compared as limits:
 
 - A name that means something on the chart. That includes `signal S1, 90` if there's a signal S190.
 - A number after a place that isn't recognized, or is of another kind, as in `signal Ashby 21` where
@@ -122,15 +124,16 @@ about the marked route.
 A forgotten landmark doesn't make the correct lines after it wrong. That rule has two limits:
 
 - On any one route the places are aligned first, and a limit on the wrong side of an aligned place
-  isn't a correct line. So on "A, 10, 20, 30, B", the answer "B, A, 10, 20, 30" scores 4, but without
-  A it scores 1, since its limits then lie beyond B.
+  isn't a correct line. So on "A, 10, 20, 30, B", the answer "B, A, 10, 20, 30" scores 4, but
+  without A it scores 1, since its limits then lie beyond B.
 - Where two branches score the same, with the line or without it, forgetting that line may change
   which is chosen, and so which lines are right.
 
 ## What's proved, and what's tested
 
 These are proved for every chart and answer, once the files have been split into lines and the chart
-has been read, and up to the point of printing. `stet prove --list-claims` lists the claims, and src/rules.stet has the main ones.
+has been read, and up to the point of printing. `stet prove --list-claims` lists the claims, and
+src/rules.stet has the main ones.
 
 - **Names.** A place that's written as the chart has it is always recognized. An answer whose lines
   all read as landmarks of the chart is never refused, and no line of an answer is skipped.
@@ -175,4 +178,4 @@ The proofs say nothing about a run that crashes. These are only tested:
 The tests generate charts with several branches and answers with every kind of slip, and read the
 printed report back. They check that it has every line that was written, and that its marks, limits,
 score, warnings and revision list agree with each other and with the chart. NOTES.md has the finer
-rules and the open questions.
+rules.

@@ -159,7 +159,7 @@ test "beside places from other branches, forgetting a line costs at most one poi
 }
 
 // Moves one place past at least three others. With fewer, one forgotten landmark could leave it
-// open which of two places is out of order (see NOTES.md).
+// open which of two places is out of order (see README.md).
 fn with_place_moved(edit rng: Rng, take lines: List<Text>) -> List<Text>? {
   var moves = List<(Size, Size)>()
   for from, line in lines {
