@@ -1,19 +1,27 @@
 # Notes
 
 ## Rules that must always hold
+An answer is marked on a journey, which is a route or a part of one, outward or back. With no
+`--from`, `--to` or `--back`, each route offers the whole of itself, outward.
+
 1. One forgotten landmark never makes the correct ones after it wrong. A limit on the wrong side of
    an aligned place isn't a correct line. And where two branches score the same, forgetting a line
    may change which is chosen, and so which lines are right.
 2. Every aligned stretch where the remembered limit is too high is reported, whatever the score.
 3. Each landmark on the chart earns credit at most once.
 4. Nobody is told that they'd be too fast on a stretch where their limit isn't above the chart's.
+   But if a journey's start or end is forgotten, limits written beyond it may be compared as if
+   they were on it.
 5. The revision list puts driving too fast before everything else, and the worst excess first.
 6. Nothing that the trainee wrote is passed over: each line is marked, or the answer is refused.
-7. If no place of the marked route is out of order or repeated, forgetting one more line costs at
+7. If no place of the marked journey is out of order or repeated, forgetting one more line costs at
    most one point, whichever branch is then chosen, even with places from another branch.
-8. If another branch aligns more of the answer's places, and the answer is too fast there, the
-   report says so.
+8. If another journey that's offered aligns more of the answer's places, and the answer is too fast
+   there, the report says so.
 9. A place that's written as the chart has it is always recognized, and never refused.
+10. Each piece of track has the chart's limit on every journey that covers it, in either direction.
+11. An answer that's right for a whole route, outward or back, gets full marks and is never too fast
+    when it's marked on any part of that route in that direction.
 
 ## Other rules
 - Case, accents, spaces, punctuation and invisible characters don't count in a name, so signals 1.25
@@ -38,11 +46,21 @@
 - The branch described is the one on which the answer scores most, and then the one with the most
   places aligned. A tie goes to the shortest, then to the one with the most excess speed, and then
   to the first on the chart.
-- An answer may give its first limit just before the origin, and is then shown with it just after.
-  It isn't moved if that name could also mean a later place on the route.
-- A limit from before the origin holds until the next that's written. So "90, A, 40" is too fast
-  between A and its first limit of 40.
+- A journey's start is its origin, and its end is its terminus. These rules treat it as a route.
+- When a trainee starts early, the places before the start may be from any branch or from none.
+  No limit is moved, or left uncompared, if the start's name could also mean a later place on the
+  journey.
+- The last limit from before the origin holds until the next that's written. So "90, A, 40" is too
+  fast between A and its first limit of 40, but "90, 40, A" isn't.
 - Limits aren't compared before the origin or beyond the terminus.
+- `--from` and `--to` take whatever an answer would have marked "right", so `jn moor` will do for
+  `junction Moor Junction`. A signal that faces the other way is on the chart, but gives no journey.
+- Journeys are identical if they have the same places and limits in the same order, however each
+  route spells those places.
+- A name that could mean a place on the journey is never "not on this journey". One that could mean
+  another place of the marked route is never "on another branch".
+- In a chart, `return` has to be spelled right, as `line` and `branch` do. An answer with
+  `return signal` is refused.
 - If an answer stops early, the rest of the route is forgotten, and its last limit holds to the end.
 - There's no pass mark, so the report gives a score and no verdict on it.
 - Branches don't rejoin. A branch can only list the shared landmarks again.
