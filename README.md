@@ -116,6 +116,10 @@ Unless the chart has a closer name, so do these:
 - A letter that's missing or isn't last, as in "Ashby 12" for Ashby 12A, or "Ashby S Box" for Ashby
   N Box.
 
+A trainee may start early. If only limits and places that aren't on the journey come before its
+start, the last of those limits is moved just after the start. The earlier limits are shown, and
+never compared.
+
 The answer is marked on the branch where it scores most, and then where most of its places are
 aligned. A `Check:` line names each other route with more places aligned, or as many and at least
 the score, and says if the answer is too fast there. Read those too, since the `Speed:` line is only

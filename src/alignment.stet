@@ -3,7 +3,9 @@ import ./landmarks { Landmark, Speed, limit_before }
 import ./omissions { is_right, only_omits }
 import ./readings { are_aligned, can_take, lead_to }
 import ./recall { Match, Recalled, compare }
-import ./worth { best_by, best_from, excess_at, full_only_if_omits, none_beats_best, worth_of }
+import ./worth {
+  answer_limit, best_by, best_from, excess_at, full_only_if_omits, none_beats_best, worth_of,
+}
 
 pub type Step =
   | paired(Match)  // the route's next landmark, with the answer's next line
@@ -57,6 +59,18 @@ pub proof fn is_the_best(aligned: Alignment, other: [Row]) {
 // The first limit follows the origin in a chart, but holds from the origin itself.
 pub fn track_limit(route: [Landmark], at: Size) -> Speed? {
   if 0 < at < route.size { limit_before(route, max(at, 2)) } else { none }
+}
+
+// Returns the trainee's limit on the way to `answer[at]`.
+pub fn believed_limit(answer: [Recalled], at: Size) -> Speed? {
+  require at <= answer.size
+  claim result == answer_limit(answer, at)
+
+  for index in reverse 0..at {
+    if answer[index].written is :speed(limit) and not answer[index].is_superseded { return limit }
+  }
+
+  none
 }
 
 pub fn align(route: [Landmark], answer: [Recalled]) -> Alignment {
@@ -123,8 +137,7 @@ fn best_steps(route: [Landmark], answer: [Recalled]) -> (List<List<Step>>, Fit) 
   claim result.0.size == route.size and best_from(route, answer, 0, 0).is_fit(result.1)
   claim every at in 0..route.size { are_sound(result.0[at], route, answer, at) }
 
-  written = answer.map(line => line.written)
-  beliefs = List.filled_by(answer.size + 1, at => limit_before(written, at))
+  beliefs = List.filled_by(answer.size + 1, at => believed_limit(answer, at))
   var steps = List.filled(route.size, List<Step>()), fits = List.filled(answer.size + 1, Fit {})
   for at in reverse 0..route.size {
     invariant every j in 0..fits.size { best_from(route, answer, at, j).is_fit(fits[j]) }

@@ -3,7 +3,7 @@ import ./alignment { Alignment, align }
 import ./chart { Chart, Route }
 import ./landmarks { Landmark }
 import ./omissions { only_omits }
-import ./readings { can_pair }
+import ./readings { can_pair, is_on_route }
 import ./recall { Recalled, compare }
 import ./worth { Worth, best_from, full_only_if_omits, places_in }
 
@@ -84,16 +84,19 @@ fn likeliest(alignments: [Alignment]) -> Size {
 // their limits for it are too wrong to score.
 fn likeness(aligned: Alignment) -> (Int, Int) { (aligned.fit.places, aligned.fit.credit) }
 
-// A chart gives a route's first limit after its origin, but it means the same just before it.
+// A chart gives a route's first limit after its origin, but a trainee who starts early gives it
+// before, as the last of the limits on their way there.
 fn with_origin_first(route: Route, answer: [Recalled]) -> List<Recalled> {
   claim result == as_marked(route, answer)
 
-  var lines = copy answer
-  if answer is [first, second, ..] and first.written is :speed(_) and names_origin(second, route) {
-    lines.swap(0, 1)
-  }
+  start = answer.find_where(line => line.could_mean_any(route.landmarks)) else return answer
+  limit = answer[..start].find_last_where(line => line.written is :speed(_)) else return answer
+  if not names_origin(answer[start], route) { return answer }
 
-  lines
+  answer[..limit].map(line => Recalled { ..line, is_superseded: true })
+    + answer[limit + 1..start + 1]
+    + [answer[limit]]
+    + answer[start + 1..]
 }
 
 // The line could mean the origin, and nothing else on this route. What it could mean on other
@@ -104,20 +107,27 @@ fn names_origin(line: Recalled, route: Route) -> Bool {
 
 // The rest of this file defines terms for the claims of `identify`, and proves them.
 
-// The answer as it was written, except that a limit just before the origin is moved just after it.
+// The answer as it was written, unless it starts early. Then the last limit before the origin is
+// moved just after it, and supersedes those before.
 pub spec fn as_marked(route: Route, answer: [Recalled]) -> [Recalled] {
-  if has_limit_before_origin(route.landmarks, answer) {
-    [answer[1], answer[0]] + answer[2..]
-  } else {
-    answer
-  }
+  (limit, start) = early_start(route.landmarks, answer) else return answer
+  answer[..limit].map(line => Recalled { ..line, is_superseded: true })
+    + answer[limit + 1..start + 1]
+    + [answer[limit]]
+    + answer[start + 1..]
+}
+
+// If the answer starts early, returns where it has the last limit before the origin, and the
+// origin.
+pub spec fn early_start(route: [Landmark], answer: [Recalled]) -> (Int, Int)? {
+  start = try answer.find_where(line => is_on_route(route, line))
+  limit = try answer[..start].find_last_where(line => line.written is :speed(_))
+  is_origin = every at, charted in route { can_pair(charted, answer[start]) == (at == 0) }
+  if is_origin { (limit, start) } else { none }
 }
 
 pub spec fn has_limit_before_origin(route: [Landmark], answer: [Recalled]) -> Bool {
-  route.size > 0
-    and answer.size > 1
-    and answer[0].written is :speed(_)
-    and every at, charted in route { can_pair(charted, answer[1]) == (at == 0) }
+  early_start(route, answer) is not none
 }
 
 pub spec fn Branch.is_marked_on(self, route: Route, answer: [Recalled]) -> Bool {

@@ -61,3 +61,27 @@ test "a limit stays before a name that could be the origin or a later place" {
   answer = answer_to(sample, "speed 40; station Merton")
   expect identify(sample, answer).alignment.answer == answer
 }
+
+// Returns the answer as it's marked on the main line, and whether it's too fast there.
+fn on_main(answer: Str) -> (Text, Bool) {
+  sample = forked_chart()
+  aligned = identify(sample, answer_to(sample, answer), 0).alignment
+  (aligned.answer.map(line => line.written.label()).join("; "), aligned.fit.danger > 0)
+}
+
+test "of the limits before the origin, the last is moved and the others aren't compared" {
+  expect on_main("speed 90; speed 60; station Ashby")
+    == ("speed 90; station Ashby; speed 60", false)
+  expect on_main("speed 60; speed 90; station Ashby") == ("speed 60; station Ashby; speed 90", true)
+  expect on_main("speed 90; station Ashby; speed 60") == ("station Ashby; speed 90; speed 60", true)
+}
+
+test "a limit is moved past places from another branch or from none" {
+  expect on_main("station Leeds; speed 90; speed 60; signal D1; signal X9; junction Ashbey")
+    == ("station Leeds; speed 90; signal D1; signal X9; junction Ashbey; speed 60", false)
+}
+
+test "no limit is moved if a later place comes first, or the origin is forgotten" {
+  answer = each("speed 90; signal S1; speed 60; station Ashby", "speed 90; speed 60; signal S1")
+  expect on_main(answer) == (answer, true)
+}

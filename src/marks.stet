@@ -69,7 +69,7 @@ fn mark_extra(line: Recalled, route: [Landmark], missed: Set<Place>) -> Mark {
   if line.written is :speed(_) { return :no_change_here }
   if line.meanings.is_empty() { return :not_on_chart }
   if line.meanings.any(place => missed.has(place)) { return :out_of_order }
-  if line.meanings.any(place => route.has(:place(place))) { :repeated } else { :other_branch }
+  if line.could_mean_any(route) { :repeated } else { :other_branch }
 }
 
 // Each landmark of the route is worth one point, and extra lines cost nothing.

@@ -4,10 +4,22 @@ import ./chart { Chart }
 import ./landmarks { Landmark, Line, Place }
 import ./names { NameKey, words_in }
 import ./omissions { is_right }
-import ./readings { can_pair }
+import ./readings { can_pair, is_on_route }
 
 // A line of an answer. It has several meanings only if they're equally close to what was written.
-pub data Recalled { written: Landmark, meanings: List<Place> = [], is_misspelled: Bool = false }
+pub data Recalled {
+  written: Landmark,
+  meanings: List<Place> = [],
+  is_misspelled: Bool = false,
+  // a later limit also comes before the origin, and is the one to hold
+  is_superseded: Bool = false,
+}
+
+pub fn Recalled.could_mean_any(self, landmarks: [Landmark]) -> Bool {
+  claim result == is_on_route(landmarks, self)
+
+  @written is :place(_) and @meanings.any(place => landmarks.has(:place(place)))
+}
 
 // How a line of an answer compares with the charted landmark that it's aligned with.
 pub table Match | earns_credit: Bool {
@@ -38,7 +50,9 @@ pub fn compare(charted: Landmark, recalled: Recalled) -> Match? {
 pub fn recognize(chart: Chart, lines: [Line]) -> List<Recalled> {
   claim if succeeds {
     result.size == lines.size and every at, line in lines {
-      line.landmark() returns written and result[at].written == written
+      line.landmark() returns written
+        and result[at].written == written
+        and not result[at].is_superseded
     }
   }
 
@@ -110,7 +124,7 @@ fn index_places(chart: Chart) -> Map<Place, NameKey> {
 
 // The closest names win, and among those, the ones of the kind that was written.
 fn recognize_place(places: Map<Place, NameKey>, written: Place) -> Recalled {
-  claim result.written == :place(written)
+  claim result.written == :place(written) and not result.is_superseded
   claim if places.get(written) == NameKey(written) { result.meanings.has(written) }
 
   written_key = NameKey(written)

@@ -92,10 +92,12 @@ test "every line that was written is printed in its order, beside the whole rout
   expect charted_lines(exam.printed.rows) == route.lines
 
   var shown = copy exam.answer
-  if shown is [first, second, ..]
-      and is_speed(first)
-      and name_in(second) == name_in(route.lines[0]) {
-    shown.swap(0, 1)
+  places = route.lines.filter(line => not is_speed(line)).map(line => name_in(line))
+  if shown.find_where(line => places.has(name_in(line))) is some(start)
+      and name_in(shown[start]) == places[0]
+      and shown[..start].find_last_where(line => is_speed(line)) is some(last) {
+    limit = shown.remove(last)
+    shown.insert(start, limit)
   }
 
   expect written_lines(exam.printed.rows) == shown
@@ -185,12 +187,20 @@ test "the revision list has the places that are marked wrong, most serious first
   expect printed.items == in_order
 }
 
+// Counts the rows before the origin is first written, if they have no other place of the route.
+fn early_rows(rows: [Row]) -> Int {
+  route = charted_lines(rows)
+  start = rows.find_where(row => route.any(charted => means(row, charted))) else return 0
+  if means(rows[start], route[0]) { start } else { 0 }
+}
+
 // Drives down the printed table, and returns the chart's limit and the trainee's on the track that
 // follows a row. They aren't compared off the route, or while the first limit may still come.
 fn limits_after(rows: [Row], at: Int) -> (Int, Int?)? {
   route = charted_lines(rows)
   passed = charted_lines(rows[..at + 1]).size
-  believed = limit_after(written_lines(rows[..at + 1]))
+  believed =
+    limit_after(written_lines(rows[..at + 1].last_items(max(at + 1 - early_rows(rows), 0))))
   if passed == 0 or passed == route.size or (passed == 1 and believed is none) { return none }
   (try limit_after(route[..max(passed, 2)]), believed)
 }

@@ -1,6 +1,6 @@
 // Compares the chart's limit with the trainee's, all the way along an alignment.
-import ./alignment { Alignment, track_limit }
-import ./landmarks { Speed, limit_before }
+import ./alignment { Alignment, believed_limit, track_limit }
+import ./landmarks { Speed }
 import ./worth { answer_limit, route_limit }
 
 // The track from one row to a later one, over which neither limit changes. The trainee believes
@@ -47,7 +47,6 @@ pub fn split(aligned: Alignment) -> List<Stretch> {
   // No two overlap, so a row never has two pairs of limits.
   claim every at in 1..result.size { result[at - 1].to <= result[at].from }
 
-  written = aligned.answer.map(line => line.written)
   var stretches = List<Stretch>()
   for to in 1..aligned.rows.size {
     invariant cover(stretches, aligned, to)
@@ -56,7 +55,7 @@ pub fn split(aligned: Alignment) -> List<Stretch> {
 
     row = aligned.rows[to]
     limit = track_limit(aligned.route, row.route_at) else continue
-    believed = limit_before(written, row.answer_at)
+    believed = believed_limit(aligned.answer, row.answer_at)
 
     // Even a perfect answer has no limit between the origin and the line that gives the first.
     if believed is none and row.route_at == 1 { continue }

@@ -35,9 +35,19 @@ pub spec fn route_limit(route: [Landmark], i: Int) -> Speed? {
   if i <= 0 or i >= route.size { none } else { limit_in_force(route, max(i, 2)) }
 }
 
-// The trainee's limit on the way to `answer[j]`.
+// The trainee's limit on the way to `answer[j]`. One that's superseded never holds.
 pub spec fn answer_limit(answer: [Recalled], j: Int) -> Speed? {
-  limit_in_force(answer.map(line => line.written), j)
+  decreases j
+  claim if result is some(limit) {
+    any line in answer { line.written == :speed(limit) }
+  }
+
+  latest = try answer.get(j - 1)
+  if latest.written is :speed(limit) and not latest.is_superseded {
+    limit
+  } else {
+    answer_limit(answer, j - 1)
+  }
 }
 
 // How far the trainee's limit is above the chart's, or 0 if it isn't.
