@@ -71,6 +71,11 @@ A line starts with a place (a station, signal or junction) and then its first sp
 ends at a place. A branch leaves the nearest junction of that name above it, which may be on another
 branch, and its route includes the way to that junction. For the other direction, add another `line`.
 
+Signals face one way. A chart's `signal` counts only outward, and a `return signal NAME` only going
+back, but a route's two ends count both ways. Everywhere else, a return signal is written `signal
+NAME`. A chart is refused if one is a route's end, comes before its first limit, or shares its name
+with another signal on that route.
+
 A limit needs a line of its own, so an answer with `signal AC18, speed 90` or `signal AC18 90 mph`
 is refused. So is one with `signal AC18, 90` or `station Marlbrook limit 90`. That takes a name
 which means nothing on the chart, whose first word or words would be recognized as a charted place
@@ -93,8 +98,8 @@ its point, and extra lines cost nothing. The revision list is in this order:
 
 1. Stretches that are too fast, with the largest excess first.
 2. Stretches with no limit remembered, with the lowest limit first.
-3. Places from another branch, and then those forgotten, out of order, of the wrong kind, or not on
-   the chart. In each group signals come first, then junctions, then stations.
+3. Places from another branch, and then those forgotten, out of order, of the wrong kind, not on the
+   chart, or not on this journey. In each group signals come first, then junctions, then stations.
 4. Stretches that are too slow, with the largest difference first.
 5. Places that are repeated, and then misspellings.
 

@@ -4,6 +4,7 @@ line Main line
   speed 40
   signal AC12
   speed 70
+  return signal AC9
   station Marlbrook
   signal AC18
   junction Moor Junction
@@ -16,6 +17,7 @@ branch Harbour branch from Moor Junction
   speed 25
   signal HB1
   speed 45
+  return signal HB2
   station Saltmere
   junction Kiln Junction
   signal HB7

@@ -1,9 +1,11 @@
+import ./journey { offered }
 import ./samples { answer_to, chart_of, dock_end, forked_chart, main_end, trunk }
+import ./chart { Chart }
 
 // Returns the branch's name, and then its rivals'.
 fn names(sample: Chart, answer: Str) -> Text {
-  found = identify(sample, answer_to(sample, answer))
-  ([found.name] + found.rivals.map(rival => rival.name)).join(" ")
+  found = identify(offered(sample), answer_to(sample, answer))
+  ([found.journey.name] + found.rivals.map(rival => rival.name)).join(" ")
 }
 
 test "the branch on which the answer scores most is the one described" {
@@ -43,9 +45,12 @@ test "a tie between equally long branches goes to the more dangerous, and then t
 test "the first limit may come before the origin, but not before a terminus" {
   sample =
     chart_of("line Out; station A; speed 40; station B; line Back; station B; speed 30; station A")
-  expect identify(sample, answer_to(sample, "speed 40; station A; station B")).alignment.fit.credit
-    == 3
-  expect identify(sample, answer_to(sample, "speed 40; station B")).alignment.fit.credit == 2
+  expect identify(
+    offered(sample),
+    answer_to(sample, "speed 40; station A; station B"),
+  ).alignment.fit.credit == 3
+  expect identify(offered(sample), answer_to(sample, "speed 40; station B")).alignment.fit.credit
+    == 2
 }
 
 test "the first limit may come before an origin that another route spells differently" {
@@ -53,19 +58,19 @@ test "the first limit may come before an origin that another route spells differ
     "line Out; station Ashby; speed 40; station B; line Back; station B; speed 30; station Ashby Stn"
   )
   answer = answer_to(sample, "speed 40; station Ashby; station B")
-  expect identify(sample, answer).alignment.fit.credit == 3
+  expect identify(offered(sample), answer).alignment.fit.credit == 3
 }
 
 test "a limit stays before a name that could be the origin or a later place" {
   sample = chart_of("line M; station Marton; speed 40; station Morton")
   answer = answer_to(sample, "speed 40; station Merton")
-  expect identify(sample, answer).alignment.answer == answer
+  expect identify(offered(sample), answer).alignment.answer == answer
 }
 
 // Returns the answer as it's marked on the main line, and whether it's too fast there.
 fn on_main(answer: Str) -> (Text, Bool) {
   sample = forked_chart()
-  aligned = identify(sample, answer_to(sample, answer), 0).alignment
+  aligned = identify(offered(sample), answer_to(sample, answer), 0).alignment
   (aligned.answer.map(line => line.written.label()).join("; "), aligned.fit.danger > 0)
 }
 

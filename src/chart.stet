@@ -6,7 +6,12 @@ import ./landmarks {
 import ./names { NameKey }
 
 // A branch's route includes the line that it leaves, from the start as far as the junction.
-pub data Route { name: Text, landmarks: List<Landmark> }
+pub data Route {
+  name: Text,
+  landmarks: List<Landmark>,
+  return_signals: Set<Place>,  // those of its landmarks that count only going back
+}
+
 pub data Chart { routes: List<Route> } where routes.size > 0
 
 // A route that's still being read.
@@ -14,6 +19,7 @@ type Draft {
   heading: Line,
   name: Text,
   landmarks: List<Landmark> = [],
+  return_signals: Set<Place> = Set(),
   keys: List<(Kind, NameKey)?> = [],  // one for each landmark, and none for a speed change
   inherited: Size = 0,                // how many of the landmarks belong to the line that it leaves
 }
@@ -26,10 +32,7 @@ pub fn parse(text: Str) -> Chart {
     } else if drafts.is_empty() {
       fail line.error("a chart begins with a heading, as in \"line Main line\"")
     } else {
-      landmark = line.landmark()
-      edit draft = drafts[drafts.size - 1]
-      if draft.objection_to(landmark) is some(problem) { fail line.error(problem) }
-      draft.add(landmark)
+      drafts[drafts.size - 1].read(line)
     }
   }
 
@@ -71,6 +74,9 @@ fn start_branch(heading: Line, earlier: [Draft]) -> Draft {
       heading,
       name,
       landmarks: parent.landmarks[..at + 1],
+      return_signals: Set.of(
+        parent.landmarks[..at].filter_map(each => parent.as_return_signal(each))
+      ),
       keys: parent.keys[..at + 1],
       inherited: at + 1,
     }
@@ -90,6 +96,10 @@ fn Draft.find(self, place: Place) -> Size? {
   @keys.find_where(key => key is some((kind, name)) and kind == place.kind and name.is_same(wanted))
 }
 
+fn Draft.as_return_signal(self, landmark: Landmark) -> Place? {
+  if landmark is :place(place) and @return_signals.has(place) { place } else { none }
+}
+
 // Returns why the landmark can't come next, if it can't.
 fn Draft.objection_to(self, landmark: Landmark) -> Text? {
   match landmark {
@@ -102,7 +112,23 @@ fn Draft.objection_to(self, landmark: Landmark) -> Text? {
   }
 }
 
-fn Draft.add(edit self, landmark: Landmark) {
+fn Draft.read(edit self, line: Line) {
+  if line.keyword != "return" { return @add(line, line.landmark()) }
+
+  (word, name) = line.rest.cut(' ')
+  keyword = word.lower_ascii()
+  if Kind.from_word(keyword) == :signal
+      and Line { ..line, keyword, rest: name else "" }.landmark() is :place(signal) {
+    if @landmarks.is_empty() { fail line.error("a line can't start at a return signal") }
+    @add(line, :place(signal))
+    @return_signals.add(signal)
+  } else {
+    fail line.error("expected \"return signal NAME\"")
+  }
+}
+
+fn Draft.add(edit self, line: Line, landmark: Landmark) {
+  if @objection_to(landmark) is some(problem) { fail line.error(problem) }
   @keys.push(key_of(landmark))
   @landmarks.push(landmark)
 }
@@ -112,5 +138,9 @@ fn Draft.finish(self) -> Route {
     fail @heading.error("\"{@name}\" has to go on to a last station, signal or junction")
   }
 
-  Route { name: @name, landmarks: @landmarks }
+  if @as_return_signal(@landmarks[@landmarks.size - 1]) is not none {
+    fail @heading.error("\"{@name}\" can't end at a return signal")
+  }
+
+  Route { name: @name, landmarks: @landmarks, return_signals: @return_signals }
 }

@@ -72,3 +72,40 @@ test "a line speed isn't taken for the heading of another line" {
   name = each("High Speed 1", "Speedwell 2")
   expect problem(main_line.replace("Main", name)) == "accepted"
 }
+
+const signalled =
+  "line Main; station A; speed 40; return signal R1; junction J; Return SIG R2; station B"
+
+test "a branch inherits just the return signals before its junction" {
+  sample = parse("{signalled}; branch Dock from J; signal R2; station C".replace(";", "\n"))
+  expect sample.routes.map(route => route.return_signals.map(signal => signal.label()).join(", "))
+    == ["signal R1, signal R2", "signal R1"]
+}
+
+test "a return signal can't be a route's end, or come before its first limit" {
+  expect problem("line M; return signal R; speed 40; station B")
+    == "2: a line can't start at a return signal"
+  expect problem("line M; station A; return signal R; speed 40; station B")
+    == "3: expected the line's first speed before this"
+  expect problem("{main_line}; return signal R") == "1: \"Main\" can't end at a return signal"
+  expect problem("{main_line}; branch D from J; return signal R")
+    == "6: \"D\" can't end at a return signal"
+}
+
+test "a return signal can't share its name with another signal on its route" {
+  expect problem("{signalled}; {each("signal", "return signal")} r-1; station C")
+    == "8: signal r-1 is already on this route"
+  expect problem("{main_line}; signal S1; return signal S1; station C")
+    == "7: signal S1 is already on this route"
+  expect problem("{signalled}; branch D from J; signal R1")
+    == "9: signal R1 is already on this route"
+  expect problem("{signalled}; station R1") == "accepted"
+}
+
+test "only a signal with a name can follow the word return" {
+  expect problem("{main_line}; return {each("", "R1", "station C", "speed 20")}; station D")
+    == "6: expected \"return signal NAME\""
+  expect problem("{main_line}; return signal; station D") == "6: this signal needs a name"
+  expect problem("{main_line}; return signal R1, 20 mph; station D")
+    == "6: a speed change needs a line of its own"
+}

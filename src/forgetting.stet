@@ -2,7 +2,7 @@
 // Nothing here runs. Throughout, `i` is a position in the route and `j` is one in the answer.
 import ./alignment { Alignment, Row }
 import ./branch { as_marked, fits_as_well, has_limit_before_origin, worth_on }
-import ./chart { Route }
+import ./journey { Journey }
 import ./landmarks { Landmark }
 import ./readings { are_aligned, is_on_route, taken_before }
 import ./recall { Recalled }
@@ -18,7 +18,7 @@ pub spec fn has_places_in_order(rows: [Row], route: [Landmark], answer: [Recalle
 }
 
 // No other place can be aligned in the forgotten one's stead, so the limits stay where they were.
-pub proof fn loses_one_point(route: Route, answer: [Recalled], before: Alignment, gone: Int) {
+pub proof fn loses_one_point(route: Journey, answer: [Recalled], before: Alignment, gone: Int) {
   require before.route == route.landmarks, before.answer == as_marked(route, answer)
   require has_places_in_order(before.rows, before.route, before.answer), 0 <= gone < answer.size
   claim worth_on(route, answer.without(gone)).credit >= before.fit.credit - 1
@@ -64,7 +64,7 @@ proof fn aligns_only_its_places(route: [Landmark], answer: [Recalled], i: Int, j
 }
 
 // Forgetting a line may leave a limit just before the origin, which is then moved.
-proof fn moving_loses_nothing(route: Route, answer: [Recalled]) {
+proof fn moving_loses_nothing(route: Journey, answer: [Recalled]) {
   claim fits_as_well(worth_on(route, answer), best_from(route.landmarks, answer, 0, 0))
 
   if has_limit_before_origin(route.landmarks, answer) {

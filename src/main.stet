@@ -6,6 +6,7 @@ import io
 import system
 import ./branch
 import ./chart { Chart }
+import ./journey
 import ./landmarks { BadLine, split_lines }
 import ./recall
 import ./report
@@ -51,7 +52,7 @@ fn mark_answers(training_chart: Chart, files: [cli.File], requested: Size?) -> u
       continue
     }
 
-    described = branch.identify(training_chart, answer, requested)
+    described = branch.identify(journey.offered(training_chart), answer, requested)
     if not is_first { Console.print("\n{"=".repeat(72)}\n") }
     Console.print(report.write(file.text(), described).trim_end())
     is_first = false

@@ -61,9 +61,9 @@ test "the instructor may choose the branch" with scenarios {
 }
 
 // Marks one answer, which has semicolons between its lines.
-fn mark(answer: Str) -> CommandResult {
+fn mark(answer: Str, options: Str = "") -> CommandResult {
   scenarios.write_file("a.txt", answer.replace("; ", "\n"))
-  run_command("chart a.txt")
+  run_command("{options} chart a.txt")
 }
 
 const to_moor = "station Ashby Central; speed 40; signal AC12; speed 70; station Marlbrook; "
@@ -190,7 +190,8 @@ test "a damaged chart or answer is marked or refused" (
   answer_text = if in_chart { ben.utf8_lossy() } else { damaged(ben, position, new_byte) }
   sample = chart.parse(chart_text) catch _ { return }
   answer = recall.recognize(sample, split_lines(answer_text)) catch _ { return }
-  expect report.write("ben", branch.identify(sample, answer)).contains("Revision list\n")
+  expect report.write("ben", branch.identify(journey.offered(sample), answer))
+    .contains("Revision list\n")
 }
 
 test "a reader that goes away ends the tool with 141" with scenarios {
@@ -199,4 +200,48 @@ test "a reader that goes away ends the tool with 141" with scenarios {
     process.close_output()
     expect process.wait_for_exit(1m) == 141
   })
+}
+
+fn report_of(answer: Str, options: Str = "") -> Text {
+  result = mark(answer, options)
+  expect result.exit_code == 0 and result.stderr == ""
+  result.stdout
+}
+
+test "going outward, a return signal isn't on the journey" with scenarios {
+  answer = "speed 90; speed 40; station Ashby Central; signal AC12; speed 70; signal AC9; "
+    + "station Marlbrook; signal AC18; junction Moor; speed 90; signal FW3; speed 50; "
+    + "station Fenwick"
+  with_tool(() => {
+    expect report_of(answer) == """
+      Answer:  a.txt
+      Route:   Main line
+      Score:   11 of 11
+      Speed:   never too fast on this route
+
+      Marked answer
+      Row  Chart                   Answer                 Mark                 Limit  Remembered
+        1  -                       speed 90               no change here
+        2  station Ashby Central   station Ashby Central  right
+        3  speed 40                speed 40               right                   40          40
+        4  signal AC12             signal AC12            right                   40          40
+        5  speed 70                speed 70               right                   70          70
+        6  -                       signal AC9             not on this journey     70          70
+        7  station Marlbrook       station Marlbrook      right                   70          70
+        8  signal AC18             signal AC18            right                   70          70
+        9  junction Moor Junction  junction Moor          right                   70          70
+       10  speed 90                speed 90               right                   90          90
+       11  signal FW3              signal FW3             right                   90          90
+       12  speed 50                speed 50               right                   50          50
+       13  station Fenwick         station Fenwick        right
+
+      Revision list
+        1. Not on this journey: signal AC9 (row 6)
+
+      """
+  })
+}
+
+test "an answer can't say which way a signal faces" with scenarios {
+  with_tool(() => { expect mark("return signal AC9").exit_code == 1 })
 }

@@ -12,6 +12,7 @@ pub type Mark =
   // These are for a line that has no charted landmark.
   | out_of_order
   | repeated
+  | not_on_journey
   | other_branch
   | not_on_chart
   | no_change_here
@@ -25,13 +26,14 @@ pub table describe(mark: Mark) -> Str {
   :belongs_here         => "belongs here"
   :out_of_order         => "out of order"
   :repeated             => "repeated"
+  :not_on_journey       => "not on this journey"
   :other_branch         => "on another branch"
   :not_on_chart         => "not on the chart"
   :no_change_here       => "no change here"
 }
 
-// Returns a mark for each row.
-pub fn mark_rows(aligned: Alignment) -> List<Mark> {
+// Returns a mark for each row. What's aligned is a journey on `whole_route`.
+pub fn mark_rows(aligned: Alignment, whole_route: [Landmark]) -> List<Mark> {
   // Every row has a mark, and is marked right exactly when it earns credit.
   claim result.size == aligned.rows.size
   claim every at, row in aligned.rows {
@@ -57,7 +59,7 @@ pub fn mark_rows(aligned: Alignment) -> List<Mark> {
   aligned.rows.map(row => match row.step {
     :paired(found) => Mark.paired(found)
     :missed => mark_missed(aligned.route[row.route_at], written_elsewhere)
-    :extra => mark_extra(aligned.answer[row.answer_at], aligned.route, missed)
+    :extra => mark_extra(aligned.answer[row.answer_at], aligned.route, whole_route, missed)
   })
 }
 
@@ -65,11 +67,17 @@ fn mark_missed(charted: Landmark, written_elsewhere: Set<Place>) -> Mark {
   if charted is :place(place) and written_elsewhere.has(place) { :belongs_here } else { :forgotten }
 }
 
-fn mark_extra(line: Recalled, route: [Landmark], missed: Set<Place>) -> Mark {
+fn mark_extra(
+  line: Recalled,
+  journey: [Landmark],
+  whole_route: [Landmark],
+  missed: Set<Place>,
+) -> Mark {
   if line.written is :speed(_) { return :no_change_here }
   if line.meanings.is_empty() { return :not_on_chart }
   if line.meanings.any(place => missed.has(place)) { return :out_of_order }
-  if line.could_mean_any(route) { :repeated } else { :other_branch }
+  if line.could_mean_any(journey) { return :repeated }
+  if line.could_mean_any(whole_route) { :not_on_journey } else { :other_branch }
 }
 
 // Each landmark of the route is worth one point, and extra lines cost nothing.

@@ -5,7 +5,7 @@ import ./samples { answer_to, chart_of, dock_end, forked_chart, trunk }
 fn summary(answer: Str) -> Text {
   sample = forked_chart()
   aligned = align(sample.routes[1].landmarks, answer_to(sample, answer))
-  faults = mark_rows(aligned).filter(mark => mark != :paired(:right)).map(describe)
+  faults = mark_rows(aligned, aligned.route).filter(mark => mark != :paired(:right)).map(describe)
   "{score(aligned)}: " + faults.join("; ")
 }
 
@@ -35,5 +35,5 @@ test "a name that could also be on another branch is taken for the place on this
   sample = chart_of("line M; {way}; branch N from J; station Morton")
   (answer, mark) = each((way, Mark.repeated), ("speed 40; junction J; station B", :out_of_order))
   aligned = align(sample.routes[0].landmarks, answer_to(sample, "{answer}; station Merton"))
-  expect mark_rows(aligned).last() == mark
+  expect mark_rows(aligned, aligned.route).last() == mark
 }

@@ -1,5 +1,6 @@
 // Marks an answer, and reads the report back from its text, as a trainee would.
 import ./branch
+import ./journey { offered }
 import ./networks { Network }
 import ./report
 import ./samples { answer_to, chart_of }
@@ -26,7 +27,10 @@ pub fn Printout.items_under(self, heading: Str) -> List<Text> {
 pub fn print_out(network: Network, answer: [Text], requested: Str? = none) -> Printout {
   sample = chart_of(network.chart)
   position = requested.map(name => sample.find_route(name) else panic("no such route"))
-  text = report.write("ann", branch.identify(sample, answer_to(sample, answer.join(";")), position))
+  text = report.write(
+    "ann",
+    branch.identify(offered(sample), answer_to(sample, answer.join(";")), position),
+  )
   [summary, table_text, list_text] = text.split_text("\n\n") else panic("expected three parts")
   Printout {
     route: values(summary, "Route:").join(""),

@@ -11,15 +11,15 @@ import ./stretches { Stretch }
 // `title` says whose answer it is.
 pub fn write(title: Str, described: Branch) -> Text {
   aligned = described.alignment
-  items = revision.list(aligned)
-  [summary(title, described, items), marked_answer(aligned), revision_list(aligned, items)].join(
+  items = revision.list(aligned, described.journey.whole_route)
+  [summary(title, described, items), marked_answer(described), revision_list(aligned, items)].join(
     "\n"
   )
 }
 
 fn summary(title: Str, described: Branch, items: [Item]) -> Text {
   aligned = described.alignment
-  var rows: List<List<Text>> = [["Answer:", title], ["Route:", described.name]]
+  var rows: List<List<Text>> = [["Answer:", title], ["Route:", described.journey.name]]
   for rival in described.rivals {
     warning = if rival.is_too_fast { ", and is TOO FAST there" } else { "" }
     rows.push(["Check:", "the answer fits {rival.name} at least as well{warning}"])
@@ -45,9 +45,10 @@ fn speed_verdict(items: [Item]) -> Text {
   if warnings.is_empty() { "never too fast on this route" } else { warnings.join(", ") }
 }
 
-fn marked_answer(aligned: Alignment) -> Text {
+fn marked_answer(described: Branch) -> Text {
+  aligned = described.alignment
   var rows = List<List<Text>>()
-  for at, mark in marks.mark_rows(aligned) {
+  for at, mark in marks.mark_rows(aligned, described.journey.whole_route) {
     rows.push([
       "{at + 1}",
       charted_label(aligned, at),

@@ -1,12 +1,13 @@
 import random
 import ./branch
+import ./journey { offered }
 import ./networks { Network, Slip, is_speed, limit_after, respelled }
 import ./printouts { Printout, Row, print_out }
 import ./samples { answer_to, chart_of, dock_end, forked_chart, trunk }
 
 fn report_on(answer: Str) -> Text {
   sample = forked_chart()
-  write("ann", branch.identify(sample, answer_to(sample, answer)))
+  write("ann", branch.identify(offered(sample), answer_to(sample, answer)))
 }
 
 test "a high score doesn't hide a stretch that's too fast" {
@@ -53,7 +54,7 @@ test "an empty answer isn't called safe, and its branch is in doubt" {
 
 test "a tie between branches doesn't hide that one of them is taken too fast" {
   sample = chart_of("line Main; {trunk}; station Fenwick; branch Dock from Moor; {dock_end}")
-  expect write("ann", branch.identify(sample, answer_to(sample, trunk)))
+  expect write("ann", branch.identify(offered(sample), answer_to(sample, trunk)))
     .contains("Main\nCheck:   the answer fits Dock at least as well, and is TOO FAST there\n")
 }
 
@@ -148,6 +149,7 @@ const headings: List<(Text, Text?)> = [
   ("Out of order", "belongs here"),
   ("Wrong kind", "wrong kind"),
   ("Not on the chart", "not on the chart"),
+  ("Not on this journey", "not on this journey"),
   ("Too slow", none),
   ("Repeated", "repeated"),
   ("Misspelled", "right, misspelled"),

@@ -6,24 +6,25 @@ import ./stretches { Stretch, charted_limit, remembered_limit }
 import ./worth
 
 // These are in order, from the most serious.
-pub table Fault | heading: Str {
-  too_fast      | "Too fast"
-  no_limit      | "No limit remembered"
-  wrong_branch  | "From another branch"
-  forgotten     | "Forgotten"
-  out_of_order  | "Out of order"
-  wrong_kind    | "Wrong kind"
-  not_on_chart  | "Not on the chart"
-  too_slow      | "Too slow"
-  repeated      | "Repeated"
-  misspelled    | "Misspelled"
+pub table Fault  | heading: Str {
+  too_fast       | "Too fast"
+  no_limit       | "No limit remembered"
+  wrong_branch   | "From another branch"
+  forgotten      | "Forgotten"
+  out_of_order   | "Out of order"
+  wrong_kind     | "Wrong kind"
+  not_on_chart   | "Not on the chart"
+  not_on_journey | "Not on this journey"
+  too_slow       | "Too slow"
+  repeated       | "Repeated"
+  misspelled     | "Misspelled"
 }
 
 pub type Subject = stretch(Stretch) | place(row: Size, kind: Kind)
 pub data Item { fault: Fault, subject: Subject }
 
 // Items that are equally serious stay in the order of the route.
-pub fn list(aligned: Alignment) -> List<Item> {
+pub fn list(aligned: Alignment, whole_route: [Landmark]) -> List<Item> {
   // Wherever the remembered limit is too high, an item says so, and gives both limits.
   claim every row in 1..aligned.rows.size {
     if is_too_fast(aligned, row) {
@@ -49,7 +50,7 @@ pub fn list(aligned: Alignment) -> List<Item> {
     every earlier in 0..later { result[earlier].excess() >= result[later].excess() }
   }
 
-  var items = stretches.split(aligned).filter_map(speed_item) + place_items(aligned)
+  var items = stretches.split(aligned).filter_map(speed_item) + place_items(aligned, whole_route)
   items.sort_by(item => item.rank())
   proof danger_is_listed(aligned, items)
   items
@@ -82,11 +83,11 @@ fn speed_item(stretch: Stretch) -> Item? {
 }
 
 // A mistaken speed change has no item of its own, since the stretch that it spoils has one.
-fn place_items(aligned: Alignment) -> List<Item> {
+fn place_items(aligned: Alignment, whole_route: [Landmark]) -> List<Item> {
   claim every item in result { item.subject is :place(_, _) and item.fault is not :too_fast }
 
   var items = List<Item>()
-  for at, mark in marks.mark_rows(aligned) {
+  for at, mark in marks.mark_rows(aligned, whole_route) {
     row = aligned.rows[at]
     landmark = if row.step is :extra {
       aligned.answer[row.answer_at].written
@@ -109,6 +110,7 @@ table fault_of(mark: Mark) -> Fault? {
   :belongs_here                            => :out_of_order
   :paired(:wrong_kind)                     => :wrong_kind
   :not_on_chart                            => :not_on_chart
+  :not_on_journey                          => :not_on_journey
   :repeated                                => :repeated
   :paired(:misspelled)                     => :misspelled
   :out_of_order or :no_change_here         => none

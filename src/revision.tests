@@ -4,7 +4,8 @@ import ./samples { answer_to, chart_of }
 // Each item is written as its fault, and then its charted limit or its kind of place.
 fn items(charted: Str, answer: Str) -> Text {
   sample = chart_of("line M; {charted}")
-  list(align(sample.routes[0].landmarks, answer_to(sample, answer)))
+  whole = sample.routes[0].landmarks
+  list(align(whole, answer_to(sample, answer)), whole)
     .map(item => match item.subject {
       :stretch(stretch) => "{item.fault} {stretch.limit}"
       :place(_, kind) => "{item.fault} {kind}"

@@ -4,6 +4,7 @@ import ./alignment { Alignment }
 import ./branch { identify }
 import ./chart { Chart }
 import ./forgetting
+import ./journey { Journey }
 import ./landmarks { Landmark, Line, Speed }
 import ./marks { mark_rows, score }
 import ./omissions { only_omits }
@@ -22,17 +23,21 @@ spec fn is_copied_from(route: [Landmark], written: [Landmark], i: Int, j: Int) -
     or (line == charted and is_copied_from(route, written, i + 1, j + 1))
 }
 
-// Whichever landmarks are left out of a route of the chart, each line that remains scores a point.
+// Whichever landmarks are left out of a journey that's offered, each line that remains scores a
+// point.
 pub proof fn forgetting_spoils_nothing(chart: Chart, at: Size, lines: [Line]) {
-  require at < chart.routes.size
-  claim if recognize(chart, lines) returns answer
-      and is_copied_from(chart.routes[at].landmarks, answer.map(line => line.written), 0, 0)
-      and identify(chart, answer) returns described {
+  claim if journey.offered(chart) returns journeys
+      and at < journeys.size
+      and recognize(chart, lines) returns answer
+      and is_copied_from(journeys[at].landmarks, answer.map(line => line.written), 0, 0)
+      and identify(journeys, answer) returns described {
     score(described.alignment) == lines.size
   }
 
-  if recognize(chart, lines) returns answer {
-    copy_only_omits(chart.routes[at].landmarks, answer.map(line => line.written), answer, 0, 0)
+  if journey.offered(chart) returns journeys
+      and at < journeys.size
+      and recognize(chart, lines) returns answer {
+    copy_only_omits(journeys[at].landmarks, answer.map(line => line.written), answer, 0, 0)
   }
 }
 
@@ -60,23 +65,23 @@ proof fn copy_only_omits(
 // If no line is marked out of order or repeated, forgetting any one line costs at most one point.
 // That's so whichever branch is then chosen, and whatever limits and other places the answer gives.
 pub proof fn forgetting_costs_one_point(
-  chart: Chart,
+  journeys: [Journey],
   answer: [Recalled],
   requested: Size?,
   forgotten: Size,
 ) {
   require forgotten < answer.size
-  claim if identify(chart, answer, requested) returns before
-      and identify(chart, answer.without(forgotten), requested) returns after
-      and mark_rows(before.alignment) returns marks
+  claim if identify(journeys, answer, requested) returns before
+      and identify(journeys, answer.without(forgotten), requested) returns after
+      and mark_rows(before.alignment, before.journey.whole_route) returns marks
       and not marks.any(mark => mark is :out_of_order | :repeated) {
     score(after.alignment) >= score(before.alignment) - 1
   }
 
-  if identify(chart, answer, requested) returns before
-      and mark_rows(before.alignment) returns marks
+  if identify(journeys, answer, requested) returns before
+      and mark_rows(before.alignment, before.journey.whole_route) returns marks
       and not marks.any(mark => mark is :out_of_order | :repeated) {
-    prove every route in chart.routes {
+    prove every route in journeys {
       if before.is_marked_on(route, answer) {
         branch.worth_on(route, answer.without(forgotten)).credit >= score(before.alignment) - 1
       }
@@ -90,11 +95,11 @@ pub proof fn forgetting_costs_one_point(
 
 // Wherever a row finds the trainee's limit above the chart's, the revision list gives both. They're
 // looked up here in the chart itself and in the answer.
-pub proof fn too_fast_is_reported(chart: Chart, answer: [Recalled], requested: Size?) {
-  claim if identify(chart, answer, requested) returns described
-      and revision.list(described.alignment) returns items {
-    any route in chart.routes {
-      route.name == described.name and every row in described.alignment.rows {
+pub proof fn too_fast_is_reported(journeys: [Journey], answer: [Recalled], requested: Size?) {
+  claim if identify(journeys, answer, requested) returns described
+      and revision.list(described.alignment, described.journey.whole_route) returns items {
+    any route in journeys {
+      route.name == described.journey.name and every row in described.alignment.rows {
         if route_limit(route.landmarks, row.route_at) is some(limit)
             and answer_limit(branch.as_marked(route, answer), row.answer_at) is some(speed)
             and speed > limit {
@@ -104,7 +109,7 @@ pub proof fn too_fast_is_reported(chart: Chart, answer: [Recalled], requested: S
     }
   }
 
-  if identify(chart, answer, requested) returns described {
+  if identify(journeys, answer, requested) returns described {
     aligned = described.alignment
     prove every at, row in aligned.rows {
       charted_limit(aligned, at) == route_limit(aligned.route, row.route_at)
@@ -123,8 +128,8 @@ spec fn says_too_fast(item: Item, limit: Int, speed: Int) -> Bool {
 // The next two are about harm, and hold however the answer is aligned.
 
 // Nobody is warned of a limit that the route doesn't have, or for a speed that they didn't write.
-pub proof fn no_warning_is_made_up(aligned: Alignment) {
-  claim if revision.list(aligned) returns items {
+pub proof fn no_warning_is_made_up(aligned: Alignment, whole_route: [Landmark]) {
+  claim if revision.list(aligned, whole_route) returns items {
     every item in items {
       if item.fault is :too_fast {
         item.subject is :stretch(stretch)
@@ -136,7 +141,7 @@ pub proof fn no_warning_is_made_up(aligned: Alignment) {
     }
   }
 
-  if revision.list(aligned) returns items {
+  if revision.list(aligned, whole_route) returns items {
     prove every item in items {
       if item.subject is :stretch(stretch) {
         charted_limit(aligned, stretch.to) == stretch.limit
@@ -147,13 +152,18 @@ pub proof fn no_warning_is_made_up(aligned: Alignment) {
 }
 
 // Nobody goes unwarned who never wrote a speed that's low enough for some part of the route.
-pub proof fn a_low_limit_is_never_missed(aligned: Alignment, at: Size, limit: Speed) {
+pub proof fn a_low_limit_is_never_missed(
+  aligned: Alignment,
+  whole_route: [Landmark],
+  at: Size,
+  limit: Speed,
+) {
   require at + 1 < aligned.route.size, 0 < at, aligned.route[at] == :speed(limit)
   require every line in aligned.answer {
     if line.written is :speed(speed) { speed > limit }
   }
 
-  claim if revision.list(aligned) returns items {
+  claim if revision.list(aligned, whole_route) returns items {
     any item in items { item.fault is :too_fast | :no_limit }
   }
 
@@ -166,18 +176,19 @@ pub proof fn a_low_limit_is_never_missed(aligned: Alignment, at: Size, limit: Sp
 // "TOO FAST there" is said of a rival exactly when marking against it would list a stretch as too
 // fast.
 pub proof fn rivals_agree_with_their_lists(
-  chart: Chart,
+  journeys: [Journey],
   answer: [Recalled],
   requested: Size?,
   at: Size,
 ) {
-  require at < chart.routes.size
-  claim if identify(chart, answer, requested) returns described
-      and identify(chart, answer, at) returns other
-      and revision.list(other.alignment) returns items {
-    if other.name != described.name and branch.fits_as_well(other.worth(), described.worth()) {
+  require at < journeys.size
+  claim if identify(journeys, answer, requested) returns described
+      and identify(journeys, answer, at) returns other
+      and revision.list(other.alignment, other.journey.whole_route) returns items {
+    if other.journey.name != described.journey.name
+        and branch.fits_as_well(other.worth(), described.worth()) {
       any rival in described.rivals {
-        rival.name == other.name
+        rival.name == other.journey.name
           and rival.is_too_fast == any item in items { item.fault is :too_fast }
       }
     }

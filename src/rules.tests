@@ -2,6 +2,7 @@
 // covers the parts that the proofs don't: reading, recognizing names, the branch and the printing.
 import random { Rng }
 import ./branch
+import ./journey { offered }
 import ./networks { Network, Slip, draw_network, is_speed }
 import ./printouts { Printout, print_out }
 import ./report
@@ -38,7 +39,7 @@ fn report_on(legs: [Leg], middle: Str) -> Text {
   sample = chart_of(text + "station Quay")
   report.write(
     "ann",
-    branch.identify(sample, answer_to(sample, "{opening}; {middle} station Quay")),
+    branch.identify(offered(sample), answer_to(sample, "{opening}; {middle} station Quay")),
   )
 }
 
