@@ -245,3 +245,86 @@ test "going outward, a return signal isn't on the journey" with scenarios {
 test "an answer can't say which way a signal faces" with scenarios {
   with_tool(() => { expect mark("return signal AC9").exit_code == 1 })
 }
+
+test "a section is marked out of its own landmarks" with scenarios {
+  answer =
+    "station Saltmere; speed 45; junction Kiln; signal HB7; speed 15; " + "station Harbour Quay"
+  with_tool(() => {
+    expect report_of(answer, "--from 'station Saltmere' --to 'station Harbour Quay'") == """
+      Answer:  a.txt
+      Route:   Harbour branch, from station Saltmere to station Harbour Quay
+      Score:   6 of 6
+      Speed:   never too fast on this route
+
+      Marked answer
+      Row  Chart                   Answer                Mark   Limit  Remembered
+        1  station Saltmere        station Saltmere      right
+        2  speed 45                speed 45              right     45          45
+        3  junction Kiln Junction  junction Kiln         right     45          45
+        4  signal HB7              signal HB7            right     45          45
+        5  speed 15                speed 15              right     15          15
+        6  station Harbour Quay    station Harbour Quay  right
+
+      Revision list
+      Nothing to revise.
+
+      """
+  })
+}
+
+test "a journey begins with the limit in force at its start" with scenarios {
+  answer = "junction Moor; speed 70; signal HB1; speed 45; station Saltmere; junction Kiln"
+  with_tool(() => {
+    expect report_of(answer, "--from 'junction Moor'") == """
+      Answer:  a.txt
+      Route:   Quarry spur, from junction Moor Junction to station Greystone Quarry
+      Check:   the answer fits Harbour branch at least as well, and is TOO FAST there
+      Score:   6 of 10
+      Speed:   TOO FAST on 2 stretches
+
+      Marked answer
+      Row  Chart                     Answer            Mark       Limit  Remembered
+        1  junction Moor Junction    junction Moor     right
+        2  speed 70                  speed 70          right         70          70
+        3  speed 25                  -                 forgotten     25          70  TOO FAST
+        4  signal HB1                signal HB1        right         25          70  TOO FAST
+        5  speed 45                  speed 45          right         45          45
+        6  station Saltmere          station Saltmere  right         45          45
+        7  junction Kiln Junction    junction Kiln     right         45          45
+        8  speed 10                  -                 forgotten     10          45  TOO FAST
+        9  signal QS2                -                 forgotten     10          45  TOO FAST
+       10  station Greystone Quarry  -                 forgotten
+
+      Revision list
+        1. Too fast: the limit is 25, not 70, on a stretch between junction Moor Junction and station Saltmere (rows 3-5)
+        2. Too fast: the limit is 10, not 45, on a stretch between junction Kiln Junction and station Greystone Quarry (rows 8-10)
+        3. Forgotten: signal QS2, which follows junction Kiln Junction (row 9)
+        4. Forgotten: station Greystone Quarry, which follows signal QS2 (row 10)
+
+      """
+  })
+}
+
+fn refusal(message: Str) -> CommandResult {
+  CommandResult { exit_code: 2, stderr: "route-recall: {message}\n" }
+}
+
+test "a journey's place needs the right kind and no typos" with scenarios {
+  option = each("--from", "--to")
+  place =
+    each("station Saltmear", "signal Saltmere", "Saltmere", "speed 45", "", "return signal HB2")
+  with_tool(() => {
+    expect mark("station Saltmere; speed 45", "{option} '{place}'")
+      == refusal("the chart has no place \"{place}\"; give its kind, and its name with no typos")
+  })
+}
+
+test "nothing is marked if no journey is offered, or none by the branch that's named"
+    with scenarios {
+  with_tool(() => {
+    expect mark("", "--from 'station Saltmere' --to 'station Fenwick'")
+      == refusal("the chart has no journey from station Saltmere to station Fenwick")
+    expect mark("", "--branch 'main line' --to 'station Saltmere'")
+      == refusal("Main line has no journey to station Saltmere")
+  })
+}

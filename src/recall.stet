@@ -1,7 +1,7 @@
 // Works out which charted places each line of an answer could mean, before any line is aligned.
 import unicode
 import ./chart { Chart }
-import ./landmarks { Landmark, Line, Place }
+import ./landmarks { Landmark, Line, Place, split_lines }
 import ./names { NameKey, words_in }
 import ./omissions { is_right }
 import ./readings { can_pair, is_on_route }
@@ -79,6 +79,13 @@ pub fn recognize(chart: Chart, lines: [Line]) -> List<Recalled> {
     }
     :speed(limit) => Recalled { written: :speed(limit) }
   })
+}
+
+// Reads a place that the instructor names. It's none unless an answer would have it marked right,
+// with the right kind and no typos.
+pub fn look_up(chart: Chart, text: Str) -> Recalled? {
+  [line] = (recognize(chart, split_lines(text)) catch _ { return none }) else return none
+  if line.meanings.any(place => compare(:place(place), line) == :right) { line } else { none }
 }
 
 spec fn is_charted(chart: Chart, landmark: Landmark) -> Bool {

@@ -3,23 +3,29 @@ import printf
 import unicode
 import ./alignment { Alignment }
 import ./branch { Branch }
+import ./journey { Journey, Request }
 import ./landmarks { Landmark }
 import ./marks
 import ./revision { Item }
 import ./stretches { Stretch }
 
 // `title` says whose answer it is.
-pub fn write(title: Str, described: Branch) -> Text {
+pub fn write(title: Str, described: Branch, request: Request = Request {}) -> Text {
   aligned = described.alignment
   items = revision.list(aligned, described.journey.whole_route)
-  [summary(title, described, items), marked_answer(described), revision_list(aligned, items)].join(
-    "\n"
-  )
+  [
+    summary(title, described, request, items),
+    marked_answer(described),
+    revision_list(aligned, items),
+  ].join("\n")
 }
 
-fn summary(title: Str, described: Branch, items: [Item]) -> Text {
+fn summary(title: Str, described: Branch, request: Request, items: [Item]) -> Text {
   aligned = described.alignment
-  var rows: List<List<Text>> = [["Answer:", title], ["Route:", described.journey.name]]
+  var rows: List<List<Text>> = [
+    ["Answer:", title],
+    ["Route:", route_line(described.journey, request)],
+  ]
   for rival in described.rivals {
     warning = if rival.is_too_fast { ", and is TOO FAST there" } else { "" }
     rows.push(["Check:", "the answer fits {rival.name} at least as well{warning}"])
@@ -28,6 +34,12 @@ fn summary(title: Str, described: Branch, items: [Item]) -> Text {
   rows.push(["Score:", "{marks.score(aligned)} of {aligned.route.size}"])
   rows.push(["Speed:", speed_verdict(items)])
   unicode.format_table(rows, [])
+}
+
+fn route_line(marked: Journey, request: Request) -> Text {
+  if not request.is_set() { return marked.name }
+  [start, .., end] = marked.landmarks else panic("a journey has two ends")
+  "{marked.name}, from {start.label()} to {end.label()}"
 }
 
 fn speed_verdict(items: [Item]) -> Text {

@@ -1,0 +1,48 @@
+import ./recall { look_up }
+import ./samples { chart_of }
+
+fn short_label(landmark: Landmark) -> Text {
+  match landmark {
+    :place(place) => place.name
+    :speed(limit) => "{limit}"
+  }
+}
+
+// Returns each journey that's offered, with its name. An empty place isn't set.
+fn journeys(charted: Str, from: Str, to: Str) -> List<Text> {
+  sample = chart_of(charted)
+  request = Request { from: look_up(sample, from), to: look_up(sample, to) }
+  expect (request.from is none) == from.is_empty() and (request.to is none) == to.is_empty()
+  offered(sample, request)
+    .map(each => { "{each.name}: " + each.landmarks.map(short_label).join(", ") })
+}
+
+const abc = "line M; station A; speed 40; station B; speed 70; station C"
+
+test "a journey begins with its start, and then the limit in force there" {
+  expect journeys(abc, "station B", each("", "station C")) == ["M: B, 40, 70, C"]
+  expect journeys(abc, each("", "stn a"), "station B") == ["M: A, 40, B"]
+}
+
+test "a route offers no journey without both places, in order, and some track between them" {
+  (from, to) = each(
+    ("station B", "station A"),
+    ("station B", "station B"),
+    ("station C", ""),
+    ("", "station A"),
+    ("station B", "station E"),
+  )
+  expect journeys("{abc}; line N; station D; speed 10; station E", from, to) == []
+}
+
+const signalled = "line M; signal A; speed 40; signal S; return signal R; speed 70; signal C"
+
+test "a signal that faces the other way isn't passed, and can't be an end" {
+  expect journeys(signalled, "signal S", "") == ["M: S, 40, 70, C"]
+  expect journeys(signalled, "signal R", "") == [] and journeys(signalled, "", "signal R") == []
+}
+
+test "each route may have its own spelling of a place" {
+  sample = "{abc}; line N; station D; speed 10; station b Stn; station E"
+  expect journeys(sample, "station B", "") == ["M: B, 40, 70, C", "N: b Stn, 10, E"]
+}
