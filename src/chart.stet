@@ -44,6 +44,11 @@ pub fn Chart.find_route(self, name: Str) -> Size? {
   @routes.find_where(route => is_same_name(route.name, name))
 }
 
+// The landmark is a signal that doesn't count in that direction, unless it's an end of the route.
+pub fn Route.faces_away(self, landmark: Landmark, is_back: Bool) -> Bool {
+  landmark is :place(place) and place.kind == :signal and @return_signals.has(place) != is_back
+}
+
 fn start_route(heading: Line, earlier: [Draft]) -> Draft {
   draft = if heading.keyword == "branch" {
     start_branch(heading, earlier)

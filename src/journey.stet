@@ -8,21 +8,50 @@ import ./recall { Recalled, compare }
 pub data Journey { name: Text, landmarks: List<Landmark>, whole_route: List<Landmark> }
 
 // The journey that the instructor set. Without a place, it runs to that end of the route.
-pub data Request { from: Recalled? = none, to: Recalled? = none }
+pub data Request { from: Recalled? = none, to: Recalled? = none, is_back: Bool = false }
 
 // With nothing set, each route offers the whole of itself, outward.
-pub fn Request.is_set(self) -> Bool { @from is not none or @to is not none }
+pub fn Request.is_set(self) -> Bool { @from is not none or @to is not none or @is_back }
 
 pub fn offered(chart: Chart, request: Request = Request {}) -> List<Journey> {
   chart.routes.filter_map(route => journey_on(route, request))
 }
 
 fn journey_on(route: Route, request: Request) -> Journey? {
-  whole = facing(route)
+  whole = travel(route, request.is_back)
   start = if request.from is some(place) { try position_of(place, whole) } else { 0 }
   end = if request.to is some(place) { try position_of(place, whole) } else { whole.size - 1 }
   if start >= end { return none }
   Journey { name: route.name, landmarks: cut(whole, start, end), whole_route: route.landmarks }
+}
+
+// Returns the whole route, as a driver who's going that way meets it.
+fn travel(route: Route, is_back: Bool) -> List<Landmark> {
+  passed = facing(route, is_back)
+  if is_back { turn_round(passed) } else { passed }
+}
+
+// Leaves out the signals that face the other way. A route's two ends count both ways.
+fn facing(route: Route, is_back: Bool) -> List<Landmark> {
+  var passed = List<Landmark>()
+  for at, landmark in route.landmarks {
+    is_end = at == 0 or at == route.landmarks.size - 1
+    if is_end or not route.faces_away(landmark, is_back) { passed.push(landmark) }
+  }
+
+  passed
+}
+
+// Each speed change stays where it is, and gives the limit of the track that used to lead to it.
+// The route's first limit isn't a change, since it holds from the origin, so it has no place here.
+fn turn_round(route: [Landmark]) -> List<Landmark> {
+  last = route.size - 1
+  var back: List<Landmark> = [route[last], limit_on_way_to(route, last)]
+  for at in reverse 2..last {
+    back.push(if route[at] is :speed(_) { limit_on_way_to(route, at) } else { route[at] })
+  }
+
+  back + [route[0]]
 }
 
 fn position_of(place: Recalled, route: [Landmark]) -> Size? {
@@ -37,11 +66,4 @@ fn cut(route: [Landmark], start: Size, end: Size) -> List<Landmark> {
 
 fn limit_on_way_to(route: [Landmark], at: Size) -> Landmark {
   :speed(track_limit(route, at) else panic("a route has a limit from end to end"))
-}
-
-// Leaves out the signals that face the other way.
-fn facing(route: Route) -> List<Landmark> {
-  route.landmarks.filter(
-    landmark => not (landmark is :place(place) and route.return_signals.has(place))
-  )
 }

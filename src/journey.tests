@@ -9,9 +9,9 @@ fn short_label(landmark: Landmark) -> Text {
 }
 
 // Returns each journey that's offered, with its name. An empty place isn't set.
-fn journeys(charted: Str, from: Str, to: Str) -> List<Text> {
+fn journeys(charted: Str, from: Str, to: Str, is_back: Bool = false) -> List<Text> {
   sample = chart_of(charted)
-  request = Request { from: look_up(sample, from), to: look_up(sample, to) }
+  request = Request { from: look_up(sample, from), to: look_up(sample, to), is_back }
   expect (request.from is none) == from.is_empty() and (request.to is none) == to.is_empty()
   offered(sample, request)
     .map(each => { "{each.name}: " + each.landmarks.map(short_label).join(", ") })
@@ -45,4 +45,23 @@ test "a signal that faces the other way isn't passed, and can't be an end" {
 test "each route may have its own spelling of a place" {
   sample = "{abc}; line N; station D; speed 10; station b Stn; station E"
   expect journeys(sample, "station B", "") == ["M: B, 40, 70, C", "N: b Stn, 10, E"]
+}
+
+test "going back, each speed change stays where it is, and gives the limit ahead" {
+  expect journeys(abc, "", "", is_back: true) == ["M: C, 70, 40, B, A"]
+  expect journeys("line M; station A; speed 10; speed 20; speed 30; station B", "", "", true)
+    == ["M: B, 30, 20, 10, A"]
+  expect journeys("line M; station A; speed 10; station B", "", "", true) == ["M: B, 10, A"]
+}
+
+test "a route is turned round before it's cut" {
+  expect journeys(abc, "station B", "", is_back: true) == ["M: B, 40, A"]
+  expect journeys(abc, "", "station B", is_back: true) == ["M: C, 70, 40, B"]
+  expect journeys(abc, "station A", each("", "station C"), is_back: true) == []
+}
+
+test "going back, only return signals and the route's ends count" {
+  expect journeys(signalled, "", "", is_back: true) == ["M: C, 70, 40, R, A"]
+  expect journeys(signalled, "signal R", "signal A", is_back: true) == ["M: R, 40, A"]
+  expect journeys(signalled, "signal S", "", is_back: true) == []
 }

@@ -1,4 +1,4 @@
-// route-recall [--branch NAME] [--from PLACE] [--to PLACE] CHART ANSWER...
+// route-recall [--branch NAME] [--from PLACE] [--to PLACE] [--back] CHART ANSWER...
 //
 // This is the only module that reads or prints anything.
 import cli
@@ -18,6 +18,7 @@ data Options {
   branch: Text?,     // mark against this line or branch, whichever one is described
   from: Text?,       // start the journey here, as in "station Saltmere"
   to: Text?,         // end the journey here
+  back: Bool,        // turn each route round
 }
 
 type Answers = List<cli.File> where it.size > 0
@@ -55,6 +56,7 @@ fn set_exam(options: Options) -> Exam {
   request = Request {
     from: options.from.map(text => find_place(training_chart, text)),
     to: options.to.map(text => find_place(training_chart, text)),
+    is_back: options.back,
   }
 
   journeys = journey.offered(training_chart, request)
@@ -85,7 +87,8 @@ fn find_place(training_chart: Chart, text: Str) -> Recalled {
 fn no_journey(subject: Str, request: Request) -> Refusal {
   from = request.from.map(place => " from {place.written.label()}") else ""
   to = request.to.map(place => " to {place.written.label()}") else ""
-  Refusal { message: "{subject} has no journey{from}{to}" }
+  back = if request.is_back { " back" } else { "" }
+  Refusal { message: "{subject} has no journey{back}{from}{to}" }
 }
 
 // An answer that's refused doesn't stop the others from being marked. Returns the exit code.

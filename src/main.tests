@@ -326,5 +326,43 @@ test "nothing is marked if no journey is offered, or none by the branch that's n
       == refusal("the chart has no journey from station Saltmere to station Fenwick")
     expect mark("", "--branch 'main line' --to 'station Saltmere'")
       == refusal("Main line has no journey to station Saltmere")
+    expect mark("signal HB7; speed 45", "--back --from 'signal HB7'")
+      == refusal("the chart has no journey back from signal HB7")
+  })
+}
+
+test "a route can be set in the other direction" with scenarios {
+  answer = "station Harbour Quay; speed 15; speed 45; signal HB7; junction Kiln; "
+    + "station Saltmere; signal HB2; speed 70; junction Moor; station Marlbrook; signal AC9; "
+    + "speed 40; station Ashby Central"
+  with_tool(() => {
+    expect report_of(answer, "--back") == """
+      Answer:  a.txt
+      Route:   Harbour branch, back from station Harbour Quay to station Ashby Central
+      Score:   12 of 13
+      Speed:   TOO FAST on 1 stretch
+
+      Marked answer
+      Row  Chart                   Answer                 Mark                 Limit  Remembered
+        1  station Harbour Quay    station Harbour Quay   right
+        2  speed 15                speed 15               right                   15          15
+        3  speed 45                speed 45               right                   45          45
+        4  -                       signal HB7             not on this journey     45          45
+        5  junction Kiln Junction  junction Kiln          right                   45          45
+        6  station Saltmere        station Saltmere       right                   45          45
+        7  signal HB2              signal HB2             right                   45          45
+        8  speed 25                -                      forgotten               25          45  TOO FAST
+        9  speed 70                speed 70               right                   70          70
+       10  junction Moor Junction  junction Moor          right                   70          70
+       11  station Marlbrook       station Marlbrook      right                   70          70
+       12  signal AC9              signal AC9             right                   70          70
+       13  speed 40                speed 40               right                   40          40
+       14  station Ashby Central   station Ashby Central  right
+
+      Revision list
+        1. Too fast: the limit is 25, not 45, on a stretch between signal HB2 and junction Moor Junction (rows 8-9)
+        2. Not on this journey: signal HB7 (row 4)
+
+      """
   })
 }

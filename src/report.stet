@@ -39,7 +39,8 @@ fn summary(title: Str, described: Branch, request: Request, items: [Item]) -> Te
 fn route_line(marked: Journey, request: Request) -> Text {
   if not request.is_set() { return marked.name }
   [start, .., end] = marked.landmarks else panic("a journey has two ends")
-  "{marked.name}, from {start.label()} to {end.label()}"
+  from = if request.is_back { "back from" } else { "from" }
+  "{marked.name}, {from} {start.label()} to {end.label()}"
 }
 
 fn speed_verdict(items: [Item]) -> Text {
