@@ -2,19 +2,51 @@
 import ./alignment { track_limit }
 import ./chart { Chart, Route }
 import ./landmarks { Landmark }
+import ./names { is_same_place }
 import ./recall { Recalled, compare }
 
 // `whole_route` has every landmark of the route that it's named after, whichever way they face.
 pub data Journey { name: Text, landmarks: List<Landmark>, whole_route: List<Landmark> }
 
 // The journey that the instructor set. Without a place, it runs to that end of the route.
-pub data Request { from: Recalled? = none, to: Recalled? = none, is_back: Bool = false }
+pub data Request {
+  from: Recalled? = none,
+  to: Recalled? = none,
+  is_back: Bool = false,
+  branch: Text? = none,  // the name of the route to mark against, as the chart spells it
+}
 
-// With nothing set, each route offers the whole of itself, outward.
+// If no journey is set, each route offers the whole of itself, outward.
 pub fn Request.is_set(self) -> Bool { @from is not none or @to is not none or @is_back }
 
 pub fn offered(chart: Chart, request: Request = Request {}) -> List<Journey> {
-  chart.routes.filter_map(route => journey_on(route, request))
+  journeys = chart.routes.filter_map(route => journey_on(route, request))
+  if request.is_set() { distinct(journeys, request.branch) } else { journeys }
+}
+
+// Identical journeys count once, under the name that's preferred, or else the first.
+fn distinct(journeys: [Journey], preferred: Text?) -> List<Journey> {
+  var kept = List<Journey>()
+  for journey in journeys {
+    match kept.find_where(earlier => are_identical(earlier.landmarks, journey.landmarks)) {
+      some(at) => if journey.name == preferred { kept[at] = journey }
+      none => kept.push(journey)
+    }
+  }
+
+  kept
+}
+
+// Each route may have its own spelling of a place.
+fn are_identical(one: [Landmark], other: [Landmark]) -> Bool {
+  if one.size != other.size { return false }
+  for at, landmark in one {
+    if landmark == other[at] { continue }
+    (:place(place), :place(other_place)) = (landmark, other[at]) else return false
+    if not is_same_place(place, other_place) { return false }
+  }
+
+  true
 }
 
 fn journey_on(route: Route, request: Request) -> Journey? {

@@ -65,3 +65,22 @@ test "going back, only return signals and the route's ends count" {
   expect journeys(signalled, "signal R", "signal A", is_back: true) == ["M: R, 40, A"]
   expect journeys(signalled, "signal S", "", is_back: true) == []
 }
+
+const forked = "line M; station A; speed 40; junction J; station B; branch N from J; station C"
+
+test "identical journeys count once, however they're spelled, under the first name" {
+  expect journeys("{forked}; line O; station a; speed 40; junction J Jn", "", "junction J")
+    == ["M: A, 40, J"]
+  expect journeys(forked, "junction J", "", is_back: true) == ["M: J, 40, A"]
+}
+
+test "journeys that differ in a limit, a name or a kind are all offered" {
+  other = each("speed 41; station B", "speed 40; station D", "speed 40; junction B")
+  expect journeys("{abc}; line N; station A; {other}; speed 70; station C", "station A", "").size
+    == 2
+}
+
+test "identical routes still count twice if no journey is set" {
+  twins = "{abc}; {abc.replace("line M", "line N")}"
+  expect journeys(twins, "", "").size == 2 and journeys(twins, "station A", "").size == 1
+}

@@ -52,8 +52,8 @@ fn report_error(exit_code: u8, message: Str) -> u8 {
 
 fn set_exam(options: Options) -> Exam {
   training_chart = read_file(options.chart, chart.parse)
-  route = options.branch.map(name => find_route(training_chart, name))
   request = Request {
+    branch: options.branch.map(name => find_route(training_chart, name)),
     from: options.from.map(text => find_place(training_chart, text)),
     to: options.to.map(text => find_place(training_chart, text)),
     is_back: options.back,
@@ -61,7 +61,7 @@ fn set_exam(options: Options) -> Exam {
 
   journeys = journey.offered(training_chart, request)
   if journeys.is_empty() { fail no_journey("the chart", request) }
-  requested = route.map(name => {
+  requested = request.branch.map(name => {
     journeys.find_where(each => each.name == name) else fail no_journey(name, request)
   })
 

@@ -366,3 +366,64 @@ test "a route can be set in the other direction" with scenarios {
       """
   })
 }
+
+test "identical journeys are marked under the first name, with no Check line" with scenarios {
+  answer = "speed 70; junction Moor; station Marlbrook; signal AC9; speed 90; "
+    + "station Ashby Central; station Saltmere"
+  with_tool(() => {
+    expect report_of(answer, "--back --from 'junction Moor' --to 'signal AC9'") == """
+      Answer:  a.txt
+      Route:   Main line, back from junction Moor Junction to signal AC9
+      Score:   4 of 4
+      Speed:   never too fast on this route
+
+      Marked answer
+      Row  Chart                   Answer                 Mark                 Limit  Remembered
+        1  junction Moor Junction  junction Moor          right
+        2  speed 70                speed 70               right                   70          70
+        3  station Marlbrook       station Marlbrook      right                   70          70
+        4  signal AC9              signal AC9             right
+        5  -                       speed 90               no change here
+        6  -                       station Ashby Central  not on this journey
+        7  -                       station Saltmere       on another branch
+
+      Revision list
+        1. From another branch: station Saltmere (row 7)
+        2. Not on this journey: station Ashby Central (row 6)
+
+      """
+  })
+}
+
+test "identical journeys are marked under the name that's asked for" with scenarios {
+  answer = "station Marlbrook; speed 70; signal AC18; speed 25; station Leeds; signal HB1; "
+    + "speed 45; station Saltmear; junction Kiln"
+  with_tool(() => {
+    expect report_of(answer, "--branch 'Quarry spur' --from 'signal HB1' --to 'junction Kiln'")
+      == """
+        Answer:  a.txt
+        Route:   Quarry spur, from signal HB1 to junction Kiln Junction
+        Score:   5 of 5
+        Speed:   never too fast on this route
+
+        Marked answer
+        Row  Chart                   Answer             Mark                 Limit  Remembered
+          1  -                       station Marlbrook  not on this journey
+          2  -                       speed 70           no change here
+          3  -                       signal AC18        not on this journey
+          4  -                       station Leeds      not on the chart
+          5  signal HB1              signal HB1         right
+          6  speed 25                speed 25           right                   25          25
+          7  speed 45                speed 45           right                   45          45
+          8  station Saltmere        station Saltmear   right, misspelled       45          45
+          9  junction Kiln Junction  junction Kiln      right
+
+        Revision list
+          1. Not on the chart: station Leeds (row 4)
+          2. Not on this journey: signal AC18 (row 3)
+          3. Not on this journey: station Marlbrook (row 1)
+          4. Misspelled: station Saltmere, written as station Saltmear (row 8)
+
+        """
+  })
+}

@@ -59,6 +59,10 @@ fn is_separator(char: Char) -> Bool { char == ' ' or unicode.is_punctuation_or_s
 
 pub fn NameKey.is_same(self, other: NameKey) -> Bool { @text == other.text }
 
+pub fn is_same_place(one: Place, other: Place) -> Bool {
+  one.kind == other.kind and NameKey(one).is_same(NameKey(other))
+}
+
 // A name with more words than this isn't taken for this charted one, even at a letter to a word.
 pub fn NameKey.most_words(self) -> Int {
   @whole.size + typos_allowed(@whole.size) + @kind.name.size
