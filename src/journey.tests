@@ -1,5 +1,9 @@
+import random
+import ./networks { Setting }
+import ./printouts { request_for }
 import ./recall { look_up }
 import ./samples { chart_of }
+import ./settings { with_setting }
 
 fn short_label(landmark: Landmark) -> Text {
   match landmark {
@@ -83,4 +87,22 @@ test "journeys that differ in a limit, a name or a kind are all offered" {
 test "identical routes still count twice if no journey is set" {
   twins = "{abc}; {abc.replace("line M", "line N")}"
   expect journeys(twins, "", "").size == 2 and journeys(twins, "station A", "").size == 1
+}
+
+test "the journeys offered are those met by driving, between any two places" (
+  seed: u64,
+  is_back: Bool,
+) {
+  var rng = random.new(seed)
+  network = networks.draw_network(edit rng)
+  sample = chart_of(network.chart)
+  from: Text? = if rng.below(4) == 0 { none } else { rng.choice(network.places) }
+  var settings: List<Setting> = [Setting { from, is_back }]
+  for to in Set.of(network.places) { settings.push(Setting { from, to, is_back }) }
+
+  for setting in settings {
+    expect offered(sample, request_for(sample, setting))
+        .map(each => (each.name, each.landmarks.map(landmark => landmark.label())))
+      == with_setting(network, setting).routes.map(route => (route.name, route.lines))
+  }
 }

@@ -2,13 +2,26 @@
 // just its lines of text, so that nothing here depends on the code that's tested.
 import random { Rng }
 
-pub data Route { name: Text, lines: List<Text> }
-pub data Network { chart: Text, routes: List<Route> }
+// `lines` is a right answer, and `charted` is the whole route as the chart has it.
+pub data Route { name: Text, lines: List<Text>, charted: List<Text> }
+
+// What the command line says about the journey.
+pub data Setting { from: Text? = none, to: Text? = none, is_back: Bool = false }
+
+// `routes` has the journeys that the setting offers, and `places` has every place on the chart.
+pub data Network {
+  chart: Text,
+  routes: List<Route>,
+  places: List<Text>,
+  setting: Setting = Setting {},
+}
 
 const kinds: List<Text> = ["station", "signal", "junction", "junction"]
 
 pub fn speed_in(line: Str) -> Int? { (try line.strip_prefix("speed ")).to_int() }
 pub fn is_speed(line: Str) -> Bool { speed_in(line) is not none }
+
+pub fn as_written(charted: Str) -> Text { "{charted.trim_prefix("return ")}" }
 
 // Returns the last limit in these lines.
 pub fn limit_after(lines: [Text]) -> Int? { lines.filter_map(line => speed_in(line)).last() }
@@ -26,13 +39,20 @@ fn new_places(edit rng: Rng, route_number: Int, count: Int) -> List<Text> {
   List.filled_by(count, at => "{kinds[rng.below(kinds.size)]} Halt {route_number}{at}")
 }
 
-// Adds the places to a route, with up to three speed changes on the way to each.
-fn extend_route(edit rng: Rng, edit lines: List<Text>, places: [Text]) {
-  for place in places {
+// Adds the places to a route, with up to three speed changes on the way to each, and perhaps a
+// return signal among them.
+fn extend_route(edit rng: Rng, edit lines: List<Text>, places: [Text], route_number: Int) {
+  for at, place in places {
+    earliest = max(lines.size, 2)
     changes = if lines.is_empty() { 0 } else { max(rng.below(5) - 1, Int(lines.size == 1)) }
     for _ in 0..changes {
       speed = any_speed(edit rng)
       if speed_in(speed) != limit_after(lines) { lines.push(speed) }
+    }
+
+    if earliest <= lines.size and rng.below(3) == 0 {
+      position = earliest + rng.below(lines.size + 1 - earliest)
+      lines.insert(position, "return signal Halt 9{route_number}{at}")
     }
 
     lines.push(place)
@@ -57,16 +77,18 @@ pub fn draw_network(edit rng: Rng) -> Network {
     }
 
     inherited = lines.size
-    extend_route(edit rng, edit lines, places)
+    extend_route(edit rng, edit lines, places, number)
     for at in inherited..lines.size {
       chart.add("{lines[at]}\n")
       if lines[at].starts_with("junction") { ways_to_junctions[lines[at]] = lines[..at + 1] }
     }
 
-    routes.push(Route { name, lines })
+    outward = lines.filter(line => not line.starts_with("return"))
+    routes.push(Route { name, lines: outward, charted: lines })
   }
 
-  Network { chart, routes }
+  places = routes.flat_map(route => route.charted).filter(line => not is_speed(line))
+  Network { chart, routes, places: places.map(line => as_written(line)) }
 }
 
 pub fn Network.any_route(self, edit rng: Rng) -> Route { @routes[rng.below(@routes.size)] }
@@ -80,6 +102,7 @@ pub type Slip =
   | add_speed
   | add_charted_line
   | invent
+  | start_early
   | stop_early
   | swap_first_two
 
@@ -110,10 +133,16 @@ fn Network.make_slip(self, edit rng: Rng, edit lines: List<Text>, slip: Slip) {
     }
     :add_speed => lines.insert(at + rng.below(2), any_speed(edit rng))
     :add_charted_line => {
-      other = @any_route(edit rng).lines
-      lines.insert(at + rng.below(2), other[rng.below(other.size)])
+      other = @any_route(edit rng).charted
+      lines.insert(at + rng.below(2), as_written(other[rng.below(other.size)]))
     }
     :invent => lines.insert(at + rng.below(2), "signal Nowhere")
+    :start_early => for _ in 0..1 + rng.below(4) {
+      lines.insert(
+        0,
+        if rng.below(2) == 0 { any_speed(edit rng) } else { @places[rng.below(@places.size)] },
+      )
+    }
     :stop_early => lines.truncate(at)
     :swap_first_two => if lines.size > 1 { lines.swap(0, 1) }
   }

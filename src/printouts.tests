@@ -1,7 +1,9 @@
 // Marks an answer, and reads the report back from its text, as a trainee would.
 import ./branch
-import ./journey { offered }
-import ./networks { Network }
+import ./chart { Chart }
+import ./journey { Request, offered }
+import ./networks { Network, Setting }
+import ./recall { look_up }
 import ./report
 import ./samples { answer_to, chart_of }
 
@@ -23,17 +25,28 @@ pub fn Printout.items_under(self, heading: Str) -> List<Text> {
   @items.filter(item => item.starts_with("{heading}: "))
 }
 
+pub fn request_for(sample: Chart, setting: Setting, branch_name: Str? = none) -> Request {
+  Request {
+    from: setting.from.map(place => look_up(sample, place) else panic("no such place")),
+    to: setting.to.map(place => look_up(sample, place) else panic("no such place")),
+    is_back: setting.is_back,
+    branch: branch_name,
+  }
+}
+
 // `requested` is the name of a route to mark against.
 pub fn print_out(network: Network, answer: [Text], requested: Str? = none) -> Printout {
   sample = chart_of(network.chart)
-  position = requested.map(name => sample.find_route(name) else panic("no such route"))
-  text = report.write(
-    "ann",
-    branch.identify(offered(sample), answer_to(sample, answer.join(";")), position),
+  request = request_for(sample, network.setting, requested)
+  journeys = offered(sample, request)
+  position = requested.map(
+    name => journeys.find_where(each => each.name == name) else panic("no such journey")
   )
+  described = branch.identify(journeys, answer_to(sample, answer.join(";")), position)
+  text = report.write("ann", described, request)
   [summary, table_text, list_text] = text.split_text("\n\n") else panic("expected three parts")
   Printout {
-    route: values(summary, "Route:").join(""),
+    route: values(summary, "Route:").join("").cut(',').0,
     checks: values(summary, "Check:"),
     score: values(summary, "Score:").join(""),
     speed: values(summary, "Speed:").join(""),

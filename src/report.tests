@@ -1,9 +1,10 @@
 import random
 import ./branch
 import ./journey { offered }
-import ./networks { Network, Slip, is_speed, limit_after, respelled }
+import ./networks { Network, Slip, as_written, is_speed, limit_after, respelled }
 import ./printouts { Printout, Row, print_out }
 import ./samples { answer_to, chart_of, dock_end, forked_chart, trunk }
+import ./settings { draw_journeys }
 
 fn report_on(answer: Str) -> Text {
   sample = forked_chart()
@@ -69,7 +70,7 @@ data Exam { network: Network, answer: List<Text>, printed: Printout }
 
 fn draw_exam(seed: u64) -> Exam {
   var rng = random.new(seed)
-  network = networks.draw_network(edit rng)
+  network = draw_journeys(edit rng)
   answer = network.draw_answer(edit rng, network.any_route(edit rng), Slip.all)
   requested: Text? = if rng.below(4) == 0 { network.any_route(edit rng).name } else { none }
   Exam { network, answer, printed: print_out(network, answer, requested) }
@@ -128,7 +129,10 @@ fn Exam.fair_extra_mark(self, row: Row) -> Str {
     return if other.written == "" { "out of order" } else { "repeated" }
   }
 
-  is_charted = @network.routes.any(route => route.lines.any(line => means(row, line)))
+  marked = @network.routes.first_where(route => route.name == @printed.route) else panic("no route")
+  if marked.charted.any(line => means(row, as_written(line))) { return "not on this journey" }
+
+  is_charted = @network.places.any(place => means(row, place))
   if is_charted { "on another branch" } else { "not on the chart" }
 }
 

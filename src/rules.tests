@@ -3,10 +3,11 @@
 import random { Rng }
 import ./branch
 import ./journey { offered }
-import ./networks { Network, Slip, draw_network, is_speed }
+import ./networks { Network, Setting, Slip, is_speed }
 import ./printouts { Printout, print_out }
 import ./report
 import ./samples { answer_to, chart_of }
+import ./settings { draw_journeys, drive, parts_of }
 
 type Tens = Int where 1 <= it <= 4
 
@@ -78,7 +79,8 @@ test "the report has exactly the excesses met by driving the route" (legs: List<
   }
 }
 
-// The tests below draw whole charts, with several branches and every kind of landmark.
+// The tests below draw whole charts, with several branches and every kind of landmark, and set
+// journeys on them.
 
 fn Printout.right_lines(self) -> List<Text> {
   @rows.filter(row => row.is_right()).map(row => row.written)
@@ -97,7 +99,7 @@ test "an answer that only forgets gets credit for every line, whichever branch i
   seed: u64,
 ) {
   var rng = random.new(seed)
-  network = draw_network(edit rng)
+  network = draw_journeys(edit rng)
   var route = network.any_route(edit rng)
   if rng.below(2) == 0 { route.lines.swap(0, 1) }
   answer = network.draw_answer(edit rng, route, [:forget, :forget, :misspell])
@@ -106,7 +108,7 @@ test "an answer that only forgets gets credit for every line, whichever branch i
 
 test "forgetting only places spoils no limit" (seed: u64) {
   var rng = random.new(seed)
-  network = draw_network(edit rng)
+  network = draw_journeys(edit rng)
   route = network.any_route(edit rng)
   answer = route.lines.filter(line => is_speed(line) or rng.below(2) == 0)
   printed = print_out(network, answer, route.name)
@@ -132,7 +134,7 @@ fn expect_forgetting_is_harmless(network: Network, answer: [Text], requested: St
 
 test "among wrong limits, forgetting a landmark costs at most its own point" (seed: u64) {
   var rng = random.new(seed)
-  network = draw_network(edit rng)
+  network = draw_journeys(edit rng)
   slips: List<Slip> = [:wrong_limit, :wrong_limit, :add_speed, :forget, :misspell, :invent]
   route = network.any_route(edit rng)
   answer = network.draw_answer(edit rng, route, slips)
@@ -146,7 +148,7 @@ test "among wrong limits, forgetting a landmark costs at most its own point" (se
 
 test "beside places from other branches, forgetting a line costs at most one point" (seed: u64) {
   var rng = random.new(seed)
-  network = draw_network(edit rng)
+  network = draw_journeys(edit rng)
   route = network.any_route(edit rng)
   var answer = network.draw_answer(edit rng, route, [:forget, :wrong_limit, :swap_first_two])
   strays = network.any_route(edit rng).lines
@@ -180,7 +182,7 @@ test "beside a place that's out of order, forgetting a landmark costs at most it
   seed: u64,
 ) {
   var rng = random.new(seed)
-  network = draw_network(edit rng)
+  network = draw_journeys(edit rng)
   route = network.any_route(edit rng)
   in_order = network.draw_answer(edit rng, route, [:wrong_limit, :misspell])
   answer = with_place_moved(edit rng, in_order) else return
@@ -194,7 +196,7 @@ test "on any one route, forgetting a line costs more only if it lets another pla
   seed: u64,
 ) {
   var rng = random.new(seed)
-  network = draw_network(edit rng)
+  network = draw_journeys(edit rng)
   answer = network.draw_answer(edit rng, network.any_route(edit rng), Slip.all)
   for route in network.routes {
     (places, credit) = print_out(network, answer, route.name).likeness()
@@ -219,7 +221,7 @@ fn Printout.rank(self) -> (Int, Int, Int, Int) {
 
 test "the branch and its rivals agree with marking against each route in turn" (seed: u64) {
   var rng = random.new(seed)
-  network = draw_network(edit rng)
+  network = draw_journeys(edit rng)
   answer = network.draw_answer(edit rng, network.any_route(edit rng), Slip.all)
   on_each = network.routes.map(route => print_out(network, answer, route.name))
   expect on_each.map(printed => printed.route) == network.routes.map(route => route.name)
@@ -235,5 +237,22 @@ test "the branch and its rivals agree with marking against each route in turn" (
           warning = if rival.speed.contains("TOO FAST") { ", and is TOO FAST there" } else { "" }
           "the answer fits {rival.route} at least as well{warning}"
         })
+  }
+}
+
+test "an answer that's right for a whole route is right for every part of it" (
+  seed: u64,
+  is_back: Bool,
+) {
+  var rng = random.new(seed)
+  network = networks.draw_network(edit rng)
+  route = network.any_route(edit rng)
+  var answer = drive(route, Setting { is_back }) else panic("a whole route is a journey")
+  if rng.below(2) == 0 { answer.swap(0, 1) }
+  for setting in parts_of(route, is_back) {
+    printed = print_out(Network { ..network, setting }, answer, route.name)
+    expect printed.right_lines() == drive(route, setting)
+    expect printed.speed == "never too fast on this route"
+    expect printed.items == printed.items_under("Not on this journey")
   }
 }
