@@ -427,3 +427,17 @@ test "identical journeys are marked under the name that's asked for" with scenar
         """
   })
 }
+
+// "Workstation" can also be read as the station Work.
+test "a right answer stays right on a part, even if one of its names could mean two places"
+    with scenarios {
+  (first, second) = each(("Work", "Workstation"), ("Workstation", "Work"))
+  route = "station A; speed 30; station {first}; speed 90; station {second}; speed 50; station B"
+  (option, place, total) =
+    each(("--to", first, 3), ("--to", second, 5), ("--from", first, 6), ("--from", second, 4))
+  with_tool(() => {
+    scenarios.write_file("chart", "line M; {route}".replace("; ", "\n"))
+    expect report_of(route, "{option} 'station {place}'")
+      .contains("Score:   {total} of {total}\nSpeed:   never too fast on this route\n")
+  })
+}

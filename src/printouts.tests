@@ -2,10 +2,11 @@
 import ./branch
 import ./chart { Chart }
 import ./journey { Request, offered }
+import ./landmarks { split_lines }
 import ./networks { Network, Setting }
-import ./recall { look_up }
+import ./recall { look_up, recognize }
 import ./report
-import ./samples { answer_to, chart_of }
+import ./samples { chart_of }
 
 // A cell that's printed as a dash is empty here. `speeds` has the two limits and any warning.
 pub data Row { charted: Text, written: Text, mark: Text, speeds: List<Text> }
@@ -42,7 +43,8 @@ pub fn print_out(network: Network, answer: [Text], requested: Str? = none) -> Pr
   position = requested.map(
     name => journeys.find_where(each => each.name == name) else panic("no such journey")
   )
-  described = branch.identify(journeys, answer_to(sample, answer.join(";")), position)
+  recalled = recognize(sample, split_lines(answer.join("\n")), request.is_set())
+  described = branch.identify(journeys, recalled, position)
   text = report.write("ann", described, request)
   [summary, table_text, list_text] = text.split_text("\n\n") else panic("expected three parts")
   Printout {

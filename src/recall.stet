@@ -2,7 +2,7 @@
 import unicode
 import ./chart { Chart }
 import ./landmarks { Landmark, Line, Place, split_lines }
-import ./names { NameKey, words_in }
+import ./names { NameKey, is_same_place, words_in }
 import ./omissions { is_right }
 import ./readings { can_pair, is_on_route }
 
@@ -47,7 +47,7 @@ pub fn compare(charted: Landmark, recalled: Recalled) -> Match? {
 // Names are looked up in the whole chart, so that the name of a place on one branch is never taken
 // for a misspelling of a place on another. A line that can't be read refuses the whole answer,
 // since skipping it could hide a wrong speed.
-pub fn recognize(chart: Chart, lines: [Line]) -> List<Recalled> {
+pub fn recognize(chart: Chart, lines: [Line], is_journey_set: Bool = false) -> List<Recalled> {
   claim if succeeds {
     result.size == lines.size and every at, line in lines {
       line.landmark() returns written
@@ -75,16 +75,33 @@ pub fn recognize(chart: Chart, lines: [Line]) -> List<Recalled> {
     :place(place) => {
       recalled = recognize_place(places, place)
       if recalled.meanings.is_empty() and hides_a_limit(places, place) { fail line.hidden_limit() }
-      recalled
+      if is_journey_set { without_namesakes(chart, place, recalled) } else { recalled }
     }
     :speed(limit) => Recalled { written: :speed(limit) }
   })
 }
 
+// Even with no typos a name can mean two places of one route, as Workstation also means the station
+// Work. On the whole route their order tells them apart, but a journey may have only one of them.
+fn without_namesakes(chart: Chart, written: Place, line: Recalled) -> Recalled {
+  if line.meanings.size < 2 { return line }
+
+  named = line.meanings.filter(place => is_same_place(place, written))
+  meanings = line.meanings.filter(
+    place => named.has(place) or not named.any(other => share_a_route(chart, place, other))
+  )
+  Recalled { ..line, meanings }
+}
+
+fn share_a_route(chart: Chart, one: Place, other: Place) -> Bool {
+  chart.routes.any(route => route.landmarks.has(:place(one)) and route.landmarks.has(:place(other)))
+}
+
 // Reads a place that the instructor names. It's none unless an answer would have it marked right,
 // with the right kind and no typos.
 pub fn look_up(chart: Chart, text: Str) -> Recalled? {
-  [line] = (recognize(chart, split_lines(text)) catch _ { return none }) else return none
+  [line] = (recognize(chart, split_lines(text), is_journey_set: true) catch _ { return none })
+    else return none
   if line.meanings.any(place => compare(:place(place), line) == :right) { line } else { none }
 }
 
