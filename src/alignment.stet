@@ -67,7 +67,8 @@ pub fn believed_limit(answer: [Recalled], at: Size) -> Speed? {
   claim result == answer_limit(answer, at)
 
   for index in reverse 0..at {
-    if answer[index].written is :speed(limit) and not answer[index].is_superseded { return limit }
+    if answer[index].is_superseded { break }
+    if answer[index].written is :speed(limit) { return limit }
   }
 
   none

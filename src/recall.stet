@@ -11,7 +11,7 @@ pub data Recalled {
   written: Landmark,
   meanings: List<Place> = [],
   is_misspelled: Bool = false,
-  // a later limit also comes before the origin, and is the one to hold
+  // it comes before the limit that was moved after the origin
   is_superseded: Bool = false,
 }
 

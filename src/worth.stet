@@ -35,7 +35,7 @@ pub spec fn route_limit(route: [Landmark], i: Int) -> Speed? {
   if i <= 0 or i >= route.size { none } else { limit_in_force(route, max(i, 2)) }
 }
 
-// The trainee's limit on the way to `answer[j]`. One that's superseded never holds.
+// The trainee's limit on the way to `answer[j]`. None holds from the lines that are superseded.
 pub spec fn answer_limit(answer: [Recalled], j: Int) -> Speed? {
   decreases j
   claim if result is some(limit) {
@@ -43,11 +43,8 @@ pub spec fn answer_limit(answer: [Recalled], j: Int) -> Speed? {
   }
 
   latest = try answer.get(j - 1)
-  if latest.written is :speed(limit) and not latest.is_superseded {
-    limit
-  } else {
-    answer_limit(answer, j - 1)
-  }
+  if latest.is_superseded { return none }
+  if latest.written is :speed(limit) { limit } else { answer_limit(answer, j - 1) }
 }
 
 // How far the trainee's limit is above the chart's, or 0 if it isn't.
