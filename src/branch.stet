@@ -118,17 +118,24 @@ pub spec fn as_marked(journey: Journey, answer: [Recalled]) -> [Recalled] {
     + answer[start + 1..]
 }
 
-// If the answer starts early, returns where it has the last limit before the origin, and the
-// origin.
+// `answer[start]` is the origin, and no place of the route comes before it. `answer[limit]` is the
+// last limit that does.
+pub spec fn starts_early(route: [Landmark], answer: [Recalled], limit: Int, start: Int) -> Bool {
+  0 <= limit < start < answer.size
+    and is_on_route(route, answer[start])
+    and (every at, charted in route { can_pair(charted, answer[start]) == (at == 0) })
+    and (every at in 0..start { not is_on_route(route, answer[at]) })
+    and (every at in limit..start { (answer[at].written is :speed(_)) == (at == limit) })
+}
+
+// Returns the positions of that limit and of the origin, if the answer starts early.
 pub spec fn early_start(route: [Landmark], answer: [Recalled]) -> (Int, Int)? {
+  claim if result is some((limit, start)) { starts_early(route, answer, limit, start) }
+
   start = try answer.find_where(line => is_on_route(route, line))
   limit = try answer[..start].find_last_where(line => line.written is :speed(_))
   is_origin = every at, charted in route { can_pair(charted, answer[start]) == (at == 0) }
   if is_origin { (limit, start) } else { none }
-}
-
-pub spec fn has_limit_before_origin(route: [Landmark], answer: [Recalled]) -> Bool {
-  early_start(route, answer) is not none
 }
 
 pub spec fn Branch.is_marked_on(self, journey: Journey, answer: [Recalled]) -> Bool {
@@ -169,17 +176,20 @@ proof fn full_if_omits(journey: Journey, answer: [Recalled]) {
   claim is_full_if_omits(journey, answer)
 
   full_only_if_omits(journey.landmarks, as_marked(journey, answer), 0, 0)
-  if has_limit_before_origin(journey.landmarks, answer) {
-    origin_is_out_of_order(journey.landmarks, answer, 0)
+  if early_start(journey.landmarks, answer) is some((_, start)) {
+    origin_is_out_of_order(journey.landmarks, answer, start, 0, 0)
   }
 }
 
 // So an answer that only omits never has its lines moved.
-proof fn origin_is_out_of_order(route: [Landmark], answer: [Recalled], i: Int) {
-  require has_limit_before_origin(route, answer), 0 <= i <= route.size
+proof fn origin_is_out_of_order(route: [Landmark], answer: [Recalled], start: Int, i: Int, j: Int) {
+  require 0 < start < answer.size, 0 <= i <= route.size, 0 <= j <= start, i > 0 or j == 0
+  require every at in 1..route.size { not can_pair(route[at], answer[start]) }
   decreases route.size - i
-  claim not only_omits(route, answer, i, 0)
-  claim i == 0 or not only_omits(route, answer, i, 1)
+  claim not only_omits(route, answer, i, j)
 
-  if i < route.size { origin_is_out_of_order(route, answer, i + 1) }
+  if i < route.size {
+    origin_is_out_of_order(route, answer, start, i + 1, j)
+    if j < start { origin_is_out_of_order(route, answer, start, i + 1, j + 1) }
+  }
 }

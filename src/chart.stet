@@ -10,6 +10,11 @@ pub data Route {
   name: Text,
   landmarks: List<Landmark>,
   return_signals: Set<Place>,  // those of its landmarks that count only going back
+} where runs_end_to_end(landmarks)
+
+// A route starts with a place and its first limit, and ends at a place.
+pub fn runs_end_to_end(landmarks: [Landmark]) -> Bool {
+  landmarks is [:place(_), :speed(_), .., :place(_)]
 }
 
 pub data Chart { routes: List<Route> } where routes.size > 0

@@ -1,12 +1,12 @@
 // Shows, for the claims, how much an answer can lose on one route when a line is left out of it.
 // Nothing here runs. Throughout, `i` is a position in the route and `j` is one in the answer.
 import ./alignment { Alignment, Row }
-import ./branch { as_marked, fits_as_well, has_limit_before_origin, worth_on }
+import ./branch { as_marked, early_start, fits_as_well, starts_early, worth_on }
 import ./journey { Journey }
 import ./landmarks { Landmark }
-import ./readings { are_aligned, is_on_route, taken_before }
+import ./readings { are_aligned, can_pair, is_on_route, taken_before }
 import ./recall { Recalled }
-import ./worth { best_from, best_without_a_line, worth_of }
+import ./worth { Worth, best_from, best_without_a_line, worth_of }
 
 // Each line that could mean a place on the route is aligned with one.
 pub spec fn has_places_in_order(rows: [Row], route: [Landmark], answer: [Recalled]) -> Bool {
@@ -18,22 +18,108 @@ pub spec fn has_places_in_order(rows: [Row], route: [Landmark], answer: [Recalle
 }
 
 // No other place can be aligned in the forgotten one's stead, so the limits stay where they were.
-pub proof fn loses_one_point(route: Journey, answer: [Recalled], before: Alignment, gone: Int) {
-  require before.route == route.landmarks, before.answer == as_marked(route, answer)
+pub proof fn loses_one_point(journey: Journey, answer: [Recalled], before: Alignment, gone: Int) {
+  require before.route == journey.landmarks, before.answer == as_marked(journey, answer)
   require has_places_in_order(before.rows, before.route, before.answer), 0 <= gone < answer.size
-  claim worth_on(route, answer.without(gone)).credit >= before.fit.credit - 1
+  claim worth_on(journey, answer.without(gone)).credit >= before.fit.credit - 1
 
+  spec route = journey.landmarks
   spec left = answer.without(gone)
-  spec is_moved = has_limit_before_origin(route.landmarks, answer)
-  spec gone_at = if is_moved and gone < 2 { 1 - gone } else { gone }
-  spec marked_left = before.answer.without(gone_at)
-  prove marked_left == left or marked_left == as_marked(route, left)
-  aligned_places_are_all(before.rows, before.route, before.answer, before.rows.size)
-  best_without_a_line(before.route, before.answer, gone_at, 0, 0)
-  moving_loses_nothing(route, left)
-  aligns_only_its_places(route.landmarks, as_marked(route, left), 0, 0)
-  prove places_on(route.landmarks, as_marked(route, left)) == places_on(route.landmarks, left)
-  prove places_on(route.landmarks, marked_left) == places_on(route.landmarks, left)
+  aligned_places_are_all(before.rows, route, before.answer, before.rows.size)
+  aligns_only_its_places(route, as_marked(journey, left), 0, 0)
+  moving_keeps_the_places(journey, answer)
+  moving_keeps_the_places(journey, left)
+  prove places_on(route, answer) == places_on(route, left) + Int(is_on_route(route, answer[gone]))
+  if early_start(route, answer) is some((limit, start)) {
+    early_start_loses_one_line(journey, answer, limit, start, gone)
+  } else {
+    best_without_a_line(route, answer, gone, 0, 0)
+    moving_loses_nothing(journey, left)
+  }
+}
+
+// What's left fits as well as the whole answer did, but for the line that's gone.
+spec fn loses_one_line(after: Worth, before: Worth, was_on_route: Bool) -> Bool {
+  fits_as_well(after.plus(Worth { places: Int(was_on_route), credit: 1 }), before)
+}
+
+// Once the limit is moved, the origin is at `start - 1`, and nothing before it counts.
+proof fn early_start_loses_one_line(
+  journey: Journey,
+  answer: [Recalled],
+  limit: Int,
+  start: Int,
+  gone: Int,
+) {
+  require starts_early(journey.landmarks, answer, limit, start), 0 <= gone < answer.size
+  claim loses_one_line(
+    worth_on(journey, answer.without(gone)),
+    worth_on(journey, answer),
+    is_on_route(journey.landmarks, answer[gone]),
+  )
+
+  spec route = journey.landmarks
+  spec left = answer.without(gone)
+  spec marked = as_marked(journey, answer)
+  spec marked_left = as_marked(journey, left)
+  moves_the_limit(journey, answer, limit, start)
+  early_lines_add_nothing(route, marked, start - 1, 0, 0)
+  if gone > start {
+    moves_the_limit(journey, left, limit, start)
+    best_without_a_line(route, marked, gone, 0, start - 1)
+    more_lines_fit_as_well(
+      route,
+      marked_left,
+      marked.without(gone),
+      start - 1,
+      start - 1,
+      start,
+      0,
+      0,
+      start - 1,
+    )
+  } else if gone == start {
+    best_without_a_line(route, marked, start - 1, 0, start - 1)
+    more_lines_fit_as_well(
+      route,
+      left,
+      marked.without(start - 1),
+      start - 1,
+      limit,
+      start,
+      0,
+      0,
+      start - 1,
+    )
+    moving_loses_nothing(journey, left)
+  } else if gone == limit {
+    best_without_a_line(route, marked, start, 0, start - 1)
+    more_lines_fit_as_well(
+      route,
+      left,
+      marked.without(start),
+      start - 1,
+      start - 1,
+      start,
+      0,
+      0,
+      start - 1,
+    )
+    moving_loses_nothing(journey, left)
+  } else {
+    moves_the_limit(journey, left, if gone < limit { limit - 1 } else { limit }, start - 1)
+    more_lines_fit_as_well(
+      route,
+      marked_left,
+      marked,
+      start - 1,
+      start - 2,
+      start - 1,
+      0,
+      0,
+      start - 1,
+    )
+  }
 }
 
 spec fn places_on(route: [Landmark], answer: [Recalled]) -> Int {
@@ -63,52 +149,126 @@ proof fn aligns_only_its_places(route: [Landmark], answer: [Recalled], i: Int, j
   }
 }
 
-// Forgetting a line may leave a limit just before the origin, which is then moved.
-proof fn moving_loses_nothing(route: Journey, answer: [Recalled]) {
-  claim fits_as_well(worth_on(route, answer), best_from(route.landmarks, answer, 0, 0))
+// Says where each line is, once the limit has been moved.
+pub proof fn moves_the_limit(journey: Journey, answer: [Recalled], limit: Int, start: Int) {
+  require starts_early(journey.landmarks, answer, limit, start)
 
-  if has_limit_before_origin(route.landmarks, answer) {
-    spec moved = as_marked(route, answer)
-    limit_fits_after_origin(route.landmarks, answer, moved, 1)
-    later_lines_fit_alike(route.landmarks, answer, moved, 0, 2)
-    later_lines_fit_alike(route.landmarks, answer, moved, 1, 2)
-    prove fits_as_well(
-      best_from(route.landmarks, moved, 0, 0),
-      best_from(route.landmarks, answer, 0, 1),
+  spec marked = as_marked(journey, answer)
+  claim marked.size == answer.size
+  claim marked[start - 1] == answer[start] and marked[start] == answer[limit]
+  claim every at in start + 1..answer.size { marked[at] == answer[at] }
+  claim every at in 0..start - 1 { not is_on_route(journey.landmarks, marked[at]) }
+
+  prove early_start(journey.landmarks, answer) == (limit, start)
+}
+
+proof fn moving_keeps_the_places(journey: Journey, answer: [Recalled]) {
+  claim places_on(journey.landmarks, as_marked(journey, answer))
+    == places_on(journey.landmarks, answer)
+
+  if early_start(journey.landmarks, answer) is some((limit, start)) {
+    spec marked = as_marked(journey, answer)
+    moves_the_limit(journey, answer, limit, start)
+    prove places_on(journey.landmarks, marked[..start - 1]) == 0
+    prove places_on(journey.landmarks, answer[..start]) == 0
+    prove marked == marked[..start - 1] + [answer[start], answer[limit]] + answer[start + 1..]
+    prove answer == answer[..start] + [answer[start]] + answer[start + 1..]
+  }
+}
+
+// Forgetting a line may leave a limit before the origin, which is then moved.
+proof fn moving_loses_nothing(journey: Journey, answer: [Recalled]) {
+  claim fits_as_well(worth_on(journey, answer), best_from(journey.landmarks, answer, 0, 0))
+
+  if early_start(journey.landmarks, answer) is some((limit, start)) {
+    spec marked = as_marked(journey, answer)
+    moves_the_limit(journey, answer, limit, start)
+    early_lines_add_nothing(journey.landmarks, answer, start, 0, 0)
+    more_lines_fit_as_well(
+      journey.landmarks,
+      marked,
+      answer,
+      start,
+      start - 1,
+      start + 1,
+      0,
+      0,
+      start,
     )
   }
 }
 
-proof fn limit_fits_after_origin(route: [Landmark], answer: [Recalled], moved: [Recalled], i: Int) {
-  require has_limit_before_origin(route, answer), moved == [answer[1], answer[0]] + answer[2..]
-  require 1 <= i <= route.size
-  decreases route.size - i
-  claim fits_as_well(best_from(route, moved, i, 1), best_from(route, answer, i, 0))
-  claim fits_as_well(best_from(route, moved, i, 2), best_from(route, answer, i, 1))
-
-  if i < route.size {
-    limit_fits_after_origin(route, answer, moved, i + 1)
-    later_lines_fit_alike(route, answer, moved, i, 2)
-  }
-}
-
-proof fn later_lines_fit_alike(
+// To align a limit from before the origin would cost a place.
+proof fn early_lines_add_nothing(
   route: [Landmark],
   answer: [Recalled],
-  moved: [Recalled],
+  start: Int,
   i: Int,
   j: Int,
 ) {
-  require moved.size == answer.size, 0 <= i <= route.size, 2 <= j <= answer.size
-  require every at in 2..answer.size { moved[at] == answer[at] }
-  decreases (route.size - i, answer.size - j)
-  claim fits_as_well(best_from(route, moved, i, j), best_from(route, answer, i, j))
+  require 0 <= i <= route.size,
+    0 <= j <= start < answer.size,
+    route.size > 0,
+    answer[start].written is :place(_)
+  require every at, charted in route { can_pair(charted, answer[start]) == (at == 0) }
+  require every at in 0..start { not is_on_route(route, answer[at]) }
+  decreases (route.size - i, start - j)
+  claim fits_as_well(best_from(route, answer, 0, start), best_from(route, answer, i, j))
+  claim i == 0
+    or best_from(route, answer, i, j).places <= best_from(route, answer, i, start + 1).places
+  claim i == 0 or best_from(route, answer, i, j).places < best_from(route, answer, 0, start).places
 
   if i < route.size {
-    later_lines_fit_alike(route, answer, moved, i + 1, j)
-    if j < answer.size {
-      later_lines_fit_alike(route, answer, moved, i, j + 1)
-      later_lines_fit_alike(route, answer, moved, i + 1, j + 1)
+    early_lines_add_nothing(route, answer, start, i + 1, j)
+    if j < start {
+      early_lines_add_nothing(route, answer, start, i, j + 1)
+      early_lines_add_nothing(route, answer, start, i + 1, j + 1)
+    }
+  }
+
+  if i > 0 { fewer_landmarks(route, answer, i, start + 1) }
+}
+
+proof fn fewer_landmarks(route: [Landmark], answer: [Recalled], i: Int, j: Int) {
+  require 1 <= i <= route.size
+  decreases i
+  claim best_from(route, answer, i, j).places <= best_from(route, answer, 1, j).places
+
+  if i > 1 { fewer_landmarks(route, answer, i - 1, j) }
+}
+
+// From `fewer[from]` on, its lines are `more[first]` and then `more[rest..]`. Here `j` is a
+// position in `more`, and `k` is one in `fewer`.
+proof fn more_lines_fit_as_well(
+  route: [Landmark],
+  more: [Recalled],
+  fewer: [Recalled],
+  from: Int,
+  first: Int,
+  rest: Int,
+  i: Int,
+  j: Int,
+  k: Int,
+) {
+  require 0 <= from <= k <= fewer.size,
+    from < fewer.size,
+    0 <= first < rest,
+    more.size - rest == fewer.size - from - 1
+  require fewer[from] == more[first]
+  require every at in from + 1..fewer.size { fewer[at] == more[at - from - 1 + rest] }
+  require 0 <= i <= route.size, 0 <= j <= if k == from { first } else { k - from - 1 + rest }
+  decreases (route.size - i, more.size - j)
+  claim fits_as_well(best_from(route, more, i, j), best_from(route, fewer, i, k))
+
+  if i < route.size {
+    if j < (if k == from { first } else { k - from - 1 + rest }) {
+      more_lines_fit_as_well(route, more, fewer, from, first, rest, i, j + 1, k)
+    } else {
+      more_lines_fit_as_well(route, more, fewer, from, first, rest, i + 1, j, k)
+      if k < fewer.size {
+        more_lines_fit_as_well(route, more, fewer, from, first, rest, i, j + 1, k + 1)
+        more_lines_fit_as_well(route, more, fewer, from, first, rest, i + 1, j + 1, k + 1)
+      }
     }
   }
 }

@@ -20,12 +20,28 @@ pub data Request {
 pub fn Request.is_set(self) -> Bool { @from is not none or @to is not none or @is_back }
 
 pub fn offered(chart: Chart, request: Request = Request {}) -> List<Journey> {
+  // Each journey is the one that a route of the chart offers.
+  claim every journey in result {
+    any route in chart.routes { journey_on(route, request) == journey }
+  }
+
+  // If no journey is set, a route with no return signals is offered just as it's charted.
+  claim every route in chart.routes {
+    if not request.is_set() and route.return_signals.is_empty() {
+      any journey in result {
+        journey.name == route.name and journey.landmarks == route.landmarks
+      }
+    }
+  }
+
   journeys = chart.routes.filter_map(route => journey_on(route, request))
   if request.is_set() { distinct(journeys, request.branch) } else { journeys }
 }
 
 // Identical journeys count once, under the name that's preferred, or else the first.
 fn distinct(journeys: [Journey], preferred: Text?) -> List<Journey> {
+  claim every journey in result { journeys.has(journey) }
+
   var kept = List<Journey>()
   for journey in journeys {
     match kept.find_where(earlier => are_identical(earlier.landmarks, journey.landmarks)) {
@@ -49,7 +65,15 @@ fn are_identical(one: [Landmark], other: [Landmark]) -> Bool {
   true
 }
 
-fn journey_on(route: Route, request: Request) -> Journey? {
+pub fn journey_on(route: Route, request: Request) -> Journey? {
+  claim if result is some(journey) {
+    every landmark in journey.landmarks { landmark is :speed(_) or route.landmarks.has(landmark) }
+  }
+
+  claim if not request.is_set() and route.return_signals.is_empty() {
+    result is some(journey) and journey.name == route.name and journey.landmarks == route.landmarks
+  }
+
   whole = travel(route, request.is_back)
   start = if request.from is some(place) { try position_of(place, whole) } else { 0 }
   end = if request.to is some(place) { try position_of(place, whole) } else { whole.size - 1 }
@@ -65,18 +89,16 @@ fn travel(route: Route, is_back: Bool) -> List<Landmark> {
 
 // Leaves out the signals that face the other way. A route's two ends count both ways.
 fn facing(route: Route, is_back: Bool) -> List<Landmark> {
-  var passed = List<Landmark>()
-  for at, landmark in route.landmarks {
-    is_end = at == 0 or at == route.landmarks.size - 1
-    if is_end or not route.faces_away(landmark, is_back) { passed.push(landmark) }
-  }
-
-  passed
+  last = route.landmarks.size - 1
+  between = route.landmarks[1..last].filter(landmark => not route.faces_away(landmark, is_back))
+  [route.landmarks[0]] + between + [route.landmarks[last]]
 }
 
 // Each speed change stays where it is, and gives the limit of the track that used to lead to it.
 // The route's first limit isn't a change, since it holds from the origin, so it has no place here.
 fn turn_round(route: [Landmark]) -> List<Landmark> {
+  claim every landmark in result { landmark is :speed(_) or route.has(landmark) }
+
   last = route.size - 1
   var back: List<Landmark> = [route[last], limit_on_way_to(route, last)]
   for at in reverse 2..last {

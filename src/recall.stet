@@ -11,7 +11,7 @@ pub data Recalled {
   written: Landmark,
   meanings: List<Place> = [],
   is_misspelled: Bool = false,
-  // it comes before the limit that was moved after the origin
+  // It was written before the limit that's moved after the origin, so no limit holds from it.
   is_superseded: Bool = false,
 }
 

@@ -4,7 +4,7 @@ import ./alignment { Alignment }
 import ./branch { identify }
 import ./chart { Chart }
 import ./forgetting
-import ./journey { Journey }
+import ./journey { Journey, Request, offered }
 import ./landmarks { Landmark, Line, Speed }
 import ./marks { mark_rows, score }
 import ./omissions { only_omits }
@@ -25,18 +25,18 @@ spec fn is_copied_from(route: [Landmark], written: [Landmark], i: Int, j: Int) -
 
 // Whichever landmarks are left out of a journey that's offered, each line that remains scores a
 // point.
-pub proof fn forgetting_spoils_nothing(chart: Chart, at: Size, lines: [Line]) {
-  claim if journey.offered(chart) returns journeys
+pub proof fn forgetting_spoils_nothing(chart: Chart, request: Request, at: Size, lines: [Line]) {
+  claim if offered(chart, request) returns journeys
       and at < journeys.size
-      and recognize(chart, lines) returns answer
+      and recognize(chart, lines, request.is_set()) returns answer
       and is_copied_from(journeys[at].landmarks, answer.map(line => line.written), 0, 0)
       and identify(journeys, answer) returns described {
     score(described.alignment) == lines.size
   }
 
-  if journey.offered(chart) returns journeys
+  if offered(chart, request) returns journeys
       and at < journeys.size
-      and recognize(chart, lines) returns answer {
+      and recognize(chart, lines, request.is_set()) returns answer {
     copy_only_omits(journeys[at].landmarks, answer.map(line => line.written), answer, 0, 0)
   }
 }
