@@ -158,6 +158,8 @@ pub proof fn moves_the_limit(journey: Journey, answer: [Recalled], limit: Int, s
   claim marked[start - 1] == answer[start] and marked[start] == answer[limit]
   claim every at in start + 1..answer.size { marked[at] == answer[at] }
   claim every at in 0..start - 1 { not is_on_route(journey.landmarks, marked[at]) }
+  claim every at in 0..limit { marked[at].is_superseded }
+  claim every at in limit..start - 1 { marked[at] == answer[at + 1] }
 
   prove early_start(journey.landmarks, answer) == (limit, start)
 }

@@ -1,9 +1,10 @@
 // Makes the journeys that a chart offers. An answer is marked on a journey as if it were a route.
 import ./alignment { track_limit }
-import ./chart { Chart, Route }
-import ./landmarks { Landmark }
+import ./chart { Chart, Route, runs_end_to_end }
+import ./landmarks { Landmark, limit_in_force }
 import ./names { is_same_place }
 import ./recall { Recalled, compare }
+import ./worth { route_limit }
 
 // `whole_route` has every landmark of the route that it's named after, whichever way they face.
 pub data Journey { name: Text, landmarks: List<Landmark>, whole_route: List<Landmark> }
@@ -75,37 +76,81 @@ pub fn journey_on(route: Route, request: Request) -> Journey? {
   }
 
   whole = travel(route, request.is_back)
-  start = if request.from is some(place) { try position_of(place, whole) } else { 0 }
-  end = if request.to is some(place) { try position_of(place, whole) } else { whole.size - 1 }
-  if start >= end { return none }
+  (start, end) = try request.ends_on(whole)
   Journey { name: route.name, landmarks: cut(whole, start, end), whole_route: route.landmarks }
 }
 
 // Returns the whole route, as a driver who's going that way meets it.
-fn travel(route: Route, is_back: Bool) -> List<Landmark> {
+pub fn travel(route: Route, is_back: Bool) -> List<Landmark> {
+  claim runs_end_to_end(result)
+
   passed = facing(route, is_back)
   if is_back { turn_round(passed) } else { passed }
 }
 
 // Leaves out the signals that face the other way. A route's two ends count both ways.
-fn facing(route: Route, is_back: Bool) -> List<Landmark> {
+pub fn facing(route: Route, is_back: Bool) -> List<Landmark> {
+  claim runs_end_to_end(result) and every landmark in result { route.landmarks.has(landmark) }
+  claim if not is_back and route.return_signals.is_empty() { result == route.landmarks }
+
+  // Each piece of track keeps its limit.
+  claim every at in 1..route.landmarks.size {
+    route_limit(result, met_before(route, is_back, at)) == route_limit(route.landmarks, at)
+  }
+
   last = route.landmarks.size - 1
   between = route.landmarks[1..last].filter(landmark => not route.faces_away(landmark, is_back))
-  [route.landmarks[0]] + between + [route.landmarks[last]]
+  passed = [route.landmarks[0]] + between + [route.landmarks[last]]
+  prove every at in 1..route.landmarks.size { is_met_alike(route, is_back, passed, at) } by {
+    signals_change_no_limit(route, is_back, passed, at)
+  }
+
+  prove passed[1] == route.landmarks[1]
+  prove every at in 2..last + 1 { 2 <= met_before(route, is_back, at) < passed.size }
+
+  passed
 }
 
 // Each speed change stays where it is, and gives the limit of the track that used to lead to it.
 // The route's first limit isn't a change, since it holds from the origin, so it has no place here.
-fn turn_round(route: [Landmark]) -> List<Landmark> {
+pub fn turn_round(route: [Landmark]) -> List<Landmark> {
+  require runs_end_to_end(route)
+  claim runs_end_to_end(result) and result.size == route.size
+  claim result[0] == route[route.size - 1] and result[route.size - 1] == route[0]
+  claim every at in 2..route.size - 1 {
+    if route[at] is :place(_) {
+      result[route.size - at] == route[at]
+    } else {
+      result[route.size - at] is :speed(_)
+    }
+  }
+
+  // Each piece of track keeps its limit.
+  claim every at in 2..route.size {
+    route_limit(result, route.size + 1 - at) == route_limit(route, at)
+  }
+
   claim every landmark in result { landmark is :speed(_) or route.has(landmark) }
 
   last = route.size - 1
   var back: List<Landmark> = [route[last], limit_on_way_to(route, last)]
   for at in reverse 2..last {
+    invariant back.size == route.size + 1 - at
+    invariant every passed in at..route.size {
+      limit_in_force(back, route.size + 1 - passed) == route_limit(route, passed)
+    }
+
     back.push(if route[at] is :speed(_) { limit_on_way_to(route, at) } else { route[at] })
   }
 
   back + [route[0]]
+}
+
+// Returns where the journey starts and ends, if the route has both in order, with track between.
+pub fn Request.ends_on(self, route: [Landmark]) -> (Size, Size)? {
+  start = if @from is some(place) { try position_of(place, route) } else { 0 }
+  end = if @to is some(place) { try position_of(place, route) } else { route.size - 1 }
+  if start < end { (start, end) } else { none }
 }
 
 fn position_of(place: Recalled, route: [Landmark]) -> Size? {
@@ -114,10 +159,58 @@ fn position_of(place: Recalled, route: [Landmark]) -> Size? {
 
 // A part begins with its start and the limit in force there. At the origin, that's the route's own
 // first limit, which isn't given twice.
-fn cut(route: [Landmark], start: Size, end: Size) -> List<Landmark> {
+pub fn cut(route: [Landmark], start: Size, end: Size) -> List<Landmark> {
+  require runs_end_to_end(route), start < end < route.size
+  require route[start] is :place(_), route[end] is :place(_)
+
+  spec dropped = max(start - 1, 0)
+  claim runs_end_to_end(result) and result.size == end + 1 - dropped and result[0] == route[start]
+  claim result[1] is :speed(limit) and limit == route_limit(route, start + 1)
+  claim every at in start + 1..end + 1 { result[at - dropped] == route[at] }
+
+  // Each piece of track keeps its limit.
+  claim every at in start + 1..end + 1 {
+    route_limit(result, at - dropped) == route_limit(route, at)
+  }
+
   [route[start], limit_on_way_to(route, start + 1)] + route[max(start + 1, 2)..end + 1]
 }
 
 fn limit_on_way_to(route: [Landmark], at: Size) -> Landmark {
   :speed(track_limit(route, at) else panic("a route has a limit from end to end"))
+}
+
+// The rest of this file defines terms for the claims of `facing`, and proves them.
+
+// Counts the landmarks before `route.landmarks[at]` that count in that direction.
+pub spec fn met_before(route: Route, is_back: Bool, at: Int) -> Int {
+  1 + route.landmarks[1..at].count(landmark => not route.faces_away(landmark, is_back))
+}
+
+spec fn is_met_alike(route: Route, is_back: Bool, passed: [Landmark], at: Int) -> Bool {
+  limit_in_force(passed, met_before(route, is_back, at)) == limit_in_force(route.landmarks, at)
+}
+
+proof fn signals_change_no_limit(route: Route, is_back: Bool, passed: [Landmark], at: Int) {
+  spec last = route.landmarks.size - 1
+
+  require 1 <= at <= last
+  require passed
+    == [route.landmarks[0]]
+      + route.landmarks[1..last].filter(landmark => not route.faces_away(landmark, is_back))
+      + [route.landmarks[last]]
+  decreases at
+
+  claim is_met_alike(route, is_back, passed, at)
+
+  if at > 1 {
+    spec latest = route.landmarks[at - 1]
+    signals_change_no_limit(route, is_back, passed, at - 1)
+    prove route.landmarks[1..last]
+      == route.landmarks[1..at - 1] + [latest] + route.landmarks[at..last]
+    prove met_before(route, is_back, at)
+      == met_before(route, is_back, at - 1) + Int(not route.faces_away(latest, is_back))
+    prove route.faces_away(latest, is_back)
+      or passed.get(met_before(route, is_back, at - 1)) == latest
+  }
 }

@@ -2,12 +2,13 @@
 // answer to the score and the revision list. Nothing here runs.
 import ./alignment { Alignment }
 import ./branch { identify }
-import ./chart { Chart }
+import ./chart { Chart, Route }
 import ./forgetting
-import ./journey { Journey, Request, offered }
+import ./journey { Journey, Request, journey_on, offered, travel }
 import ./landmarks { Landmark, Line, Speed }
 import ./marks { mark_rows, score }
 import ./omissions { only_omits }
+import ./parts { is_part_of, is_right_for }
 import ./recall { Recalled, recognize }
 import ./revision { Item }
 import ./stretches { charted_limit, remembered_limit }
@@ -90,6 +91,35 @@ pub proof fn forgetting_costs_one_point(
         forgetting.loses_one_point(route, answer, before.alignment, forgotten)
       }
     }
+  }
+}
+
+// An answer that's right for a whole route, outward or back, gets full marks and is never too fast
+// on any part of that route in that direction.
+pub proof fn a_right_answer_is_right_on_any_part(
+  route: Route,
+  request: Request,
+  journeys: [Journey],
+  at: Size,
+  answer: [Recalled],
+) {
+  require at < journeys.size
+  claim if travel(route, request.is_back) returns whole
+      and is_right_for(whole, answer)
+      and journey_on(route, request) returns some(part)
+      and journeys[at] == part
+      and identify(journeys, answer, at) returns described
+      and revision.list(described.alignment, part.whole_route) returns items {
+    score(described.alignment) == part.landmarks.size
+      and every item in items { item.fault is not :too_fast }
+  }
+
+  if travel(route, request.is_back) returns whole
+      and is_right_for(whole, answer)
+      and journey_on(route, request) returns some(part)
+      and request.ends_on(whole) returns some((start, end)) {
+    prove is_part_of(whole, part.landmarks, start, end)
+    parts.is_right_on_a_part(whole, answer, part, start, end)
   }
 }
 
