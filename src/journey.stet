@@ -67,8 +67,9 @@ fn are_identical(one: [Landmark], other: [Landmark]) -> Bool {
 }
 
 pub fn journey_on(route: Route, request: Request) -> Journey? {
+  // A journey has no place and no limit that its route doesn't have.
   claim if result is some(journey) {
-    every landmark in journey.landmarks { landmark is :speed(_) or route.landmarks.has(landmark) }
+    every landmark in journey.landmarks { route.landmarks.has(landmark) }
   }
 
   claim if not request.is_set() and route.return_signals.is_empty() {
@@ -89,7 +90,7 @@ pub fn travel(route: Route, is_back: Bool) -> List<Landmark> {
 }
 
 // Leaves out the signals that face the other way. A route's two ends count both ways.
-pub fn facing(route: Route, is_back: Bool) -> List<Landmark> {
+fn facing(route: Route, is_back: Bool) -> List<Landmark> {
   claim runs_end_to_end(result) and every landmark in result { route.landmarks.has(landmark) }
   claim if not is_back and route.return_signals.is_empty() { result == route.landmarks }
 
@@ -113,9 +114,10 @@ pub fn facing(route: Route, is_back: Bool) -> List<Landmark> {
 
 // Each speed change stays where it is, and gives the limit of the track that used to lead to it.
 // The route's first limit isn't a change, since it holds from the origin, so it has no place here.
-pub fn turn_round(route: [Landmark]) -> List<Landmark> {
+fn turn_round(route: [Landmark]) -> List<Landmark> {
   require runs_end_to_end(route)
   claim runs_end_to_end(result) and result.size == route.size
+  claim every landmark in result { route.has(landmark) }
   claim result[0] == route[route.size - 1] and result[route.size - 1] == route[0]
   claim every at in 2..route.size - 1 {
     if route[at] is :place(_) {
@@ -129,8 +131,6 @@ pub fn turn_round(route: [Landmark]) -> List<Landmark> {
   claim every at in 2..route.size {
     route_limit(result, route.size + 1 - at) == route_limit(route, at)
   }
-
-  claim every landmark in result { landmark is :speed(_) or route.has(landmark) }
 
   last = route.size - 1
   var back: List<Landmark> = [route[last], limit_on_way_to(route, last)]
@@ -159,7 +159,7 @@ fn position_of(place: Recalled, route: [Landmark]) -> Size? {
 
 // A part begins with its start and the limit in force there. At the origin, that's the route's own
 // first limit, which isn't given twice.
-pub fn cut(route: [Landmark], start: Size, end: Size) -> List<Landmark> {
+fn cut(route: [Landmark], start: Size, end: Size) -> List<Landmark> {
   require runs_end_to_end(route), start < end < route.size
   require route[start] is :place(_), route[end] is :place(_)
 

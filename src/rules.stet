@@ -4,7 +4,7 @@ import ./alignment { Alignment }
 import ./branch { identify }
 import ./chart { Chart, Route }
 import ./forgetting
-import ./journey { Journey, Request, journey_on, offered, travel }
+import ./journey { Journey, Request, journey_on, met_before, offered, travel }
 import ./landmarks { Landmark, Line, Speed }
 import ./marks { mark_rows, score }
 import ./omissions { only_omits }
@@ -90,6 +90,22 @@ pub proof fn forgetting_costs_one_point(
       if before.is_marked_on(route, answer) {
         forgetting.loses_one_point(route, answer, before.alignment, forgotten)
       }
+    }
+  }
+}
+
+// The piece of track that leads to `route.landmarks[piece]` has the chart's limit on every journey
+// that covers it, in either direction.
+pub proof fn track_keeps_its_limit(route: Route, request: Request, piece: Size) {
+  require 0 < piece < route.landmarks.size
+  claim if travel(route, request.is_back) returns whole
+      and request.ends_on(whole) returns some((start, end))
+      and journey_on(route, request) returns some(part) {
+    // Going back, the track before the first limit and the track after it are one piece.
+    outward = met_before(route, request.is_back, piece)
+    at = if request.is_back { whole.size + 1 - max(outward, 2) } else { outward }
+    if start < at <= end {
+      route_limit(part.landmarks, at - max(start - 1, 0)) == route_limit(route.landmarks, piece)
     }
   }
 }
