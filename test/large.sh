@@ -23,6 +23,17 @@ grep -qxF 'Score:   1951 of 2002' out
 grep -qxF 'Speed:   TOO FAST on 1 stretch' out
 grep -qF '  1. Too fast: the limit is 10, not 30, on a stretch between junction J500 and' out
 
+# The same answer starts early and runs on, when a part of that branch is set.
+"$PROGRAM" --from 'junction J250' --to 'junction J499' chart answer > out
+grep -qxF 'Route:   Main, from junction J250 to junction J499' out
+grep -qxF 'Score:   974 of 998' out
+grep -qxF 'Speed:   never too fast on this route' out
+
+# Going back, its signals face the other way, and it has every other place out of order.
+"$PROGRAM" --back --branch 'Spur 10' chart answer > out
+grep -qxF 'Route:   Spur 10, back from station End 10 to station Halt 1' out
+[ "$(grep -c 'Not on this journey: signal' out)" = 450 ]
+
 # One line of 100,000 words, which ends in a number but starts with no charted place.
 awk 'BEGIN { printf "station"; for (i = 0; i < 100000; i++) printf " word"; print " 90" }' > answer
 "$PROGRAM" chart answer > out
