@@ -50,6 +50,37 @@ The exit code is 0 if every answer was marked, however badly it did. It's 1 if a
 read (the others are still marked), 2 for a mistake in the chart or the command line, and 101 if the
 report couldn't be written.
 
+## Setting a journey
+
+To set part of a route, or the other direction, add `--from PLACE`, `--to PLACE` or `--back`, in any
+combination, with or without `--branch`:
+
+    tmp/route-recall --from "junction Moor" --to "station Saltmere" examples/valley.chart examples/ben.txt
+
+PLACE is written like an answer's line, but needs the right kind and a name with no typos. `--back`
+turns each route round, and each is then cut at the places given. A route offers no journey unless
+it has them all, in order, with some track left. Nothing is marked, and the exit code is 2, if PLACE
+isn't on the chart, if no journey is offered, or if none is by the route that `--branch` names.
+
+A journey is marked as a route is, with its start as the origin and its end as the terminus.
+
+- It begins with its start and then the limit in force there, which is worth a point. So "A, 40, B,
+  70, C" from B is "B, 40, 70, C".
+- Going back, each speed change stays where it is, and gives the limit of the track ahead. That
+  route becomes "C, 70, 40, B, A".
+- Only the journeys offered count for the choice of branch and the `Check:` lines. With any of these
+  options, identical journeys count once, under the name given by `--branch`, or else the first on
+  the chart.
+- Names are still looked up on the whole chart. A place of the marked route that isn't on the
+  journey, including a signal that faces the other way, is "not on this journey" and costs nothing.
+- A trainee may start early, with or without these options. If only limits and places that aren't on
+  the journey come before its start, the last of those limits is moved just after the start. The
+  earlier limits are shown, and never compared.
+
+A place that isn't on the journey isn't aligned. So if the start or the end is forgotten, limits
+written beyond it may be compared as if they were on the journey. On "A, 40, B, 70, C, 20, D" set as
+far as B, the answer "A, 40, 70, C" is called too fast.
+
 ## Answers and charts
 
 An answer is a UTF-8 file with one landmark on each line: `station NAME`, `signal NAME`,
@@ -69,7 +100,8 @@ headings, and indenting is optional:
 
 A line starts with a place (a station, signal or junction) and then its first speed, and every route
 ends at a place. A branch leaves the nearest junction of that name above it, which may be on another
-branch, and its route includes the way to that junction. For the other direction, add another `line`.
+branch, and its route includes the way to that junction. For the other direction, use `--back`, or add
+another `line` if its limits differ.
 
 Signals face one way. A chart's `signal` counts only outward, and a `return signal NAME` only going
 back, but a route's two ends count both ways. Everywhere else, a return signal is written `signal
@@ -121,10 +153,6 @@ Unless the chart has a closer name, so do these:
 - A letter that's missing or isn't last, as in "Ashby 12" for Ashby 12A, or "Ashby S Box" for Ashby
   N Box.
 
-A trainee may start early. If only limits and places that aren't on the journey come before its
-start, the last of those limits is moved just after the start. The earlier limits are shown, and
-never compared.
-
 The answer is marked on the branch where it scores most, and then where most of its places are
 aligned. A `Check:` line names each other route with more places aligned, or as many and at least
 the score, and says if the answer is too fast there. Read those too, since the `Speed:` line is only
@@ -142,28 +170,35 @@ A forgotten landmark doesn't make the correct lines after it wrong. That rule ha
 
 These are proved for every chart and answer, once the files have been split into lines and the chart
 has been read, and up to the point of printing. `stet prove --list-claims` lists the claims, and
-src/rules.stet has the main ones.
+src/rules.stet has the main ones. From "Credit" on, a route means a journey that's offered.
 
 - **Names.** A place that's written as the chart has it is always recognized. An answer whose lines
   all read as landmarks of the chart is never refused, and no line of an answer is skipped.
-- **Forgetting.** If an answer copies a route of the chart and leaves out any number of landmarks,
-  every line of it earns credit, whichever branch the program chooses. That also holds with
-  `--branch` for that route, with the first limit before the origin, and with misspelled names once
-  they're recognized.
+- **Journeys.** Each piece of track has the chart's limit on every journey that covers it, in either
+  direction, and a journey has no place or limit that its route doesn't. With no journey set, a route
+  with no return signals is offered just as it's charted.
+- **A whole route, on a part.** If each line of an answer is right for a whole route, outward or
+  back, and no name in it could also mean another place of that route, it gets full marks and is
+  never too fast when it's marked on any part of that route in that direction.
+- **Forgetting.** If an answer copies a journey that's offered and leaves out any number of
+  landmarks, every line of it earns credit, whichever branch the program chooses. That also holds
+  with `--branch` for that journey, with the first limit before the origin, and with misspelled
+  names once they're recognized.
 - **Forgetting, among other mistakes.** If no line is marked out of order or repeated, forgetting
   one more costs at most one point, whichever branch is then chosen. The answer may have wrong
   limits, and places from another branch or from none.
 - **Credit.** Each landmark earns credit at most once. A landmark and the line beside it earn
   credit, and are marked right, exactly when the line is right.
 - **The alignment** has each landmark of the route that's named, and each line of the answer, in
-  exactly one row. Both keep their order, except that a limit just before the origin moves just
-  after it. No other alignment is better, by the order in NOTES.md.
+  exactly one row. Both keep their order, except that an early start's last limit moves just after
+  the origin. No other alignment is better, by the order in NOTES.md.
 - **The branch** is the one that was asked for. Otherwise it has the highest score, and then the
   most places aligned, and a tie goes to the shortest and then to the most dangerous.
 - **Speed.** Every aligned stretch where the remembered limit is too high is on the revision list,
   with both limits, and nothing else on the list is called too fast. Those stretches come first,
   with the largest excess first. A stretch with no limit remembered is listed too, unless it's
-  between the origin and the chart's first limit.
+  between the origin and the chart's first limit. An early start's earlier limits don't count as
+  remembered.
 - **However the answer is aligned,** a warning that it's too fast gives a limit that the route has
   and a speed that the trainee wrote. If every speed that they wrote is above one of the route's
   limits, the list has a stretch that's too fast or has no limit.
@@ -175,6 +210,8 @@ The proofs say nothing about a run that crashes. These are only tested:
 
 - Reading the files, including how a branch becomes a whole route, that the split into lines loses
   none, and which names are refused for holding a limit.
+- Which journeys are offered: finding PLACE, which signals count, where a route is cut, and that
+  identical journeys count once.
 - Which misspellings are recognized, and that a wrong name isn't taken for a charted one. The proofs
   take that as given. A place that isn't recognized, or is out of order, isn't aligned, so a limit on
   the wrong side of it may get no warning.
@@ -184,7 +221,7 @@ The proofs say nothing about a run that crashes. These are only tested:
   and its order.
 - The command line, the printed text, and that the program doesn't crash.
 
-The tests generate charts with several branches and answers with every kind of slip, and read the
-printed report back. They check that it has every line that was written, and that its marks, limits,
-score, warnings and revision list agree with each other and with the chart. NOTES.md has the finer
-rules.
+The tests generate charts with several branches, journeys on them, and answers with every kind of
+slip, and read the printed report back. They check that it has every line that was written, and that
+its marks, limits, score, warnings and revision list agree with each other and with the chart.
+NOTES.md has the finer rules.

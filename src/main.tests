@@ -428,6 +428,15 @@ test "identical journeys are marked under the name that's asked for" with scenar
   })
 }
 
+test "if the end is forgotten, a limit from beyond it is compared" with scenarios {
+  with_tool(() => {
+    route = "station A; speed 40; station B; speed 70; station C; speed 20; station D"
+    scenarios.write_file("chart", "line M; {route}".replace("; ", "\n"))
+    expect report_of("station A; speed 40; speed 70; station C", "--to 'station B'")
+      .contains("Score:   2 of 3\nSpeed:   TOO FAST on 1 stretch\n")
+  })
+}
+
 // "Workstation" can also be read as the station Work.
 test "a right answer stays right on a part, even if one of its names could mean two places"
     with scenarios {
