@@ -67,58 +67,16 @@ proof fn early_start_loses_one_line(
   if gone > start {
     moves_the_limit(journey, left, limit, start)
     best_without_a_line(route, marked, gone, 0, start - 1)
-    more_lines_fit_as_well(
-      route,
-      marked_left,
-      marked.without(gone),
-      start - 1,
-      start - 1,
-      start,
-      0,
-      0,
-      start - 1,
-    )
+    shorter_fits_no_better(route, marked_left, marked.without(gone), start - 1, start - 1, start)
   } else if gone == start {
     best_without_a_line(route, marked, start - 1, 0, start - 1)
-    more_lines_fit_as_well(
-      route,
-      left,
-      marked.without(start - 1),
-      start - 1,
-      limit,
-      start,
-      0,
-      0,
-      start - 1,
-    )
+    shorter_fits_no_better(route, left, marked.without(start - 1), start - 1, limit, start)
     moving_loses_nothing(journey, left)
   } else if gone == limit {
     best_without_a_line(route, marked, start, 0, start - 1)
-    more_lines_fit_as_well(
-      route,
-      left,
-      marked.without(start),
-      start - 1,
-      start - 1,
-      start,
-      0,
-      0,
-      start - 1,
-    )
-    moving_loses_nothing(journey, left)
+    shorter_fits_no_better(route, left, marked.without(start), start - 1, start - 1, start)
   } else {
-    moves_the_limit(journey, left, if gone < limit { limit - 1 } else { limit }, start - 1)
-    more_lines_fit_as_well(
-      route,
-      marked_left,
-      marked,
-      start - 1,
-      start - 2,
-      start - 1,
-      0,
-      0,
-      start - 1,
-    )
+    shorter_fits_no_better(route, marked_left, marked, start - 1, start - 2, start - 1)
   }
 }
 
@@ -150,7 +108,7 @@ proof fn aligns_only_its_places(route: [Landmark], answer: [Recalled], i: Int, j
 }
 
 // Says where each line is, once the limit has been moved.
-pub proof fn moves_the_limit(journey: Journey, answer: [Recalled], limit: Int, start: Int) {
+proof fn moves_the_limit(journey: Journey, answer: [Recalled], limit: Int, start: Int) {
   require starts_early(journey.landmarks, answer, limit, start)
 
   spec marked = as_marked(journey, answer)
@@ -158,10 +116,6 @@ pub proof fn moves_the_limit(journey: Journey, answer: [Recalled], limit: Int, s
   claim marked[start - 1] == answer[start] and marked[start] == answer[limit]
   claim every at in start + 1..answer.size { marked[at] == answer[at] }
   claim every at in 0..start - 1 { not is_on_route(journey.landmarks, marked[at]) }
-  claim every at in 0..limit { marked[at].is_superseded }
-  claim every at in limit..start - 1 { marked[at] == answer[at + 1] }
-
-  prove early_start(journey.landmarks, answer) == (limit, start)
 }
 
 proof fn moving_keeps_the_places(journey: Journey, answer: [Recalled]) {
@@ -184,19 +138,8 @@ proof fn moving_loses_nothing(journey: Journey, answer: [Recalled]) {
 
   if early_start(journey.landmarks, answer) is some((limit, start)) {
     spec marked = as_marked(journey, answer)
-    moves_the_limit(journey, answer, limit, start)
     early_lines_add_nothing(journey.landmarks, answer, start, 0, 0)
-    more_lines_fit_as_well(
-      journey.landmarks,
-      marked,
-      answer,
-      start,
-      start - 1,
-      start + 1,
-      0,
-      0,
-      start,
-    )
+    shorter_fits_no_better(journey.landmarks, marked, answer, start, start - 1, start + 1)
   }
 }
 
@@ -231,6 +174,7 @@ proof fn early_lines_add_nothing(
   if i > 0 { fewer_landmarks(route, answer, i, start + 1) }
 }
 
+// The later in the route an alignment begins, the fewer places it can have.
 proof fn fewer_landmarks(route: [Landmark], answer: [Recalled], i: Int, j: Int) {
   require 1 <= i <= route.size
   decreases i
@@ -239,8 +183,36 @@ proof fn fewer_landmarks(route: [Landmark], answer: [Recalled], i: Int, j: Int) 
   if i > 1 { fewer_landmarks(route, answer, i - 1, j) }
 }
 
-// From `fewer[from]` on, its lines are `more[first]` and then `more[rest..]`. Here `j` is a
-// position in `more`, and `k` is one in `fewer`.
+// From `fewer[from]` on, its lines are `more[first]` and then `more[rest..]`.
+spec fn is_drawn_from(
+  more: [Recalled],
+  fewer: [Recalled],
+  from: Int,
+  first: Int,
+  rest: Int,
+) -> Bool {
+  0 <= from < fewer.size
+    and 0 <= first < rest
+    and more.size - rest == fewer.size - from - 1
+    and fewer[from] == more[first]
+    and every at in from + 1..fewer.size { fewer[at] == more[at - from - 1 + rest] }
+}
+
+proof fn shorter_fits_no_better(
+  route: [Landmark],
+  more: [Recalled],
+  fewer: [Recalled],
+  from: Int,
+  first: Int,
+  rest: Int,
+) {
+  require is_drawn_from(more, fewer, from, first, rest)
+  claim fits_as_well(best_from(route, more, 0, 0), best_from(route, fewer, 0, from))
+
+  more_lines_fit_as_well(route, more, fewer, from, first, rest, 0, 0, from)
+}
+
+// Here `j` is a position in `more`, and `k` is one in `fewer`.
 proof fn more_lines_fit_as_well(
   route: [Landmark],
   more: [Recalled],
@@ -252,12 +224,7 @@ proof fn more_lines_fit_as_well(
   j: Int,
   k: Int,
 ) {
-  require 0 <= from <= k <= fewer.size,
-    from < fewer.size,
-    0 <= first < rest,
-    more.size - rest == fewer.size - from - 1
-  require fewer[from] == more[first]
-  require every at in from + 1..fewer.size { fewer[at] == more[at - from - 1 + rest] }
+  require is_drawn_from(more, fewer, from, first, rest), from <= k <= fewer.size
   require 0 <= i <= route.size, 0 <= j <= if k == from { first } else { k - from - 1 + rest }
   decreases (route.size - i, more.size - j)
   claim fits_as_well(best_from(route, more, i, j), best_from(route, fewer, i, k))

@@ -1,7 +1,6 @@
 // Shows, for the claims, that an answer which is right for a whole route is right for any part of
 // it. Nothing here runs. Throughout, `i` is a position in the part and `j` is one in the answer.
-import ./branch { as_marked, early_start, starts_early, worth_on }
-import ./forgetting { moves_the_limit }
+import ./branch { as_marked, starts_early, worth_on }
 import ./journey { Journey }
 import ./landmarks { Landmark, limit_in_force }
 import ./omissions { is_right }
@@ -46,14 +45,10 @@ pub proof fn is_right_on_a_part(
   spec part = journey.landmarks
   spec marked = as_marked(journey, answer)
   prove is_on_route(part, answer[start])
-  if start == 0 {
-    prove early_start(part, answer) is none
-    prove has_run(part, marked, 0)
-  } else {
+  if start > 0 {
     spec limit = last_limit_before(route, start)
     prove every j in 0..start { not is_on_route(part, answer[j]) }
     prove starts_early(part, answer, limit, start)
-    moves_the_limit(journey, answer, limit, start)
     no_limit_before(marked, limit, start)
     prove has_run(part, marked, start - 1)
   }

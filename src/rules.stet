@@ -215,7 +215,6 @@ pub proof fn a_low_limit_is_never_missed(
 
   if aligned.rows.find_where(row => row.route_at == at + 1) is some(row) {
     prove charted_limit(aligned, row) == limit and row > 0
-    prove if remembered_limit(aligned, row) is some(speed) { speed > limit }
   }
 }
 

@@ -51,7 +51,6 @@ pub fn split(aligned: Alignment) -> List<Stretch> {
   for to in 1..aligned.rows.size {
     invariant cover(stretches, aligned, to)
     invariant every stretch in stretches { stretch.is_true_to(aligned) and stretch.to < to }
-    invariant every at in 1..stretches.size { stretches[at - 1].to <= stretches[at].from }
 
     row = aligned.rows[to]
     limit = track_limit(aligned.route, row.route_at) else continue
