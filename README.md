@@ -100,8 +100,8 @@ headings, and indenting is optional:
 
 A line starts with a place (a station, signal or junction) and then its first speed, and every route
 ends at a place. A branch leaves the nearest junction of that name above it, which may be on another
-branch, and its route includes the way to that junction. For the other direction, use `--back`, or add
-another `line` if its limits differ.
+branch, and its route includes the way to that junction. For the other direction, use `--back`, or
+add another `line` if its limits differ.
 
 Signals face one way. A chart's `signal` counts only outward, and a `return signal NAME` only going
 back, but a route's two ends count both ways. Everywhere else, a return signal is written `signal
@@ -175,8 +175,8 @@ src/rules.stet has the main ones. From "Credit" on, a route means a journey that
 - **Names.** A place that's written as the chart has it is always recognized. An answer whose lines
   all read as landmarks of the chart is never refused, and no line of an answer is skipped.
 - **Journeys.** Each piece of track has the chart's limit on every journey that covers it, in either
-  direction, and a journey has no place or limit that its route doesn't. With no journey set, a route
-  with no return signals is offered just as it's charted.
+  direction, and a journey has no place or limit that its route doesn't. With no journey set, a
+  route with no return signals is offered just as it's charted.
 - **A whole route, on a part.** If each line of an answer is right for a whole route, outward or
   back, and no name in it could also mean another place of that route, it gets full marks and is
   never too fast when it's marked on any part of that route in that direction.
