@@ -1,5 +1,11 @@
 # Notes
 
+## Open question
+Should a brief report leave out stretches that are too fast? The ticket for `--brief` says that a
+trainee who scores well needn't be taken through the revision list, but SPEC.md has every such
+stretch reported whatever the score (rule 2). The `Speed:` line only counts them, so for now a brief
+report keeps those items of the list.
+
 ## Rules that must always hold
 An answer is marked on a journey, which is a route or a part of one, outward or back. With no
 `--from`, `--to` or `--back`, each route offers the whole of itself, outward.
@@ -8,12 +14,14 @@ An answer is marked on a journey, which is a route or a part of one, outward or 
    an aligned place isn't a correct line. And where two branches score the same, forgetting a line
    may change which is chosen, and so which lines are right.
 2. Every aligned stretch where the remembered limit is too high is reported, whatever the score.
+   A brief report gives each one too, with both limits.
 3. Each landmark on the chart earns credit at most once.
 4. Nobody is told that they'd be too fast on a stretch where their limit isn't above the chart's.
    But if a journey's start or end is forgotten, limits written beyond it may be compared as if
    they were on it.
 5. The revision list puts driving too fast before everything else, and the worst excess first.
 6. Nothing that the trainee wrote is passed over: each line is marked, or the answer is refused.
+   A brief report doesn't print those marks.
 7. If no place of the marked journey is out of order or repeated, forgetting one more line costs at
    most one point, whichever branch is then chosen, even with places from another branch.
 8. If another journey that's offered aligns more of the answer's places, and the answer is too fast
@@ -22,6 +30,8 @@ An answer is marked on a journey, which is a route or a part of one, outward or 
 10. Each piece of track has the chart's limit on every journey that covers it, in either direction.
 11. An answer that's right for a whole route, outward or back, gets full marks and is never too fast
     when it's marked on any part of that route in that direction.
+12. Without `--brief`, or below its percent, the report is the full one, unchanged.
+13. A brief report has the same route and the same score as the full one would.
 
 ## Other rules
 - Case, accents, spaces, punctuation and invisible characters don't count in a name, so signals 1.25
@@ -65,6 +75,9 @@ An answer is marked on a journey, which is a route or a part of one, outward or 
   `return signal` is refused.
 - If an answer stops early, the rest of the route is forgotten, and its last limit holds to the end.
 - There's no pass mark, so the report gives a score and no verdict on it.
+- A brief report leaves out stretches with no limit remembered, which its `Speed:` line still counts.
+- PERCENT may have leading zeros, but no sign or space.
+- The count of items left out has commas from 1,000 up, as the `Speed:` line's counts do.
 - Branches don't rejoin. A branch can only list the shared landmarks again.
 - Any of Unicode's line breaks ends a line, including a lone CR, a vertical tab and a form feed.
 - An answer is refused if any line can't be read. An empty answer is marked, and scores 0.
