@@ -1,4 +1,5 @@
-// route-recall [--branch NAME] [--from PLACE] [--to PLACE] [--back] CHART ANSWER...
+// route-recall [--branch NAME] [--from PLACE] [--to PLACE] [--back] [--brief PERCENT]
+//   CHART ANSWER...
 //
 // This is the only module that reads or prints anything.
 import cli
@@ -8,6 +9,7 @@ import ./branch
 import ./chart { Chart }
 import ./journey { Journey, Request }
 import ./landmarks { BadLine, split_lines }
+import ./percent { Percent }
 import ./recall { Recalled }
 import ./report
 
@@ -19,6 +21,7 @@ data Options {
   from: Text?,       // start the journey here, as in "station Saltmere"
   to: Text?,         // end the journey here
   back: Bool,        // turn each route round
+  brief: Percent?,   // give a brief report if the score is at least this, from 0 to 100
 }
 
 type Answers = List<cli.File> where it.size > 0
@@ -28,7 +31,8 @@ Options is cli.Cli {
   answers as "ANSWER",
   branch as "--branch NAME",
   from as "--from PLACE",
-  to as "--to PLACE"
+  to as "--to PLACE",
+  brief as "--brief PERCENT"
 }
 
 const answer_refused: u8 = 1
@@ -92,7 +96,7 @@ fn no_journey(subject: Str, request: Request) -> Refusal {
 }
 
 // An answer that's refused doesn't stop the others from being marked. Returns the exit code.
-fn mark_answers(exam: Exam, files: [cli.File]) -> u8 {
+fn mark_answers(exam: Exam, files: [cli.File], brief: Percent?) -> u8 {
   var exit_code: u8 = 0, is_first = true
   for file in files {
     answer = read_file(
@@ -105,7 +109,7 @@ fn mark_answers(exam: Exam, files: [cli.File]) -> u8 {
 
     described = branch.identify(exam.journeys, answer, exam.requested)
     if not is_first { Console.print("\n{"=".repeat(72)}\n") }
-    Console.print(report.write(file.text(), described, exam.request).trim_end())
+    Console.print(report.write(file.text(), described, exam.request, brief).trim_end())
     is_first = false
   }
 
@@ -115,5 +119,5 @@ fn mark_answers(exam: Exam, files: [cli.File]) -> u8 {
 fn main() -> u8 {
   options = cli.read<Options>("route-recall") catch e { return cli.report(e) }
   exam = set_exam(options) catch bad { return report_error(chart_refused, bad.message) }
-  mark_answers(exam, options.answers)
+  mark_answers(exam, options.answers, options.brief)
 }

@@ -6,18 +6,32 @@ import ./branch { Branch }
 import ./journey { Journey, Request }
 import ./landmarks { Landmark }
 import ./marks
+import ./percent { Percent }
 import ./revision { Item }
 import ./stretches { Stretch }
 
-// `title` says whose answer it is.
-pub fn write(title: Str, described: Branch, request: Request = Request {}) -> Text {
+// `title` says whose answer it is. The report is brief if the score reaches `brief`.
+pub fn write(
+  title: Str,
+  described: Branch,
+  request: Request = Request {},
+  brief: Percent? = none,
+) -> Text {
   aligned = described.alignment
   items = revision.list(aligned, described.journey.whole_route)
-  [
-    summary(title, described, request, items),
-    marked_answer(described),
-    revision_list(aligned, items),
-  ].join("\n")
+  opening = summary(title, described, request, items)
+  if brief is some(percent) and percent.is_reached(marks.score(aligned), aligned.route.size) {
+    return "{opening}\n{brief_ending(aligned, items)}"
+  }
+
+  [opening, marked_answer(described), revision_list(aligned, items)].join("\n")
+}
+
+// A stretch that's too fast is reported whatever the score, so those items are never left out.
+fn brief_ending(aligned: Alignment, items: [Item]) -> Text {
+  kept = items.filter(item => item.fault is :too_fast)
+  count = "Brief report: {(items.size - kept.size).with_noun("revision item")} left out.\n"
+  if kept.is_empty() { count } else { "{revision_list(aligned, kept)}\n{count}" }
 }
 
 fn summary(title: Str, described: Branch, request: Request, items: [Item]) -> Text {
