@@ -4,6 +4,7 @@ import ./chart { Chart }
 import ./journey { Request, offered }
 import ./landmarks { split_lines }
 import ./networks { Network, Setting }
+import ./percent { Percent }
 import ./recall { look_up, recognize }
 import ./report
 import ./samples { chart_of }
@@ -36,7 +37,7 @@ pub fn request_for(sample: Chart, setting: Setting, branch_name: Str? = none) ->
 }
 
 // `requested` is the name of a route to mark against.
-pub fn print_out(network: Network, answer: [Text], requested: Str? = none) -> Printout {
+pub fn report_text(network: Network, answer: [Text], requested: Str?, brief: Percent?) -> Text {
   sample = chart_of(network.chart)
   request = request_for(sample, network.setting, requested)
   journeys = offered(sample, request)
@@ -45,7 +46,11 @@ pub fn print_out(network: Network, answer: [Text], requested: Str? = none) -> Pr
   )
   recalled = recognize(sample, split_lines(answer.join("\n")), request.is_set())
   described = branch.identify(journeys, recalled, position)
-  text = report.write("ann", described, request)
+  report.write("ann", described, request, brief)
+}
+
+pub fn print_out(network: Network, answer: [Text], requested: Str? = none) -> Printout {
+  text = report_text(network, answer, requested, brief: none)
   [summary, table_text, list_text] = text.split_text("\n\n") else panic("expected three parts")
   Printout {
     route: values(summary, "Route:").join("").cut(',').0,

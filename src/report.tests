@@ -2,7 +2,7 @@ import random
 import ./branch
 import ./journey { offered }
 import ./networks { Network, Slip, as_written, is_speed, limit_after, respelled }
-import ./printouts { Printout, Row, print_out }
+import ./printouts { Printout, Row, print_out, report_text }
 import ./samples { answer_to, chart_of, dock_end, forked_chart, trunk }
 import ./settings { draw_journeys }
 
@@ -66,14 +66,14 @@ test "an answer can't send control characters to the terminal" {
 }
 
 // The tests below read the report's text, for answers with every kind of slip on generated charts.
-data Exam { network: Network, answer: List<Text>, printed: Printout }
+data Exam { network: Network, answer: List<Text>, requested: Text?, printed: Printout }
 
 fn draw_exam(seed: u64) -> Exam {
   var rng = random.new(seed)
   network = draw_journeys(edit rng)
   answer = network.draw_answer(edit rng, network.any_route(edit rng), Slip.all)
   requested: Text? = if rng.below(4) == 0 { network.any_route(edit rng).name } else { none }
-  Exam { network, answer, printed: print_out(network, answer, requested) }
+  Exam { network, answer, requested, printed: print_out(network, answer, requested) }
 }
 
 fn charted_lines(rows: [Row]) -> List<Text> {
@@ -264,4 +264,35 @@ test "the revision list and the verdict have just the stretches that the rows wa
     (0, unknown) => "NO LIMIT remembered on {unknown} stretch"
     (fast, unknown) => "TOO FAST on {fast} stretch, NO LIMIT remembered on {unknown} stretch"
   }
+}
+
+fn Exam.report(self, brief: Int?) -> Text {
+  report_text(@network, @answer, @requested, brief.map(value => Percent { value }))
+}
+
+// The highest whole percent that the printed score reaches.
+fn Exam.percent(self) -> Int {
+  [some(score), _, some(out_of)] =
+    @printed.score.words().map(word => word.to_int()) else panic("expected a score")
+  score * 100 / out_of
+}
+
+test "a score that's below the percent gets the full report" (seed: u64) {
+  exam = draw_exam(seed)
+  if exam.percent() == 100 { return }
+  for percent in [exam.percent() + 1, 100] { expect exam.report(percent) == exam.report(none) }
+}
+
+test "a brief report has the full one's opening and warnings, and counts the rest" (seed: u64) {
+  exam = draw_exam(seed)
+  full = exam.report(none)
+  warnings = full.lines().filter(line => line.contains(". Too fast: "))
+  left_out = exam.printed.items.size - warnings.size
+
+  var expected = "{full.cut_text("Marked answer\n").0}"
+  if not warnings.is_empty() { expected.add("Revision list\n{warnings.join("\n")}\n\n") }
+  expected.add(
+    "Brief report: {left_out} revision item{if left_out == 1 { "" } else { "s" }} left out.\n"
+  )
+  for percent in [0, exam.percent()] { expect exam.report(percent) == expected }
 }

@@ -23,6 +23,14 @@ grep -qxF 'Score:   1951 of 2002' out
 grep -qxF 'Speed:   TOO FAST on 1 stretch' out
 grep -qF '  1. Too fast: the limit is 10, not 30, on a stretch between junction J500 and' out
 
+# That's 97.45 percent. A brief report keeps the warning, and leaves out 500 misspelled stations and
+# 50 forgotten signals.
+"$PROGRAM" --brief 98 chart answer | cmp - out
+"$PROGRAM" --brief 97 chart answer > brief
+{ head -n 5 out; grep -A 1 -xF 'Revision list' out; echo; } > expected
+echo 'Brief report: 550 revision items left out.' >> expected
+cmp brief expected
+
 # The same answer starts early and runs on, when a part of that branch is set.
 "$PROGRAM" --from 'junction J250' --to 'junction J499' chart answer > out
 grep -qxF 'Route:   Main, from junction J250 to junction J499' out
