@@ -2,7 +2,11 @@
 pub data Percent { value: Int } where 0 <= value <= 100
 
 // Nothing is rounded, so 2 of 3 reaches 66 but not 67.
-pub fn Percent.is_reached(self, score: Int, out_of: Size) -> Bool { score * 100 >= @value * out_of }
+pub fn Percent.is_reached(self, score: Int, out_of: Size) -> Bool {
+  claim if out_of > 0 { result == (@value <= (score * 100).floor_div(out_of)) }
+
+  score * 100 >= @value * out_of
+}
 
 pub Percent is Shown {
   fn text(self) -> Text { "{@value}" }

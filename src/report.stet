@@ -27,11 +27,38 @@ pub fn write(
   [opening, marked_answer(described), revision_list(aligned, items)].join("\n")
 }
 
-// A stretch that's too fast is reported whatever the score, so those items are never left out.
 fn brief_ending(aligned: Alignment, items: [Item]) -> Text {
-  kept = items.filter(item => item.fault is :too_fast)
+  kept = revision.warnings(items)
   count = "Brief report: {(items.size - kept.size).with_noun("revision item")} left out.\n"
   if kept.is_empty() { count } else { "{revision_list(aligned, kept)}\n{count}" }
+}
+
+// Below the percent, a report is just as it is with no percent.
+pub proof fn a_low_score_gets_the_full_report(
+  title: Str,
+  described: Branch,
+  request: Request,
+  percent: Percent,
+) {
+  claim if marks.score(described.alignment) * 100 < percent.value * described.alignment.route.size
+      and write(title, described, request) returns full
+      and write(title, described, request, percent) returns text {
+    text == full
+  }
+}
+
+// Brief or full, a report has the same opening lines, and so the same route and score.
+pub proof fn every_report_opens_alike(
+  title: Str,
+  described: Branch,
+  request: Request,
+  brief: Percent?,
+) {
+  claim if revision.list(described.alignment, described.journey.whole_route) returns items
+      and summary(title, described, request, items) returns opening
+      and write(title, described, request, brief) returns text {
+    text.starts_with(opening)
+  }
 }
 
 fn summary(title: Str, described: Branch, request: Request, items: [Item]) -> Text {

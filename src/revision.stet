@@ -56,6 +56,9 @@ pub fn list(aligned: Alignment, whole_route: [Landmark]) -> List<Item> {
   items
 }
 
+// The items that even a brief report lists, since driving too fast is reported whatever the score.
+pub fn warnings(items: [Item]) -> List<Item> { items.filter(item => item.fault is :too_fast) }
+
 // A lower rank is more serious. Within a fault, a larger error in speed comes first, and so does
 // a lower limit that isn't known, or a more important kind of place.
 fn Item.rank(self) -> (Int, Int) {
@@ -117,7 +120,27 @@ table fault_of(mark: Mark) -> Fault? {
   :paired(:right) or :paired(:wrong_limit) => none
 }
 
-// The rest of this file defines terms for the claims of `list`.
+// The items that a brief report keeps warn of every stretch that's too fast, and of nothing else.
+// The largest excess still comes first.
+pub proof fn no_warning_is_left_out(aligned: Alignment, whole_route: [Landmark]) {
+  claim if list(aligned, whole_route) returns items and warnings(items) returns kept {
+    every row in 1..aligned.rows.size {
+      if is_too_fast(aligned, row) {
+        any item in kept { item.warns_of(aligned, row) }
+      }
+    }
+  }
+
+  claim if list(aligned, whole_route) returns items and warnings(items) returns kept {
+    every later in 0..kept.size {
+      kept[later].is_true_to(aligned)
+        and kept[later].excess() > 0
+        and every earlier in 0..later { kept[earlier].excess() >= kept[later].excess() }
+    }
+  }
+}
+
+// The rest of this file defines terms for the claims above.
 
 spec fn is_too_fast(aligned: Alignment, row: Int) -> Bool {
   charted_limit(aligned, row) is some(limit)
