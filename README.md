@@ -50,6 +50,33 @@ The exit code is 0 if every answer was marked, however badly it did. It's 1 if a
 read (the others are still marked), 2 for a mistake in the chart or the command line, and 101 if the
 report couldn't be written.
 
+## Brief reports
+
+To shorten the reports of trainees who did well, add `--brief PERCENT` to any other options:
+
+    tmp/route-recall --brief 80 examples/valley.chart examples/ben.txt
+
+```
+Answer:  examples/ben.txt
+Route:   Harbour branch
+Score:   12 of 15
+Speed:   TOO FAST on 2 stretches
+
+Revision list
+  1. Too fast: the limit is 25, not 70, on a stretch between junction Moor Junction and station Saltmere (rows 8-10)
+  2. Too fast: the limit is 15, not 20, on a stretch between signal HB7 and station Harbour Quay (rows 14-15)
+
+Brief report: 2 revision items left out.
+```
+
+Each answer that scores at least that percent of the points on its route or journey gets a brief
+report, and the others get the full one. Nothing is rounded, so 2 of 3 reaches 66 but not 67. PERCENT
+is a whole number from 0 to 100, in digits alone.
+
+A brief report has no marked answer. Stretches that are too fast are listed whatever the score, with
+the full report's row numbers, and the rest of the revision list is only counted. If no stretch is
+too fast, the count comes straight after the opening lines.
+
 ## Setting a journey
 
 To set part of a route, or the other direction, add `--from PLACE`, `--to PLACE` or `--back`, in any
@@ -205,6 +232,10 @@ src/rules.stet has the main ones. From "Credit" on, a route means a journey that
 - **Other branches.** Every other route with more places aligned, or as many and at least the score,
   is named, and is called too fast exactly when its own revision list would have a stretch that's
   too fast. That relies on routes having different names, which is checked as the chart is read.
+- **Brief reports.** An answer that scores below the percent gets just the report that it would with
+  no `--brief`. Brief or full, a report has the same opening lines, with its route and score. The
+  items picked for a brief report are the stretches that are too fast, all of them, with the largest
+  excess first. The other rules here on what's listed are about the full revision list.
 
 The proofs say nothing about a run that crashes. These are only tested:
 
@@ -219,6 +250,8 @@ The proofs say nothing about a run that crashes. These are only tested:
   point at most, but not always, as "Marking" shows.
 - Which mark a mistake gets, whether a name is called misspelled, and the rest of the revision list
   and its order.
+- That a score which reaches the percent gets a brief report, that it prints the items picked, and
+  its count of those left out.
 - The command line, the printed text, and that the program doesn't crash.
 
 The tests generate charts with several branches, journeys on them, and answers with every kind of
