@@ -75,7 +75,8 @@ An answer is marked on a journey, which is a route or a part of one, outward or 
   `return signal` is refused.
 - If an answer stops early, the rest of the route is forgotten, and its last limit holds to the end.
 - There's no pass mark, so the report gives a score and no verdict on it.
-- A brief report leaves out stretches with no limit remembered, which its `Speed:` line still counts.
+- A brief report leaves out stretches with no limit remembered, which its `Speed:` line still
+  counts.
 - PERCENT may have leading zeros, but no sign or space.
 - The count of items left out has commas from 1,000 up, as the `Speed:` line's counts do.
 - Branches don't rejoin. A branch can only list the shared landmarks again.

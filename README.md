@@ -70,8 +70,8 @@ Brief report: 2 revision items left out.
 ```
 
 Each answer that scores at least that percent of the points on its route or journey gets a brief
-report, and the others get the full one. Nothing is rounded, so 2 of 3 reaches 66 but not 67. PERCENT
-is a whole number from 0 to 100, in digits alone.
+report, and the others get the full one. Nothing is rounded, so 2 of 3 reaches 66 but not 67.
+PERCENT is a whole number from 0 to 100, in digits alone.
 
 A brief report has no marked answer. Stretches that are too fast are listed whatever the score, with
 the full report's row numbers, and the rest of the revision list is only counted. If no stretch is
