@@ -195,30 +195,33 @@ A forgotten landmark doesn't make the correct lines after it wrong. That rule ha
 
 ## What's proved, and what's tested
 
-These are proved for every chart and answer, once the files have been split into lines and the chart
-has been read, and up to the point of printing. `stet prove --list-claims` lists the claims, and
-src/rules.stet has the main ones. From "Credit" on, a route means a journey that's offered.
+These are proved for every chart and answer. The proofs start once the chart has been read, and each
+line of the answer has been read as a place or a limit. They stop before the report is printed.
+`stet prove --list-claims` lists the claims, and src/rules.stet has the main ones. From "Credit" on,
+a route means a journey that's offered.
 
 - **Names.** A place that's written as the chart has it is always recognized. An answer whose lines
   all read as landmarks of the chart is never refused, and no line of an answer is skipped.
 - **Journeys.** Each piece of track has the chart's limit on every journey that covers it, in either
   direction, and a journey has no place or limit that its route doesn't. With no journey set, a
   route with no return signals is offered just as it's charted.
-- **A whole route, on a part.** If each line of an answer is right for a whole route, outward or
-  back, and no name in it could also mean another place of that route, it gets full marks and is
-  never too fast when it's marked on any part of that route in that direction.
+- **A whole route, on a part.** An answer that's right for a whole route, outward or back, gets full
+  marks and is never too fast on any part of that route in that direction. That's proved when
+  `--branch` names the route, and no name in the answer could mean two of its places. Without
+  `--branch`, another route may score more and be marked instead, even a line that runs the other
+  way.
 - **Forgetting.** If an answer copies a journey that's offered and leaves out any number of
-  landmarks, every line of it earns credit, whichever branch the program chooses. That also holds
-  with `--branch` for that journey, with the first limit before the origin, and with misspelled
-  names once they're recognized.
+  landmarks, every line of it earns credit, whichever branch the program chooses. That still holds
+  if `--branch` names that journey, if the first limit is written before the origin, or if names are
+  misspelled but recognized.
 - **Forgetting, among other mistakes.** If no line is marked out of order or repeated, forgetting
   one more costs at most one point, whichever branch is then chosen. The answer may have wrong
   limits, and places from another branch or from none.
-- **Credit.** Each landmark earns credit at most once. A landmark and the line beside it earn
-  credit, and are marked right, exactly when the line is right.
-- **The alignment** has each landmark of the route that's named, and each line of the answer, in
-  exactly one row. Both keep their order, except that an early start's last limit moves just after
-  the origin. No other alignment is better, by the order in NOTES.md.
+- **Credit.** Each landmark earns credit at most once. It earns credit, and is marked right, exactly
+  when the line that's aligned with it is right.
+- **The alignment** has each landmark of the marked route, and each line of the answer, in exactly
+  one row. Both keep their order, except that an early start's last limit moves just after the
+  origin. No other alignment is better, by the order in NOTES.md.
 - **The branch** is the one that was asked for. Otherwise it has the highest score, and then the
   most places aligned, and a tie goes to the shortest and then to the most dangerous.
 - **Speed.** Every aligned stretch where the remembered limit is too high is on the revision list,
@@ -227,32 +230,38 @@ src/rules.stet has the main ones. From "Credit" on, a route means a journey that
   between the origin and the chart's first limit. An early start's earlier limits don't count as
   remembered.
 - **However the answer is aligned,** a warning that it's too fast gives a limit that the route has
-  and a speed that the trainee wrote. If every speed that they wrote is above one of the route's
-  limits, the list has a stretch that's too fast or has no limit.
+  and a speed that the trainee wrote. If they never wrote a speed as low as the route's lowest
+  limit, the list has a stretch that's too fast or has no limit.
 - **Other branches.** Every other route with more places aligned, or as many and at least the score,
   is named, and is called too fast exactly when its own revision list would have a stretch that's
   too fast. That relies on routes having different names, which is checked as the chart is read.
-- **Brief reports.** An answer that scores below the percent gets just the report that it would with
-  no `--brief`. Brief or full, a report has the same opening lines, with its route and score. The
-  items picked for a brief report are the stretches that are too fast, all of them, with the largest
-  excess first. The other rules here on what's listed are about the full revision list.
+- **Brief reports.** An answer that scores below the percent gets the same report as with no
+  `--brief`. Brief or full, a report has the same opening lines, so the same route and score. The
+  items picked for a brief report are all the stretches that are too fast, with the largest excess
+  first. The rules above are about the full revision list.
+
+The rules on speed compare the limits as they're aligned, which isn't always as the trainee meant:
+
+- A warning can be missed. A place that isn't recognized, or is out of order, isn't aligned, so
+  passing it too fast may get no warning.
+- A warning can be false. That can happen if a limit is written twice with no aligned place between,
+  or if a journey's start or end is forgotten or out of order. REVIEWS.md has examples.
 
 The proofs say nothing about a run that crashes. These are only tested:
 
-- Reading the files, including how a branch becomes a whole route, that the split into lines loses
-  none, and which names are refused for holding a limit.
+- Reading the files: that no line is lost, which place or limit each line gives, how a branch
+  becomes a whole route, and which names are refused for holding a limit.
 - Which journeys are offered: finding PLACE, which signals count, where a route is cut, and that
   identical journeys count once.
-- Which misspellings are recognized, and that a wrong name isn't taken for a charted one. The proofs
-  take that as given. A place that isn't recognized, or is out of order, isn't aligned, so a limit on
-  the wrong side of it may get no warning.
+- Which misspellings are recognized, and that a wrong name isn't taken for a charted one.
 - Forgetting a line of an answer that has a place out of order or repeated. That usually costs one
   point at most, but not always, as "Marking" shows.
 - Which mark a mistake gets, whether a name is called misspelled, and the rest of the revision list
   and its order.
 - That a score which reaches the percent gets a brief report, that it prints the items picked, and
   its count of those left out.
-- The command line, the printed text, and that the program doesn't crash.
+- The printed text, including the verdict on the `Speed:` line.
+- The command line, and that the program doesn't crash.
 
 The tests generate charts with several branches, journeys on them, and answers with every kind of
 slip, and read the printed report back. They check that it has every line that was written, and that
