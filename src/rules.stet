@@ -164,6 +164,25 @@ pub proof fn too_fast_is_reported(journeys: [Journey], answer: [Recalled], reque
   }
 }
 
+// A trainee who starts early keeps their last limit from the journey's first limit until they write
+// another, and is told wherever it's too high. It's looked up here in the answer as it was written.
+pub proof fn an_early_limit_is_compared(journeys: [Journey], answer: [Recalled], requested: Size?) {
+  require every line in answer { not line.is_superseded }
+  claim if identify(journeys, answer, requested) returns described
+      and revision.list(described.alignment, described.journey.whole_route) returns items
+      and branch.early_start(described.journey.landmarks, answer) is some((early, start))
+      and answer[early].written is :speed(speed) {
+    every row in described.alignment.rows {
+      if row.route_at > 1
+          and (every at in start + 1..row.answer_at { answer[at].written is :place(_) })
+          and route_limit(described.journey.landmarks, row.route_at) is some(limit)
+          and speed > limit {
+        any item in items { says_too_fast(item, limit, speed) }
+      }
+    }
+  }
+}
+
 spec fn says_too_fast(item: Item, limit: Int, speed: Int) -> Bool {
   item.fault is :too_fast
     and item.subject is :stretch(stretch)

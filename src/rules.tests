@@ -3,7 +3,7 @@
 import random { Rng }
 import ./branch
 import ./journey { offered }
-import ./networks { Network, Setting, Slip, is_speed }
+import ./networks { Network, Setting, Slip, is_speed, speed_in }
 import ./printouts { Printout, print_out }
 import ./report
 import ./samples { answer_to, chart_of }
@@ -254,5 +254,21 @@ test "an answer that's right for a whole route is right for every part of it" (
     expect printed.right_lines() == drive(route, setting)
     expect printed.speed == "never too fast on this route"
     expect printed.items == printed.items_under("Not on this journey")
+  }
+}
+
+test "a trainee who starts early is told of each limit that's lower than their own" (seed: u64) {
+  var rng = random.new(seed)
+  network = draw_journeys(edit rng)
+  route = network.any_route(edit rng)
+  limits = route.lines.filter_map(line => speed_in(line))
+  places = route.lines[1..].filter(line => not is_speed(line) and rng.below(2) == 0)
+  for speed in Set.of(limits + [5, 25, 99]) {
+    printed = print_out(network, ["speed {speed}", route.lines[0]] + places, route.name)
+    expect printed.items_under("No limit remembered") == []
+    for limit in limits {
+      warning = "Too fast: the limit is {limit}, not {speed},"
+      expect printed.items.any(item => item.starts_with(warning)) == (speed > limit)
+    }
   }
 }
