@@ -32,6 +32,7 @@ An answer is marked on a journey, which is a route or a part of one, outward or 
     when it's marked on any part of that route in that direction.
 12. Without `--brief`, or below its percent, the report is the full one, unchanged.
 13. A brief report has the same route and the same score as the full one would.
+14. A trainee who starts early with a limit is told of every aligned stretch where it's too high.
 
 ## Other rules
 - Case, accents, spaces, punctuation and invisible characters don't count in a name, so signals 1.25
@@ -60,8 +61,9 @@ An answer is marked on a journey, which is a route or a part of one, outward or 
 - When a trainee starts early, the places before the start may be from any branch or from none.
   No limit is moved, or left uncompared, if the start's name could also mean a later place on the
   journey.
-- The last limit from before the origin holds until the next that's written. So "90, A, 40" is too
-  fast between A and its first limit of 40, but "90, 40, A" isn't.
+- The last limit from before the origin holds from the journey's first limit until the next that's
+  written, whichever speed change it's paired with. It holds from the origin if it's paired with
+  none. So "90, A, 40" is too fast between A and its first limit of 40, but "90, 40, A" isn't.
 - Limits aren't compared before the origin or beyond the terminus.
 - `--from` and `--to` take whatever an answer would have marked "right", so `jn moor` will do for
   `junction Moor Junction`. A signal that faces the other way is on the chart, but gives no journey.

@@ -4,7 +4,8 @@ import ./omissions { is_right, only_omits }
 import ./readings { are_aligned, can_take, lead_to }
 import ./recall { Match, Recalled, compare }
 import ./worth {
-  answer_limit, best_by, best_from, excess_at, full_only_if_omits, none_beats_best, worth_of,
+  answer_limit, written_limit, best_by, best_from, excess_at, full_only_if_omits, none_beats_best,
+  worth_of,
 }
 
 pub type Step =
@@ -61,17 +62,41 @@ pub fn track_limit(route: [Landmark], at: Size) -> Speed? {
   if 0 < at < route.size { limit_before(route, max(at, 2)) } else { none }
 }
 
-// Returns the trainee's limit on the way to `answer[at]`.
-pub fn believed_limit(answer: [Recalled], at: Size) -> Speed? {
-  require at <= answer.size
-  claim result == answer_limit(answer, at)
+// The limits that a trainee believes in. Only `beliefs_in` makes one of these.
+pub type Beliefs {
+  written: List<Speed?>,  // the last that was written, on the way to each line and after them all
+  early: Speed?,          // the last from before the start
+}
 
-  for index in reverse 0..at {
-    if answer[index].is_superseded { break }
-    if answer[index].written is :speed(limit) { return limit }
+pub fn beliefs_in(answer: [Recalled]) -> Beliefs {
+  claim result.are_of(answer)
+
+  var written: List<Speed?> = [none]
+  for at, line in answer {
+    invariant written.size == at + 1
+    invariant every j in 0..written.size { written[j] == written_limit(answer, j) }
+
+    written.push(if line.is_superseded { none } else { limit_on(line) else written[at] })
   }
 
-  none
+  moved = answer.first_where(line => line.is_moved) else return Beliefs { written, early: none }
+  Beliefs { written, early: limit_on(moved) }
+}
+
+fn limit_on(line: Recalled) -> Speed? {
+  if line.written is :speed(limit) { limit } else { none }
+}
+
+// Returns the trainee's limit on the way to a row. An early start's limit holds from the route's
+// first, whichever speed change it's paired with.
+pub fn Beliefs.limit(self, route_at: Size, answer_at: Size) -> Speed? {
+  @written[answer_at] else if route_at > 1 { @early } else { none }
+}
+
+pub spec fn Beliefs.are_of(self, answer: [Recalled]) -> Bool {
+  @written.size == answer.size + 1
+    and (every j in 0..@written.size { @written[j] == written_limit(answer, j) })
+    and @early == answer_limit(answer, 2, 0)
 }
 
 pub fn align(route: [Landmark], answer: [Recalled]) -> Alignment {
@@ -138,13 +163,13 @@ fn best_steps(route: [Landmark], answer: [Recalled]) -> (List<List<Step>>, Fit) 
   claim result.0.size == route.size and best_from(route, answer, 0, 0).is_fit(result.1)
   claim every at in 0..route.size { are_sound(result.0[at], route, answer, at) }
 
-  beliefs = List.filled_by(answer.size + 1, at => believed_limit(answer, at))
+  beliefs = beliefs_in(answer)
   var steps = List.filled(route.size, List<Step>()), fits = List.filled(answer.size + 1, Fit {})
   for at in reverse 0..route.size {
     invariant every j in 0..fits.size { best_from(route, answer, at, j).is_fit(fits[j]) }
 
     limit = track_limit(route, at)
-    excesses = beliefs.map(believed => excess(believed, limit))
+    excesses = List.filled_by(answer.size + 1, j => excess(beliefs.limit(at, j), limit))
     (steps_here, fits_here) = best_steps_at(route, at, answer, excesses, fits)
     steps[at] = steps_here
     fits = fits_here

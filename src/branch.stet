@@ -96,7 +96,7 @@ fn with_origin_first(journey: Journey, answer: [Recalled]) -> List<Recalled> {
 
   answer[..limit].map(line => Recalled { ..line, is_superseded: true })
     + answer[limit + 1..start + 1]
-    + [answer[limit]]
+    + [Recalled { ..answer[limit], is_moved: true }]
     + answer[start + 1..]
 }
 
@@ -114,7 +114,7 @@ pub spec fn as_marked(journey: Journey, answer: [Recalled]) -> [Recalled] {
   (limit, start) = early_start(journey.landmarks, answer) else return answer
   answer[..limit].map(line => Recalled { ..line, is_superseded: true })
     + answer[limit + 1..start + 1]
-    + [answer[limit]]
+    + [Recalled { ..answer[limit], is_moved: true }]
     + answer[start + 1..]
 }
 

@@ -108,12 +108,13 @@ proof fn aligns_only_its_places(route: [Landmark], answer: [Recalled], i: Int, j
 }
 
 // Says where each line is, once the limit has been moved.
-proof fn moves_the_limit(journey: Journey, answer: [Recalled], limit: Int, start: Int) {
+pub proof fn moves_the_limit(journey: Journey, answer: [Recalled], limit: Int, start: Int) {
   require starts_early(journey.landmarks, answer, limit, start)
 
   spec marked = as_marked(journey, answer)
   claim marked.size == answer.size
-  claim marked[start - 1] == answer[start] and marked[start] == answer[limit]
+  claim marked[start - 1] == answer[start]
+  claim marked[start] == Recalled { ..answer[limit], is_moved: true }
   claim every at in start + 1..answer.size { marked[at] == answer[at] }
   claim every at in 0..start - 1 { not is_on_route(journey.landmarks, marked[at]) }
 }
@@ -127,7 +128,7 @@ proof fn moving_keeps_the_places(journey: Journey, answer: [Recalled]) {
     moves_the_limit(journey, answer, limit, start)
     prove places_on(journey.landmarks, marked[..start - 1]) == 0
     prove places_on(journey.landmarks, answer[..start]) == 0
-    prove marked == marked[..start - 1] + [answer[start], answer[limit]] + answer[start + 1..]
+    prove marked == marked[..start - 1] + [answer[start], marked[start]] + answer[start + 1..]
     prove answer == answer[..start] + [answer[start]] + answer[start + 1..]
   }
 }
@@ -194,8 +195,12 @@ spec fn is_drawn_from(
   0 <= from < fewer.size
     and 0 <= first < rest
     and more.size - rest == fewer.size - from - 1
-    and fewer[from] == more[first]
-    and every at in from + 1..fewer.size { fewer[at] == more[at - from - 1 + rest] }
+    and reads_alike(fewer[from], more[first])
+    and every at in from + 1..fewer.size { reads_alike(fewer[at], more[at - from - 1 + rest]) }
+}
+
+spec fn reads_alike(one: Recalled, other: Recalled) -> Bool {
+  one.written == other.written and one.meanings == other.meanings
 }
 
 proof fn shorter_fits_no_better(

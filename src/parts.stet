@@ -6,7 +6,7 @@ import ./landmarks { Landmark, limit_in_force }
 import ./omissions { is_right }
 import ./readings { can_pair, is_on_route }
 import ./recall { Recalled }
-import ./worth { answer_limit, best_from }
+import ./worth { written_limit, best_from }
 
 // Every line is right, and no name could also mean another place of the route.
 pub spec fn is_right_for(route: [Landmark], answer: [Recalled]) -> Bool {
@@ -70,7 +70,7 @@ proof fn no_limit_before(answer: [Recalled], superseded: Int, j: Int) {
     superseded == 0 or answer[superseded - 1].is_superseded
   require every at in superseded..j { answer[at].written is :place(_) }
   decreases j
-  claim answer_limit(answer, j) is none
+  claim written_limit(answer, j) is none
 
   if j > superseded { no_limit_before(answer, superseded, j - 1) }
 }
@@ -83,7 +83,7 @@ spec fn has_run(part: [Landmark], answer: [Recalled], from: Int) -> Bool {
     and (every i, charted in part {
       is_right(charted, answer[from + i]) and not answer[from + i].is_superseded
     })
-    and answer_limit(answer, from + 1) is none
+    and written_limit(answer, from + 1) is none
     and (every j in 0..from { not can_pair(part[0], answer[j]) })
     and every j in from + part.size..answer.size { not can_pair(part[part.size - 1], answer[j]) }
 }
@@ -114,7 +114,7 @@ proof fn run_is_best(part: [Landmark], answer: [Recalled], from: Int, i: Int, j:
 proof fn run_has_the_limits(part: [Landmark], answer: [Recalled], from: Int, i: Int) {
   require has_run(part, answer, from), 1 <= i <= part.size
   decreases i
-  claim answer_limit(answer, from + i) == limit_in_force(part, i)
+  claim written_limit(answer, from + i) == limit_in_force(part, i)
 
   if i > 1 { run_has_the_limits(part, answer, from, i - 1) }
 }

@@ -13,7 +13,11 @@ pub data Recalled {
   is_misspelled: Bool = false,
   // It was written before the limit that's moved after the origin, so no limit holds from it.
   is_superseded: Bool = false,
+  // It's the limit that's moved, so it holds from the journey's first limit.
+  is_moved: Bool = false,
 }
+
+pub spec fn Recalled.is_as_written(self) -> Bool { not @is_superseded and not @is_moved }
 
 pub fn Recalled.could_mean_any(self, landmarks: [Landmark]) -> Bool {
   claim result == is_on_route(landmarks, self)
@@ -52,7 +56,7 @@ pub fn recognize(chart: Chart, lines: [Line], is_journey_set: Bool = false) -> L
     result.size == lines.size and every at, line in lines {
       line.landmark() returns written
         and result[at].written == written
-        and not result[at].is_superseded
+        and result[at].is_as_written()
     }
   }
 
@@ -148,7 +152,7 @@ fn index_places(chart: Chart) -> Map<Place, NameKey> {
 
 // The closest names win, and among those, the ones of the kind that was written.
 fn recognize_place(places: Map<Place, NameKey>, written: Place) -> Recalled {
-  claim result.written == :place(written) and not result.is_superseded
+  claim result.written == :place(written) and result.is_as_written()
   claim if places.get(written) == NameKey(written) { result.meanings.has(written) }
 
   written_key = NameKey(written)

@@ -200,21 +200,31 @@ fn early_rows(rows: [Row]) -> Int {
   if means(rows[start], route[0]) { start } else { 0 }
 }
 
+// Counts the same lines in the answer as it was written, where no limit has been moved.
+fn lines_before_start(answer: [Text], route: [Text]) -> Int {
+  places = route.filter(line => not is_speed(line)).map(line => name_in(line))
+  start = answer.find_where(line => places.has(name_in(line))) else return 0
+  if name_in(answer[start]) == places[0] { start } else { 0 }
+}
+
 // Drives down the printed table, and returns the chart's limit and the trainee's on the track that
 // follows a row. They aren't compared off the route, or while the first limit may still come.
-fn limits_after(rows: [Row], at: Int) -> (Int, Int?)? {
+fn limits_after(rows: [Row], at: Int, early_limit: Int?) -> (Int, Int?)? {
   route = charted_lines(rows)
   passed = charted_lines(rows[..at + 1]).size
-  believed =
-    limit_after(written_lines(rows[..at + 1].last_items(max(at + 1 - early_rows(rows), 0))))
+  believed = limit_after(
+    written_lines(rows[..at + 1].last_items(max(at + 1 - early_rows(rows), 0)))
+  ) else if passed > 1 { early_limit } else { none }
   if passed == 0 or passed == route.size or (passed == 1 and believed is none) { return none }
   (try limit_after(route[..max(passed, 2)]), believed)
 }
 
 test "each row shows the limits in force, and TOO FAST exactly where it is" (seed: u64) {
-  rows = draw_exam(seed).printed.rows
+  exam = draw_exam(seed)
+  rows = exam.printed.rows
+  early_limit = limit_after(exam.answer[..lines_before_start(exam.answer, charted_lines(rows))])
   for at, row in rows {
-    expect row.speeds.join("|") == match limits_after(rows, at) {
+    expect row.speeds.join("|") == match limits_after(rows, at, early_limit) {
       none => ""
       some((limit, none)) => "{limit}||NO LIMIT"
       some((limit, some(speed))) if speed > limit => "{limit}|{speed}|TOO FAST"

@@ -147,7 +147,8 @@ pub proof fn too_fast_is_reported(journeys: [Journey], answer: [Recalled], reque
     any route in journeys {
       route.name == described.journey.name and every row in described.alignment.rows {
         if route_limit(route.landmarks, row.route_at) is some(limit)
-            and answer_limit(branch.as_marked(route, answer), row.answer_at) is some(speed)
+            and answer_limit(branch.as_marked(route, answer), row.route_at, row.answer_at)
+              is some(speed)
             and speed > limit {
           any item in items { says_too_fast(item, limit, speed) }
         }
@@ -159,7 +160,8 @@ pub proof fn too_fast_is_reported(journeys: [Journey], answer: [Recalled], reque
     aligned = described.alignment
     prove every at, row in aligned.rows {
       charted_limit(aligned, at) == route_limit(aligned.route, row.route_at)
-        and remembered_limit(aligned, at) == answer_limit(aligned.answer, row.answer_at)
+        and remembered_limit(aligned, at)
+          == answer_limit(aligned.answer, row.route_at, row.answer_at)
     }
   }
 }
@@ -167,7 +169,7 @@ pub proof fn too_fast_is_reported(journeys: [Journey], answer: [Recalled], reque
 // A trainee who starts early keeps their last limit from the journey's first limit until they write
 // another, and is told wherever it's too high. It's looked up here in the answer as it was written.
 pub proof fn an_early_limit_is_compared(journeys: [Journey], answer: [Recalled], requested: Size?) {
-  require every line in answer { not line.is_superseded }
+  require every line in answer { line.is_as_written() }
   claim if identify(journeys, answer, requested) returns described
       and revision.list(described.alignment, described.journey.whole_route) returns items
       and branch.early_start(described.journey.landmarks, answer) is some((early, start))
@@ -181,6 +183,34 @@ pub proof fn an_early_limit_is_compared(journeys: [Journey], answer: [Recalled],
       }
     }
   }
+
+  if identify(journeys, answer, requested) returns described
+      and branch.early_start(described.journey.landmarks, answer) is some((early, start))
+      and answer[early].written is :speed(speed) {
+    aligned = described.alignment
+    prove every at, row in aligned.rows {
+      if row.route_at > 1
+          and every j in start + 1..row.answer_at { answer[j].written is :place(_) } {
+        remembered_limit(aligned, at) == speed
+          and charted_limit(aligned, at) == route_limit(aligned.route, row.route_at)
+      }
+    } by {
+      forgetting.moves_the_limit(described.journey, answer, early, start)
+      early_limit_holds(aligned.answer, early, start, speed, row.answer_at)
+    }
+  }
+}
+
+// `marked[start]` is the limit that was moved from `early`.
+proof fn early_limit_holds(marked: [Recalled], early: Int, start: Int, speed: Speed, j: Int) {
+  require 0 <= early < start < marked.size, 0 <= j <= marked.size
+  require marked[start].written == :speed(speed)
+  require every at, line in marked { line.is_superseded == (at < early) }
+  require every at in early..j { at == start or marked[at].written is :place(_) }
+  decreases j
+  claim worth.written_limit(marked, j) == if j > start { speed } else { none }
+
+  if j > 0 { early_limit_holds(marked, early, start, speed, j - 1) }
 }
 
 spec fn says_too_fast(item: Item, limit: Int, speed: Int) -> Bool {

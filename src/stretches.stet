@@ -1,5 +1,5 @@
 // Compares the chart's limit with the trainee's, all the way along an alignment.
-import ./alignment { Alignment, believed_limit, track_limit }
+import ./alignment { Alignment, beliefs_in, track_limit }
 import ./landmarks { Speed }
 import ./worth { answer_limit, route_limit }
 
@@ -16,7 +16,7 @@ pub spec fn charted_limit(aligned: Alignment, to: Int) -> Speed? {
 // The trainee's limit on the track that leads to a row.
 pub spec fn remembered_limit(aligned: Alignment, to: Int) -> Speed? {
   row = try aligned.rows.get(to)
-  answer_limit(aligned.answer, row.answer_at)
+  answer_limit(aligned.answer, row.route_at, row.answer_at)
 }
 
 pub spec fn Stretch.leads_to(self, row: Int) -> Bool { @from < row <= @to }
@@ -47,6 +47,7 @@ pub fn split(aligned: Alignment) -> List<Stretch> {
   // No two overlap, so a row never has two pairs of limits.
   claim every at in 1..result.size { result[at - 1].to <= result[at].from }
 
+  beliefs = beliefs_in(aligned.answer)
   var stretches = List<Stretch>()
   for to in 1..aligned.rows.size {
     invariant cover(stretches, aligned, to)
@@ -54,7 +55,7 @@ pub fn split(aligned: Alignment) -> List<Stretch> {
 
     row = aligned.rows[to]
     limit = track_limit(aligned.route, row.route_at) else continue
-    believed = believed_limit(aligned.answer, row.answer_at)
+    believed = beliefs.limit(row.route_at, row.answer_at)
 
     // Even a perfect answer has no limit between the origin and the line that gives the first.
     if believed is none and row.route_at == 1 { continue }

@@ -35,8 +35,20 @@ pub spec fn route_limit(route: [Landmark], i: Int) -> Speed? {
   if i <= 0 or i >= route.size { none } else { limit_in_force(route, max(i, 2)) }
 }
 
-// The trainee's limit on the way to `answer[j]`. None holds from the lines that are superseded.
-pub spec fn answer_limit(answer: [Recalled], j: Int) -> Speed? {
+// The trainee's limit on the way to `route[i]` and `answer[j]`. One that they wrote before the
+// start holds from the route's first limit, even if its own row comes later.
+pub spec fn answer_limit(answer: [Recalled], i: Int, j: Int) -> Speed? {
+  claim if result is some(limit) {
+    any line in answer { line.written == :speed(limit) }
+  }
+
+  if written_limit(answer, j) is some(limit) { return limit }
+  moved = try answer.first_where(line => line.is_moved)
+  if i > 1 and moved.written is :speed(limit) { limit } else { none }
+}
+
+// The last limit before `answer[j]`. None holds from the lines that are superseded.
+pub spec fn written_limit(answer: [Recalled], j: Int) -> Speed? {
   decreases j
   claim if result is some(limit) {
     any line in answer { line.written == :speed(limit) }
@@ -44,13 +56,13 @@ pub spec fn answer_limit(answer: [Recalled], j: Int) -> Speed? {
 
   latest = try answer.get(j - 1)
   if latest.is_superseded { return none }
-  if latest.written is :speed(limit) { limit } else { answer_limit(answer, j - 1) }
+  if latest.written is :speed(limit) { limit } else { written_limit(answer, j - 1) }
 }
 
 // How far the trainee's limit is above the chart's, or 0 if it isn't.
 pub spec fn excess_at(route: [Landmark], answer: [Recalled], i: Int, j: Int) -> Int {
   limit = route_limit(route, i) else return 0
-  believed = answer_limit(answer, j) else return 0
+  believed = answer_limit(answer, i, j) else return 0
   max(believed - limit, 0)
 }
 
