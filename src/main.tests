@@ -743,3 +743,39 @@ test "a limit is remembered from the start only if it's written before the start
     }
   })
 }
+
+const post = "station Ashby; speed 70; signal Post 12km; signal AC18; station Fenwick"
+
+test "an answer with a limit in km/hr is refused, but a distance in km is a name" with scenarios {
+  with_tool(() => {
+    write_files([
+      ("chart", "line Main; {post}"),
+      ("ann", post.replace("AC18", "AC18 90km/hr")),
+      ("ben", post.replace("AC18", "AC19 90 km/hour")),
+      ("cal", post.replace("AC18", "AC18 90kmhr")),
+      ("dee", post),
+    ])
+    expect run_command("--brief 80 chart ann ben cal dee") == CommandResult {
+      exit_code: 1,
+      stdout: """
+        Answer:  dee
+        Route:   Main
+        Score:   5 of 5
+        Speed:   never too fast on this route
+
+        Brief report: 0 revision items left out.
+
+        """,
+      stderr: ["ann", "ben", "cal"]
+        .map(name => "route-recall: {name}:4: a speed change needs a line of its own\n")
+        .join(""),
+    }
+  })
+}
+
+test "a chart with a limit in km/hr is refused" with scenarios {
+  with_tool(() => {
+    write_files([("chart", "line Main; {post.replace("AC18", "AC18 30 km/hr")}"), ("ann", post)])
+    expect run_command("chart ann") == refusal("chart:5: a speed change needs a line of its own")
+  })
+}
