@@ -141,7 +141,12 @@ which means nothing on the chart, whose first word or words would be recognized 
 of the kind written, and which has a later word that's all digits. Spaces and punctuation part the
 words.
 
-That rule stops there. `station Dock 3` is refused if the chart only has a station Dock, even if no
+The units are `mph`, `m.p.h.`, `kph`, `k.p.h.`, `kmph`, `kmh`, `kmhr`, `km/h`, `km/hr` and
+`km/hour`. A name with a number and then one of those is refused, in an answer or a chart, with or
+without a space after the number. Case doesn't matter, and a space or other punctuation may stand
+for a dot or a slash. No other unit counts, so `signal Post 12km` is a name.
+
+Those rules stop there. `station Dock 3` is refused if the chart only has a station Dock, even if no
 limit was meant. Unless they have "speed" or a unit, these are marked, and their numbers are never
 compared as limits:
 

@@ -130,3 +130,28 @@ test "a name that only looks like a limit is read as a name" {
   name = each("Speen 2", "North Speen", "Yard Limit 1", "MPH 12", "Mile 90", "12 Km Post")
   expect labels("signal {name}") == "signal {name}"
 }
+
+const readme: [u8] = embed "../README.md"
+
+fn listed_units() -> List<Text> {
+  text = readme.utf8_lossy()
+  (_, some(rest)) = text.cut_text("The units are ") else panic("README.md lists the units")
+  words = rest.cut_text("`.").0.words().filter(word => word != "and")
+  words.map(word => word.replace("`", "").replace(",", ""))
+}
+
+test "each unit in README.md gives a limit away, however it's typed" {
+  unit = each(listed_units())
+  punctuation = each("/", ".", " ", "-", " / ")
+  typed = unicode.split_where(unit, char => char is '.' | '/').join(punctuation)
+  line = "signal S1 90{each("", " ")}{each(typed, typed.upper_ascii())}{each("", " ahead")}"
+  expect parse_answer(line) fails BadLine { number: 1, .. }
+  expect chart.parse("line M\nstation A\nspeed 40\n{line}") fails BadLine { number: 4, .. }
+}
+
+test "no other unit counts" {
+  distance = each("k", "km", "m", "mi")
+  unit = "{distance}{each("", "/", "p")}{each("", "h", "hr", "hour", "hrs")}"
+  line = "signal Post 12{each("", " ")}{unit}"
+  if not listed_units().has(unit) { expect labels(line) == line }
+}
