@@ -85,7 +85,7 @@ An answer is marked on a journey, which is a route or a part of one, outward or 
 - Any of Unicode's line breaks ends a line, including a lone CR, a vertical tab and a form feed.
 - An answer is refused if any line can't be read. An empty answer is marked, and scores 0.
 - An answer or a chart is refused if a place's name holds a limit: "speed" and a later number, a
-  misspelled "speed" between a name and a number, or a number with mph or km/h. So is a chart with
-  `line speed 20`. No place can be called High Speed 1, though a route may be.
+  misspelled "speed" between a name and a number, or a number with a unit that README.md lists. So
+  is a chart with `line speed 20`. No place can be called High Speed 1, though a route may be.
 - A chart is refused if a route lists a place twice or restates its limit, or two routes share a
   name.

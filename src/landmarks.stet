@@ -127,7 +127,9 @@ fn has_speed_then_number(words: [Str]) -> Bool {
 }
 
 // These have a space in place of any punctuation.
-const speed_units: List<Text> = ["mph", "m p h", "kph", "k p h", "kmph", "kmh", "km h"]
+const speed_units: List<Text> = [
+  "mph", "m p h", "kph", "k p h", "kmph", "kmh", "kmhr", "km h", "km hr", "km hour",
+]
 
 fn has_number_then_unit(words: [Str]) -> Bool {
   after_digits = unicode.split_where(words.join(" ") + " ", unicode.is_digit)
