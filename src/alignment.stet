@@ -3,6 +3,7 @@ import ./landmarks { Landmark, Speed, limit_before }
 import ./omissions { is_right, only_omits }
 import ./readings { are_aligned, can_take, lead_to }
 import ./recall { Match, Recalled, compare }
+import ./ties { Choices }
 import ./worth {
   answer_limit, written_limit, best_by, best_from, excess_at, full_only_if_omits, none_beats_best,
   worth_of,
@@ -28,8 +29,6 @@ pub data Fit {
   credit: Int = 0,
   // Pairing a wrong limit with a charted change is better than calling it an extra one.
   pairs: Int = 0,
-  // The total excess speed. If an answer can be read in two ways, the more dangerous one is taken.
-  danger: i128 = 0,
 }
 
 pub Fit is Ordered
@@ -40,12 +39,15 @@ pub type Alignment {
   pub readonly answer: List<Recalled>,
   pub readonly rows: List<Row>,
   pub readonly fit: Fit,
+  pub readonly danger: i128,  // the excess speed, added up over the rows
 }
   claim are_aligned(@rows, @route, @answer)
 
   // The fit is what these rows add up to, and is the best there is.
   claim worth_of(@rows, @route, @answer).is_fit(@fit)
   claim best_from(@route, @answer, 0, 0).is_fit(@fit)
+
+  claim worth_of(@rows, @route, @answer).danger == @danger
 
 // No other way to align the answer has more places, or else more credit, pairs or danger.
 pub proof fn is_the_best(aligned: Alignment, other: [Row]) {
@@ -123,8 +125,10 @@ pub fn align(route: [Landmark], answer: [Recalled]) -> Alignment {
     is_fair(row.step, route, answer, row.route_at, row.answer_at)
   }
 
-  (steps, fit) = best_steps(route, answer)
-  var rows = List<Row>(), route_at: Size = 0, answer_at: Size = 0
+  (choices, fit) = best_choices(route, answer)
+  steps = ties.settle(route, answer, choices)
+  beliefs = beliefs_in(answer)
+  var rows = List<Row>(), route_at: Size = 0, answer_at: Size = 0, danger: i128 = 0
   while route_at < route.size or answer_at < answer.size {
     invariant lead_to(rows, route, answer, route_at, answer_at)
     invariant every at in 0..route.size {
@@ -141,107 +145,98 @@ pub fn align(route: [Landmark], answer: [Recalled]) -> Alignment {
 
     step: Step = if route_at == route.size {
       :extra
-    } else if answer_at == answer.size {
-      :missed
     } else {
-      steps[route_at][answer_at]
+      steps[route_at][answer_at] else panic("a best alignment goes on to the end")
     }
 
-    prove is_sound(step, route, answer, route_at, answer_at)
+    danger += excess(beliefs.limit(route_at, answer_at), track_limit(route, route_at))
     rows.push(Row { step, route_at, answer_at })
     if step is not :extra { route_at += 1 }
     if step is not :missed { answer_at += 1 }
   }
 
   proof full_only_if_omits(route, answer, 0, 0)
-  Alignment { route, answer, rows, fit }
+  Alignment { route, answer, rows, fit, danger }
 }
 
-// Returns the best first step for `route[i..]` and `answer[j..]` at `[i][j]`, and the best fit of
+// Returns the best first steps for `route[i..]` and `answer[j..]` at `[i][j]`, and the best fit of
 // the whole. It works back from the ends, and keeps the fits of just one landmark at a time.
-fn best_steps(route: [Landmark], answer: [Recalled]) -> (List<List<Step>>, Fit) {
-  claim result.0.size == route.size and best_from(route, answer, 0, 0).is_fit(result.1)
-  claim every at in 0..route.size { are_sound(result.0[at], route, answer, at) }
+fn best_choices(route: [Landmark], answer: [Recalled]) -> (List<List<Choices>>, Fit) {
+  claim best_from(route, answer, 0, 0).is_fit(result.1)
 
-  beliefs = beliefs_in(answer)
-  var steps = List.filled(route.size, List<Step>()), fits = List.filled(answer.size + 1, Fit {})
+  var choices = List.filled(route.size, List<Choices>())
+  var fits = List.filled(answer.size + 1, Fit {})
   for at in reverse 0..route.size {
     invariant every j in 0..fits.size { best_from(route, answer, at, j).is_fit(fits[j]) }
 
-    limit = track_limit(route, at)
-    excesses = List.filled_by(answer.size + 1, j => excess(beliefs.limit(at, j), limit))
-    (steps_here, fits_here) = best_steps_at(route, at, answer, excesses, fits)
-    steps[at] = steps_here
+    (choices_here, fits_here) = best_choices_at(route, at, answer, fits)
+    choices[at] = choices_here
     fits = fits_here
   }
 
-  (steps, fits[0])
+  (choices, fits[0])
 }
 
-// Returns the best step and fit from `route[route_at]` on, for each position in the answer.
-// `later` has the fits from the next landmark on, and `excesses` has the excess speeds on the way
-// to this one.
-fn best_steps_at(
+// Returns the best steps and fit from `route[route_at]` on, for each position in the answer.
+// `later` has the fits from the next landmark on.
+fn best_choices_at(
   route: [Landmark],
   route_at: Size,
   answer: [Recalled],
-  excesses: [Int],
   later: [Fit],
-) -> (List<Step>, List<Fit>) {
-  proved require route_at < route.size
-    and later.size == answer.size + 1
-    and excesses.size == later.size
+) -> (List<Choices>, List<Fit>) {
+  proved require route_at < route.size and later.size == answer.size + 1
   proved require every j in 0..later.size {
     best_from(route, answer, route_at + 1, j).is_fit(later[j])
-      and excesses[j] == excess_at(route, answer, route_at, j)
   }
 
-  claim are_sound(result.0, route, answer, route_at) and result.1.size == later.size
+  claim result.1.size == later.size
   claim every j in 0..later.size { best_from(route, answer, route_at, j).is_fit(result.1[j]) }
 
-  var steps = List.filled(answer.size, Step.missed)
+  var choices = List.filled(later.size, Choices { can_miss: true })
   var fits = List.filled(later.size, later[answer.size])
-  fits[answer.size].danger += excesses[answer.size]
   for at in reverse 0..answer.size {
     invariant every j in at..later.size { best_from(route, answer, route_at, j).is_fit(fits[j]) }
-    invariant every j in at..answer.size { is_sound(steps[j], route, answer, route_at, j) }
 
-    (step, fit) = best_step(
+    (open, fit) = best_steps(
       route[route_at],
       answer[at],
       if_missed: later[at],
       if_extra: fits[at + 1],
       after_pair: later[at + 1],
     )
-    steps[at] = step
-    fits[at] = Fit { ..fit, danger: fit.danger + excesses[at] }
+    choices[at] = open
+    fits[at] = fit
   }
 
-  (steps, fits)
+  (choices, fits)
 }
 
-fn best_step(
+fn best_steps(
   charted: Landmark,
   line: Recalled,
   if_missed: Fit,
   if_extra: Fit,
   after_pair: Fit,
-) -> (Step, Fit) {
+) -> (Choices, Fit) {
+  var best = max(if_missed, if_extra), paired: Match? = none
   if compare(charted, line) is some(found) {
     if_paired = Fit {
       places: after_pair.places + if charted is :place(_) { 1 } else { 0 },
       credit: after_pair.credit + if found.earns_credit { 1 } else { 0 },
       pairs: after_pair.pairs + 1,
-      danger: after_pair.danger,
     }
 
-    if if_paired >= if_missed and if_paired >= if_extra { return (:paired(found), if_paired) }
+    if if_paired >= best {
+      best = if_paired
+      paired = found
+    }
   }
 
-  if if_missed >= if_extra { (:missed, if_missed) } else { (:extra, if_extra) }
+  (Choices { paired, can_miss: if_missed == best, can_skip: if_extra == best }, best)
 }
 
-fn excess(believed: Speed?, limit: Speed?) -> Int {
+pub fn excess(believed: Speed?, limit: Speed?) -> Int {
   if believed is some(speed) and limit is some(allowed) and speed > allowed {
     speed - allowed
   } else {
@@ -258,14 +253,4 @@ spec fn is_fair(step: Step, route: [Landmark], answer: [Recalled], i: Int, j: In
   } else {
     true
   }
-}
-
-// The step is the first of a best alignment from here on.
-spec fn is_sound(step: Step, route: [Landmark], answer: [Recalled], i: Int, j: Int) -> Bool {
-  can_take(step, route, answer, i, j)
-    and best_by(step, route, answer, i, j) == best_from(route, answer, i, j)
-}
-
-spec fn are_sound(steps: [Step], route: [Landmark], answer: [Recalled], i: Int) -> Bool {
-  steps.size == answer.size and every j in 0..steps.size { is_sound(steps[j], route, answer, i, j) }
 }

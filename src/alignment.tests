@@ -71,20 +71,21 @@ fn Token.recalled(self) -> Recalled {
 }
 
 // A slow model, which tries every alignment of `route[i..]` with `answer[j..]`.
-fn best_fit(route: [Token], answer: [Token], i: Int, j: Int) -> Fit {
-  if i == route.size { return Fit {} }
+fn best_fit(route: [Token], answer: [Token], i: Int, j: Int) -> (Fit, Int) {
+  if i == route.size { return (Fit {}, 0) }
 
-  var options: List<Fit> = [best_fit(route, answer, i + 1, j)]
+  var options: List<(Fit, Int)> = [best_fit(route, answer, i + 1, j)]
   if j < answer.size {
     options.push(best_fit(route, answer, i, j + 1))
     if route[i] == answer[j]
         or (speed_of(route[i]) is not none and speed_of(answer[j]) is not none) {
-      options.push(with_pair(best_fit(route, answer, i + 1, j + 1), route[i], answer[j]))
+      (fit, danger) = best_fit(route, answer, i + 1, j + 1)
+      options.push((with_pair(fit, route[i], answer[j]), danger))
     }
   }
 
   best = options.max() else panic("there's always one option")
-  Fit { ..best, danger: best.danger + danger_at(route, answer, i, j) }
+  (best.0, best.1 + danger_at(route, answer, i, j))
 }
 
 fn with_pair(take fit: Fit, charted: Token, written: Token) -> Fit {
@@ -103,14 +104,14 @@ fn danger_at(route: [Token], answer: [Token], i: Int, j: Int) -> Int {
 
 test "the rows are as good as the best of all alignments" (route: Tokens, answer: Tokens) {
   found = align(route.map(token => token.landmark()), answer.map(token => token.recalled()))
-  var fit = Fit {}
+  var fit = Fit {}, danger = 0
   for row in found.rows {
-    fit.danger += danger_at(route, answer, row.route_at, row.answer_at)
+    danger += danger_at(route, answer, row.route_at, row.answer_at)
     if row.step is :paired(_) {
       fit = with_pair(fit, route[row.route_at], answer[row.answer_at])
     }
   }
 
-  expect fit == best_fit(route, answer, 0, 0)
-  expect found.fit == fit
+  expect (fit, danger) == best_fit(route, answer, 0, 0)
+  expect found.fit == fit and found.danger == danger
 }

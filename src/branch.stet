@@ -65,7 +65,7 @@ pub fn identify(journeys: [Journey], answer: [Recalled], requested: Size? = none
   var rivals = List<Rival>()
   for at, other in alignments {
     if at != chosen and likeness(other) >= likeness(alignments[chosen]) {
-      rivals.push(Rival { name: journeys[at].name, is_too_fast: other.fit.danger > 0 })
+      rivals.push(Rival { name: journeys[at].name, is_too_fast: other.danger > 0 })
     }
   }
 
@@ -76,9 +76,8 @@ pub fn identify(journeys: [Journey], answer: [Recalled], requested: Size? = none
 // are wrong. After the places aligned, this takes the shortest branch, on which the least was
 // forgotten, and then the one on which the answer is most dangerous.
 fn likeliest(alignments: [Alignment]) -> Size {
-  alignments.find_max_by(
-    each => (each.fit.credit, each.fit.places, -each.route.size, each.fit.danger)
-  ) else panic("at least one journey is offered")
+  alignments.find_max_by(each => (each.fit.credit, each.fit.places, -each.route.size, each.danger))
+    else panic("at least one journey is offered")
 }
 
 // Here the places come first, so that a branch which the trainee may have meant is named even if

@@ -71,7 +71,7 @@ test "a limit stays before a name that could be the origin or a later place" {
 fn on_main(answer: Str) -> (Text, Bool) {
   sample = forked_chart()
   aligned = identify(offered(sample), answer_to(sample, answer), 0).alignment
-  (aligned.answer.map(line => line.written.label()).join("; "), aligned.fit.danger > 0)
+  (aligned.answer.map(line => line.written.label()).join("; "), aligned.danger > 0)
 }
 
 test "of the limits before the origin, the last is moved and the others aren't compared" {

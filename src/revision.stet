@@ -42,8 +42,8 @@ pub fn list(aligned: Alignment, whole_route: [Landmark]) -> List<Item> {
   // A stretch is called too fast exactly when it is.
   claim every item in result { item.is_true_to(aligned) }
 
-  // The fit has some danger exactly when the list warns of a stretch.
-  claim (aligned.fit.danger > 0) == any item in result { item.fault is :too_fast }
+  // The alignment has some danger exactly when the list warns of a stretch.
+  claim (aligned.danger > 0) == any item in result { item.fault is :too_fast }
 
   // Driving too fast comes before everything else, and the largest excess comes first.
   claim every later in 0..result.size {
@@ -184,7 +184,7 @@ proof fn danger_is_listed(aligned: Alignment, items: [Item]) {
     }
   }
 
-  claim (aligned.fit.danger > 0) == any item in items { item.fault is :too_fast }
+  claim (aligned.danger > 0) == any item in items { item.fault is :too_fast }
 
   worth.danger_is_on_a_row(aligned.rows, aligned.route, aligned.answer)
 }

@@ -10,7 +10,7 @@ import ./recall { Recalled }
 pub spec data Worth { places: Int = 0, credit: Int = 0, pairs: Int = 0, danger: Int = 0 }
 
 pub spec fn Worth.is_fit(self, fit: Fit) -> Bool {
-  @places == fit.places and @credit == fit.credit and @pairs == fit.pairs and @danger == fit.danger
+  @places == fit.places and @credit == fit.credit and @pairs == fit.pairs
 }
 
 // Each field only breaks a tie in those before it.
