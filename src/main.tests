@@ -779,3 +779,62 @@ test "a chart with a limit in km/hr is refused" with scenarios {
     expect run_command("chart ann") == refusal("chart:5: a speed change needs a line of its own")
   })
 }
+
+const main_line = "station Ashby Central; speed 40; signal AC12; speed 70; station Marlbrook; "
+  + "signal AC18; junction Moor; speed 90; signal FW3; speed 50; station Fenwick"
+
+// Expects this score on the main line, no warning, and so many other items to revise.
+fn expect_safe(answer: Str, score: Int, left_out: Str) {
+  expect report_of(answer, "--brief 80") == """
+    Answer:  a.txt
+    Route:   Main line
+    Score:   {score} of 11
+    Speed:   never too fast on this route
+
+    Brief report: {left_out} left out.
+
+    """
+}
+
+test "a right limit that's written again isn't too fast" with scenarios {
+  with_tool(() => {
+    expect_safe(main_line.replace("station Marlbrook", "speed 70"), 10, "1 revision item")
+    expect_safe(main_line.replace("speed 90; ", "speed 90; ".repeat(3)), 11, "0 revision items")
+  })
+}
+
+test "a tie between a limit that's written again and another goes to the more dangerous"
+    with scenarios {
+  with_tool(() => {
+    write_files([
+      (
+        "chart",
+        "line Main; station Ashby; speed 40; station Brook; speed 10; speed 40; station Cole",
+      ),
+      ("ann", "station Ashby; speed 40; station Brook; speed 40; speed 10; station Cole"),
+    ])
+    expect run_command("chart ann") == CommandResult {
+      stdout: """
+        Answer:  ann
+        Route:   Main
+        Score:   5 of 6
+        Speed:   TOO FAST on 1 stretch
+
+        Marked answer
+        Row  Chart          Answer         Mark            Limit  Remembered
+          1  station Ashby  station Ashby  right
+          2  speed 40       speed 40       right              40          40
+          3  station Brook  station Brook  right              40          40
+          4  speed 10       -              forgotten          10          40  TOO FAST
+          5  speed 40       speed 40       right              40          40
+          6  -              speed 10       no change here     40          10  too slow
+          7  station Cole   station Cole   right
+
+        Revision list
+          1. Too fast: the limit is 10, not 40, on a stretch between station Brook and station Cole (rows 4-5)
+          2. Too slow: the limit is 40, not 10, on a stretch between station Brook and station Cole (rows 6-7)
+
+        """,
+    }
+  })
+}
