@@ -1,3 +1,4 @@
+import random
 import ./landmarks { Kind, Place }
 import ./samples { answer_to, chart_of }
 
@@ -70,22 +71,55 @@ fn Token.recalled(self) -> Recalled {
   Recalled { written: @landmark(), meanings: [Place { kind: :station, name: @name }] }
 }
 
-// A slow model, which tries every alignment of `route[i..]` with `answer[j..]`.
-fn best_fit(route: [Token], answer: [Token], i: Int, j: Int) -> (Fit, Int) {
-  if i == route.size { return (Fit {}, 0) }
+// `pairs` has the position in the route and in the answer of each line that's paired.
+data Reading { pairs: List<(Int, Int)> = [], fit: Fit = Fit {}, danger: Int = 0 }
 
-  var options: List<(Fit, Int)> = [best_fit(route, answer, i + 1, j)]
+// A slow model, which tries every alignment of `route[i..]` with `answer[j..]`, and returns all
+// those with the best fit.
+fn best_readings(route: [Token], answer: [Token], i: Int, j: Int) -> List<Reading> {
+  if i == route.size { return [Reading {}] }
+
+  var options = best_readings(route, answer, i + 1, j)
   if j < answer.size {
-    options.push(best_fit(route, answer, i, j + 1))
+    options += best_readings(route, answer, i, j + 1)
     if route[i] == answer[j]
         or (speed_of(route[i]) is not none and speed_of(answer[j]) is not none) {
-      (fit, danger) = best_fit(route, answer, i + 1, j + 1)
-      options.push((with_pair(fit, route[i], answer[j]), danger))
+      options += best_readings(route, answer, i + 1, j + 1).map(rest => {
+        Reading {
+          ..rest,
+          pairs: [(i, j)] + rest.pairs,
+          fit: with_pair(rest.fit, route[i], answer[j]),
+        }
+      })
     }
   }
 
-  best = options.max() else panic("there's always one option")
-  (best.0, best.1 + danger_at(route, answer, i, j))
+  best = options.map(option => option.fit).max() else panic("there's always one option")
+  options.retain(option => option.fit == best)
+  for edit option in options { option.danger += danger_at(route, answer, i, j) }
+  options
+}
+
+// Returns the earlier lines that give the same limit as `answer[j]`, with no other limit between.
+fn same_limit_before(answer: [Token], j: Int) -> List<Int> {
+  var found = List<Int>()
+  for earlier in reverse 0..j {
+    if speed_of(answer[earlier]) is none { continue }
+    if answer[earlier] != answer[j] { break }
+    found.push(earlier)
+  }
+
+  found
+}
+
+// Leaves out each reading that passes over a limit and pairs its repeat, if the first would do.
+fn with_first_limits(answer: [Token], readings: [Reading]) -> List<Reading> {
+  possible = Set.of(readings.flat_map(reading => reading.pairs))
+  readings.filter(reading => reading.pairs.all(((i, j)) => {
+    earlier = same_limit_before(answer, j)
+    previous = earlier.first() else return true
+    reading.pairs.any(pair => pair.1 == previous) or not earlier.any(k => possible.has((i, k)))
+  }))
 }
 
 fn with_pair(take fit: Fit, charted: Token, written: Token) -> Fit {
@@ -102,16 +136,38 @@ fn danger_at(route: [Token], answer: [Token], i: Int, j: Int) -> Int {
   max(believed - limit, 0)
 }
 
-test "the rows are as good as the best of all alignments" (route: Tokens, answer: Tokens) {
+// The rows are the most dangerous of the best alignments that take a repeated line the first time.
+fn expect_as_modelled(route: [Token], answer: [Token]) {
   found = align(route.map(token => token.landmark()), answer.map(token => token.recalled()))
-  var fit = Fit {}, danger = 0
+  var reading = Reading {}
   for row in found.rows {
-    danger += danger_at(route, answer, row.route_at, row.answer_at)
+    reading.danger += danger_at(route, answer, row.route_at, row.answer_at)
     if row.step is :paired(_) {
-      fit = with_pair(fit, route[row.route_at], answer[row.answer_at])
+      reading.pairs.push((row.route_at, row.answer_at))
+      reading.fit = with_pair(reading.fit, route[row.route_at], answer[row.answer_at])
     }
   }
 
-  expect (fit, danger) == best_fit(route, answer, 0, 0)
-  expect found.fit == fit and found.danger == danger
+  allowed = with_first_limits(answer, best_readings(route, answer, 0, 0))
+  expect allowed.has(reading) and allowed.all(other => other.danger <= reading.danger)
+  expect found.fit == reading.fit and found.danger == reading.danger
+}
+
+test "the rows are as good as the best of all alignments" (route: Tokens, answer: Tokens) {
+  expect_as_modelled(route, answer)
+}
+
+test "ties are settled as the model says, in answers that keep repeating themselves" (seed: u64) {
+  var rng = random.new(seed), route: List<Token> = [:a, :b, :c]
+  for _ in 0..3 {
+    route.insert(1 + rng.below(route.size - 1), Token.all[3 + rng.below(3)])
+  }
+
+  var answer = copy route
+  for _ in 0..6 {
+    line = answer[rng.below(answer.size)]
+    answer.insert(rng.below(answer.size + 1), line)
+    if answer.size > 7 { _ = answer.remove(rng.below(answer.size)) }
+    expect_as_modelled(route, answer)
+  }
 }

@@ -272,3 +272,15 @@ test "a trainee who starts early is told of each limit that's lower than their o
     }
   }
 }
+
+test "a copy with all its limits is never too fast, whatever is written twice in a row" (
+  seed: u64,
+) {
+  var rng = random.new(seed)
+  network = draw_journeys(edit rng)
+  route = network.any_route(edit rng)
+  answer = route.lines.flat_map(line => List.filled(Int(is_speed(line)) + rng.below(3), line))
+  printed = print_out(network, answer, route.name)
+  expect printed.speed == "never too fast on this route"
+  expect printed.items_under("Too slow") == []
+}
