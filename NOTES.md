@@ -33,6 +33,8 @@ An answer is marked on a journey, which is a route or a part of one, outward or 
 12. Without `--brief`, or below its percent, the report is the full one, unchanged.
 13. A brief report has the same route and the same score as the full one would.
 14. A trainee who starts early with a limit is told of every aligned stretch where it's too high.
+15. An answer that copies a journey with all its limits is never too fast there, even if places are
+    left out or lines are written twice in a row.
 
 ## Other rules
 - Case, accents, spaces, punctuation and invisible characters don't count in a name, so signals 1.25
@@ -48,7 +50,11 @@ An answer is marked on a journey, which is a route or a part of one, outward or 
   is never that typo, so `speed1 20` is refused.
 - A place of the wrong kind, or a speed change with the wrong limit, is aligned but earns nothing.
 - The best alignment has the most places, then the most credit, then the most speed changes paired.
-  If that's a tie, the one with the most excess speed, added up over its rows, is taken.
+  A tie between those is settled by these rules, in turn:
+  - If a limit is written again with no other limit between, and either line could be paired with a
+    speed change, the first is. A reading that pairs both lines is still allowed.
+  - The one with the most excess speed, added up over its rows, is taken. So on "A, 40, B, 10, 40,
+    C", the answer "A, 40, B, 40, 10, C" is too fast.
 - If a line that's out of order could mean two places that are missing, both are called out of
   order.
 - A speed change on the wrong side of an aligned place earns nothing, even with the right limit.

@@ -129,6 +129,7 @@ pub fn align(route: [Landmark], answer: [Recalled]) -> Alignment {
   steps = ties.settle(route, answer, choices)
   beliefs = beliefs_in(answer)
   var rows = List<Row>(), route_at: Size = 0, answer_at: Size = 0, danger: i128 = 0
+  var was_paired = false  // whether the answer's last limit was
   while route_at < route.size or answer_at < answer.size {
     invariant lead_to(rows, route, answer, route_at, answer_at)
     invariant every at in 0..route.size {
@@ -146,11 +147,15 @@ pub fn align(route: [Landmark], answer: [Recalled]) -> Alignment {
     step: Step = if route_at == route.size {
       :extra
     } else {
-      steps[route_at][answer_at] else panic("a best alignment goes on to the end")
+      steps[route_at][answer_at][Int(was_paired)] else panic("a best alignment goes on to the end")
     }
 
     danger += excess(beliefs.limit(route_at, answer_at), track_limit(route, route_at))
     rows.push(Row { step, route_at, answer_at })
+    if step is not :missed and answer[answer_at].written is :speed(_) {
+      was_paired = step is :paired(_)
+    }
+
     if step is not :extra { route_at += 1 }
     if step is not :missed { answer_at += 1 }
   }

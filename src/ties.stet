@@ -1,7 +1,7 @@
 // Chooses among the alignments that have the best fit. Throughout, `i` is a position in the route
 // and `j` is one in the answer.
-import ./alignment { Step, beliefs_in, excess, track_limit }
-import ./landmarks { Landmark }
+import ./alignment { Beliefs, Step, beliefs_in, excess, track_limit }
+import ./landmarks { Landmark, Speed }
 import ./recall { Match, Recalled }
 
 // The steps from one position that lead to the best fit.
@@ -13,32 +13,96 @@ data Band { first: Size, choices: List<Choices> = [] }
 fn Band.at(self, j: Int) -> Choices { @choices.get(j - @first) else Choices {} }
 fn Band.end(self) -> Int { @first + @choices.size }
 
+// What may be done at a position depends on whether the answer's last limit was paired. So these
+// two have one item for when it wasn't, and then one for when it was.
+
+// The step to take, or none if no alignment may go on from there.
+pub type Steps = [Step?; 2]
+
+// The total excess speed from there on.
+type Dangers = [i128?; 2]
+
 // A step, and the total excess speed that follows it.
 data Way { step: Step, danger: i128 }
 
-// Returns the step to take from each position, or none if the alignment doesn't go there.
+// Returns the steps for `route[i..]` and `answer[j..]` at `[i][j]`. A limit that's written again is
+// paired at its first line, and any other tie goes to the more dangerous reading.
 pub fn settle(
   route: [Landmark],
   answer: [Recalled],
   choices: [List<Choices>],
-) -> List<List<Step?>> {
+) -> List<List<Steps>> {
   bands = bands_in_reach(choices)
   beliefs = beliefs_in(answer)
-  var steps = List.filled(route.size, List<Step?>())
-  var later = List<i128?>.filled(answer.size + 1, 0), here = copy later
+  var steps = List.filled(route.size, List<Steps>())
+  var later = List<Dangers>.filled(answer.size + 1, [0, 0]), here = copy later
   for i, band in reverse bands {
-    limit = track_limit(route, i)
-    steps[i] = List<Step?>.filled(later.size, none)
-    for j in reverse band.first..band.end() {
-      way = worst_way(band.at(j), j, here, later)
-      steps[i][j] = way?.step
-      here[j] = way.map(found => found.danger + excess(beliefs.limit(i, j), limit))
-    }
-
+    steps[i] = settle_at(route, i, answer, beliefs, band, later, edit here)
     swap(edit here, edit later)
   }
 
   steps
+}
+
+// Returns the steps at `route[i]`. `later` has the dangers from the next landmark on, and `here`
+// gets those from this one on.
+fn settle_at(
+  route: [Landmark],
+  i: Size,
+  answer: [Recalled],
+  beliefs: Beliefs,
+  band: Band,
+  later: [Dangers],
+  edit here: List<Dangers>,
+) -> List<Steps> {
+  limit = track_limit(route, i)
+  repeats = repeated_limits(band, answer, later)
+  var steps = List<Steps>.filled(later.size, [none, none])
+  for j in reverse band.first..band.end() {
+    over = excess(beliefs.limit(i, j), limit)
+    is_limit = answer.get(j)?.written is some(:speed(_))
+    for was_paired in [false, true] {
+      var open = band.at(j)
+      if repeats[j - band.first] and not was_paired { open.paired = none }
+
+      var worst: Way? = none
+      if open.paired is some(found) {
+        worst = worse(worst, :paired(found), later[j + 1][Int(was_paired or is_limit)])
+      }
+
+      if open.can_miss { worst = worse(worst, :missed, later[j][Int(was_paired)]) }
+      if open.can_skip {
+        worst = worse(worst, :extra, here[j + 1][Int(was_paired and not is_limit)])
+      }
+
+      steps[j][Int(was_paired)] = worst?.step
+      here[j][Int(was_paired)] = worst.map(way => way.danger + over)
+    }
+  }
+
+  steps
+}
+
+// Says of each position in the band whether its line is a limit that's written again, with no other
+// limit between, after a line that could be paired with this landmark just as well.
+fn repeated_limits(band: Band, answer: [Recalled], later: [Dangers]) -> List<Bool> {
+  var repeats = List.filled(band.choices.size, false), pairable: Speed? = none
+  for at, open in band.choices {
+    j = band.first + at
+    some(:speed(limit)) = answer.get(j)?.written else continue
+    if limit == pairable {
+      repeats[at] = true
+    } else {
+      pairable = if open.paired is not none and later[j + 1][1] is not none { limit } else { none }
+    }
+  }
+
+  repeats
+}
+
+fn worse(so_far: Way?, step: Step, after: i128?) -> Way? {
+  danger = after else return so_far
+  if so_far is some(way) and way.danger >= danger { way } else { Way { step, danger } }
 }
 
 // Keeps only the choices at the positions that a best alignment gets to.
@@ -67,19 +131,4 @@ fn band_after(before: Band, choices: [Choices]) -> Band {
   }
 
   band
-}
-
-// If an answer can be read in two ways, the more dangerous one is taken. `here` and `later` have
-// the danger from this landmark on, and from the next.
-fn worst_way(open: Choices, j: Size, here: [i128?], later: [i128?]) -> Way? {
-  var worst: Way? = none
-  if open.paired is some(found) { worst = worse(worst, :paired(found), later[j + 1]) }
-  if open.can_miss { worst = worse(worst, :missed, later[j]) }
-  if open.can_skip { worst = worse(worst, :extra, here[j + 1]) }
-  worst
-}
-
-fn worse(so_far: Way?, step: Step, after: i128?) -> Way? {
-  danger = after else return so_far
-  if so_far is some(way) and way.danger >= danger { way } else { Way { step, danger } }
 }
