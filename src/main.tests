@@ -838,3 +838,40 @@ test "a tie between a limit that's written again and another goes to the more da
     }
   })
 }
+
+test "a journey's end that's written again is aligned the first time" with scenarios {
+  with_tool(() => {
+    expect report_of(main_line.replace("FW3", "AC18"), "--to 'signal AC18'") == """
+      Answer:  a.txt
+      Route:   Main line, from station Ashby Central to signal AC18
+      Score:   6 of 6
+      Speed:   never too fast on this route
+
+      Marked answer
+      Row  Chart                  Answer                 Mark                 Limit  Remembered
+        1  station Ashby Central  station Ashby Central  right
+        2  speed 40               speed 40               right                   40          40
+        3  signal AC12            signal AC12            right                   40          40
+        4  speed 70               speed 70               right                   70          70
+        5  station Marlbrook      station Marlbrook      right                   70          70
+        6  signal AC18            signal AC18            right
+        7  -                      junction Moor          not on this journey
+        8  -                      speed 90               no change here
+        9  -                      signal AC18            repeated
+       10  -                      speed 50               no change here
+       11  -                      station Fenwick        not on this journey
+
+      Revision list
+        1. Not on this journey: junction Moor (row 7)
+        2. Not on this journey: station Fenwick (row 11)
+        3. Repeated: signal AC18 (row 9)
+
+      """
+  })
+}
+
+test "a perfect answer that's pasted twice isn't too fast" with scenarios {
+  with_tool(() => {
+    expect_safe("{main_line}; {main_line}", 11, "7 revision items")
+  })
+}
