@@ -100,6 +100,20 @@ fn best_readings(route: [Token], answer: [Token], i: Int, j: Int) -> List<Readin
   options
 }
 
+// Leaves out each reading that aligns a place with a later line than another does. The places are
+// taken in the route's order.
+fn with_first_places(route: [Token], take readings: List<Reading>) -> List<Reading> {
+  for at, token in route {
+    if speed_of(token) is not none { continue }
+    first = readings.filter_map(reading => reading.line_for(at)).min() else continue
+    readings.retain(reading => (reading.line_for(at) else first) == first)
+  }
+
+  readings
+}
+
+fn Reading.line_for(self, at: Int) -> Int? { @pairs.first_where(pair => pair.0 == at)?.1 }
+
 // Returns the earlier lines that give the same limit as `answer[j]`, with no other limit between.
 fn same_limit_before(answer: [Token], j: Int) -> List<Int> {
   var found = List<Int>()
@@ -148,7 +162,7 @@ fn expect_as_modelled(route: [Token], answer: [Token]) {
     }
   }
 
-  allowed = with_first_limits(answer, best_readings(route, answer, 0, 0))
+  allowed = with_first_limits(answer, with_first_places(route, best_readings(route, answer, 0, 0)))
   expect allowed.has(reading) and allowed.all(other => other.danger <= reading.danger)
   expect found.fit == reading.fit and found.danger == reading.danger
 }

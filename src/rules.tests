@@ -284,3 +284,13 @@ test "a copy with all its limits is never too fast, whatever is written twice in
   expect printed.speed == "never too fast on this route"
   expect printed.items_under("Too slow") == []
 }
+
+test "a right answer is never too fast, whatever is written after it" (seed: u64) {
+  var rng = random.new(seed)
+  network = draw_journeys(edit rng)
+  route = network.any_route(edit rng)
+  printed =
+    print_out(network, route.lines + network.draw_answer(edit rng, route, Slip.all), route.name)
+  expect printed.rows[..route.lines.size].all(row => row.is_right())
+  expect printed.speed == "never too fast on this route"
+}
