@@ -51,6 +51,8 @@ An answer is marked on a journey, which is a route or a part of one, outward or 
 - A place of the wrong kind, or a speed change with the wrong limit, is aligned but earns nothing.
 - The best alignment has the most places, then the most credit, then the most speed changes paired.
   A tie between those is settled by these rules, in turn:
+  - If a place is written again, and either line could be aligned, the first is. The places are
+    taken in the journey's order.
   - If a limit is written again with no other limit between, and either line could be paired with a
     speed change, the first is. A reading that pairs both lines is still allowed.
   - The one with the most excess speed, added up over its rows, is taken. So on "A, 40, B, 10, 40,

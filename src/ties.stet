@@ -25,14 +25,15 @@ type Dangers = [i128?; 2]
 // A step, and the total excess speed that follows it.
 data Way { step: Step, danger: i128 }
 
-// Returns the steps for `route[i..]` and `answer[j..]` at `[i][j]`. A limit that's written again is
-// paired at its first line, and any other tie goes to the more dangerous reading.
+// Returns the steps for `route[i..]` and `answer[j..]` at `[i][j]`. A place that's written again is
+// aligned at its first line, and then so is a limit. Any other tie goes to the more dangerous
+// reading.
 pub fn settle(
   route: [Landmark],
   answer: [Recalled],
   choices: [List<Choices>],
 ) -> List<List<Steps>> {
-  bands = bands_in_reach(choices)
+  bands = bands_in_reach(route, choices)
   beliefs = beliefs_in(answer)
   var steps = List.filled(route.size, List<Steps>())
   var later = List<Dangers>.filled(answer.size + 1, [0, 0]), here = copy later
@@ -105,15 +106,21 @@ fn worse(so_far: Way?, step: Step, after: i128?) -> Way? {
   if so_far is some(way) and way.danger >= danger { way } else { Way { step, danger } }
 }
 
-// Keeps only the choices at the positions that a best alignment gets to.
-fn bands_in_reach(choices: [List<Choices>]) -> List<Band> {
+// Keeps only the choices of the best alignments that have each place at its first line.
+fn bands_in_reach(route: [Landmark], choices: [List<Choices>]) -> List<Band> {
   var bands = List<Band>(), before = Band { first: 0, choices: [Choices { can_miss: true }] }
-  for open in choices {
+  for i, open in choices {
     before = band_after(before, open)
+    if route[i] is :place(_) { before.keep_first_pair() }
     bands.push(before)
   }
 
   bands
+}
+
+fn Band.keep_first_pair(edit self) {
+  first = @choices.find_where(open => open.paired is not none) else return
+  for at in first + 1..@choices.size { @choices[at].paired = none }
 }
 
 fn band_after(before: Band, choices: [Choices]) -> Band {
