@@ -875,3 +875,38 @@ test "a perfect answer that's pasted twice isn't too fast" with scenarios {
     expect_safe("{main_line}; {main_line}", 11, "7 revision items")
   })
 }
+
+test "a right answer isn't marked on the line that runs the other way" with scenarios {
+  down = "station Ashby; speed 40; speed 60; station Brook; speed 30; station Cole; speed 60; "
+    + "speed 40; station Dale; station Elm"
+  up = "station Elm; speed 40; station Dale; speed 60; speed 20; station Cole; speed 60; "
+    + "station Brook; speed 40; station Ashby"
+  with_tool(() => {
+    write_files([("chart", "line Down; {down}; line Up; {up}")])
+    expect report_of(down, "--from 'station Dale'") == """
+      Answer:  a.txt
+      Route:   Down, from station Dale to station Elm
+      Score:   3 of 3
+      Speed:   never too fast on this route
+
+      Marked answer
+      Row  Chart         Answer         Mark                 Limit  Remembered
+        1  -             station Ashby  not on this journey
+        2  -             speed 40       no change here
+        3  -             speed 60       no change here
+        4  -             station Brook  not on this journey
+        5  -             speed 30       no change here
+        6  -             station Cole   not on this journey
+        7  -             speed 60       no change here
+        8  station Dale  station Dale   right
+        9  speed 40      speed 40       right                   40          40
+       10  station Elm   station Elm    right
+
+      Revision list
+        1. Not on this journey: station Ashby (row 1)
+        2. Not on this journey: station Brook (row 4)
+        3. Not on this journey: station Cole (row 6)
+
+      """
+  })
+}
