@@ -219,6 +219,12 @@ fn Printout.rank(self) -> (Int, Int, Int, Int) {
   (credit, places, -@rows.count(row => row.charted != ""), excess)
 }
 
+fn Printout.is_passed_over(self, on_each: [Printout]) -> Bool {
+  @likeness().0 == 1
+    and @rows.any(row => row.mark == "out of order")
+    and on_each.any(other => other.likeness().0 > 1)
+}
+
 test "the branch and its rivals agree with marking against each route in turn" (seed: u64) {
   var rng = random.new(seed)
   network = draw_journeys(edit rng)
@@ -227,7 +233,8 @@ test "the branch and its rivals agree with marking against each route in turn" (
   expect on_each.map(printed => printed.route) == network.routes.map(route => route.name)
 
   described = print_out(network, answer)
-  expect on_each.first_where(one => on_each.all(other => one.rank() >= other.rank())) == described
+  rest = on_each.filter(printed => not printed.is_passed_over(on_each))
+  expect rest.first_where(one => rest.all(other => one.rank() >= other.rank())) == described
 
   for printed in on_each {
     expect printed.checks
@@ -293,4 +300,18 @@ test "a right answer is never too fast, whatever is written after it" (seed: u64
     print_out(network, route.lines + network.draw_answer(edit rng, route, Slip.all), route.name)
   expect printed.rows[..route.lines.size].all(row => row.is_right())
   expect printed.speed == "never too fast on this route"
+}
+
+test "an answer that's right for a whole route is never marked as if it ran backward" (seed: u64) {
+  var rng = random.new(seed)
+  network = networks.draw_network(edit rng)
+  for route in network.routes {
+    places = route.lines.filter(line => not is_speed(line))
+    for at in 1..places.size - 1 {
+      for setting in [Setting { from: places[at] }, Setting { to: places[at] }] {
+        printed = print_out(Network { ..network, setting }, route.lines)
+        expect printed.items_under("Out of order") == []
+      }
+    }
+  }
 }
