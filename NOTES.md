@@ -64,7 +64,8 @@ An answer is marked on a journey, which is a route or a part of one, outward or 
   S2, 60, S1, B" has S1 out of order and is never too fast, though it passes S1 at 60.
 - The branch described is the one on which the answer scores most, and then the one with the most
   places aligned. A tie goes to the shortest, then to the one with the most excess speed, and then
-  to the first on the chart.
+  to the first on the chart. But a journey with only one place aligned, and another out of order, is
+  passed over if some journey has more places aligned.
 - A journey's start is its origin, and its end is its terminus. These rules treat it as a route.
 - When a trainee starts early, the places before the start may be from any branch or from none.
   No limit is moved, or left uncompared, if the start's name could also mean a later place on the

@@ -2,6 +2,7 @@
 import ./alignment { Alignment, align }
 import ./journey { Journey }
 import ./landmarks { Landmark }
+import ./marks
 import ./omissions { only_omits }
 import ./readings { can_pair, is_on_route }
 import ./recall { Recalled, compare }
@@ -74,10 +75,19 @@ pub fn identify(journeys: [Journey], answer: [Recalled], requested: Size? = none
 
 // The score comes first, or one forgotten place could tip an answer onto a branch where its limits
 // are wrong. After the places aligned, this takes the shortest branch, on which the least was
-// forgotten, and then the one on which the answer is most dangerous.
+// forgotten, and then the one on which the answer is most dangerous. But limits alone can score
+// well on a line that runs the other way, so that's passed over if another has more places aligned.
 fn likeliest(alignments: [Alignment]) -> Size {
-  alignments.find_max_by(each => (each.fit.credit, each.fit.places, -each.route.size, each.danger))
-    else panic("at least one journey is offered")
+  has_better = alignments.any(each => each.fit.places > 1)
+  alignments.find_max_by(each => {
+    is_passed_over = has_better and seems_backward(each)
+    (not is_passed_over, each.fit.credit, each.fit.places, -each.route.size, each.danger)
+  }) else panic("at least one journey is offered")
+}
+
+// Only one place is aligned, and another is out of order.
+fn seems_backward(aligned: Alignment) -> Bool {
+  aligned.fit.places == 1 and marks.mark_rows(aligned, aligned.route).has(:out_of_order)
 }
 
 // Here the places come first, so that a branch which the trainee may have meant is named even if

@@ -90,3 +90,25 @@ test "no limit is moved if a later place comes first, or the origin is forgotten
   answer = each("speed 90; signal S1; speed 60; station Ashby", "speed 90; speed 60; signal S1")
   expect on_main(answer) == (answer, true)
 }
+
+const two_ways = "line Down; station A; speed 10; station B; station C; "
+  + "line Up; station C; speed 20; speed 30; speed 40; station B; station A"
+
+test "a line is passed over only if it has one place aligned and another out of order" {
+  expect names(chart_of(two_ways), "speed 20; speed 30; speed 40; station A; station B") == "Down"
+  expect names(chart_of(two_ways), "speed 20; speed 30; speed 40; station A; station A") == "Up"
+  expect names(chart_of(two_ways), "speed 20; speed 30; station A; station B; station C; station A")
+    == "Up Down"
+}
+
+test "nothing is passed over unless some journey has more places aligned" {
+  sample = chart_of("{two_ways}; line Side; station D; speed 10; station A")
+  answer = answer_to(sample, "speed 20; speed 30; station A; station B")
+  expect identify(offered(sample)[1..], answer).journey.name == "Up"
+}
+
+test "a journey that's asked for is never passed over" {
+  sample = chart_of(two_ways)
+  described = identify(offered(sample), answer_to(sample, "station A; station B"), 1)
+  expect described.journey.name == "Up" and described.rivals.map(rival => rival.name) == ["Down"]
+}
