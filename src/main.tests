@@ -910,3 +910,13 @@ test "a right answer isn't marked on the line that runs the other way" with scen
       """
   })
 }
+
+test "a name that's written twice isn't taken for a like one that was left out" with scenarios {
+  route = "station A; speed 30; station Work; speed 90; station Workstation; speed 50; station B"
+  answer = route.replace("station Work; ", "").replace("speed 50", "station Workstation; speed 50")
+  with_tool(() => {
+    write_files([("chart", "line M; {route}")])
+    expect report_of(answer, each("", "--from 'station A'"))
+      .contains("Score:   6 of 7\nSpeed:   never too fast on this route\n")
+  })
+}
