@@ -76,8 +76,8 @@ An answer is marked on a journey, which is a route or a part of one, outward or 
 - Limits aren't compared before the origin or beyond the terminus.
 - `--from` and `--to` take whatever an answer would have marked "right", so `jn moor` will do for
   `junction Moor Junction`. A signal that faces the other way is on the chart, but gives no journey.
-- Workstation can also mean the station Work. When a journey is set and a route has both, each name
-  means only its own place.
+- Workstation can also mean the station Work. If a route has both, each name means only its own
+  place.
 - Journeys are identical if they have the same places and limits in the same order, however each
   route spells those places.
 - A name that could mean a place on the journey is never "not on this journey". One that could mean

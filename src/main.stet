@@ -101,7 +101,7 @@ fn mark_answers(exam: Exam, files: [cli.File], brief: Percent?) -> u8 {
   for file in files {
     answer = read_file(
       file,
-      text => recall.recognize(exam.training_chart, split_lines(text), exam.request.is_set()),
+      text => recall.recognize(exam.training_chart, split_lines(text)),
     ) catch bad {
       exit_code = report_error(answer_refused, bad.message)
       continue

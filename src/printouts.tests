@@ -44,7 +44,7 @@ pub fn report_text(network: Network, answer: [Text], requested: Str?, brief: Per
   position = requested.map(
     name => journeys.find_where(each => each.name == name) else panic("no such journey")
   )
-  recalled = recognize(sample, split_lines(answer.join("\n")), request.is_set())
+  recalled = recognize(sample, split_lines(answer.join("\n")))
   described = branch.identify(journeys, recalled, position)
   report.write("ann", described, request, brief)
 }

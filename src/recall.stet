@@ -51,7 +51,7 @@ pub fn compare(charted: Landmark, recalled: Recalled) -> Match? {
 // Names are looked up in the whole chart, so that the name of a place on one branch is never taken
 // for a misspelling of a place on another. A line that can't be read refuses the whole answer,
 // since skipping it could hide a wrong speed.
-pub fn recognize(chart: Chart, lines: [Line], is_journey_set: Bool = false) -> List<Recalled> {
+pub fn recognize(chart: Chart, lines: [Line]) -> List<Recalled> {
   claim if succeeds {
     result.size == lines.size and every at, line in lines {
       line.landmark() returns written
@@ -79,14 +79,14 @@ pub fn recognize(chart: Chart, lines: [Line], is_journey_set: Bool = false) -> L
     :place(place) => {
       recalled = recognize_place(places, place)
       if recalled.meanings.is_empty() and hides_a_limit(places, place) { fail line.hidden_limit() }
-      if is_journey_set { without_namesakes(chart, place, recalled) } else { recalled }
+      without_namesakes(chart, place, recalled)
     }
     :speed(limit) => Recalled { written: :speed(limit) }
   })
 }
 
 // Even with no typos a name can mean two places of one route, as Workstation also means the station
-// Work. On the whole route their order tells them apart, but a journey may have only one of them.
+// Work. Their order can't tell them apart if one is forgotten, or isn't on the journey.
 fn without_namesakes(chart: Chart, written: Place, line: Recalled) -> Recalled {
   if line.meanings.size < 2 { return line }
 
@@ -104,8 +104,7 @@ fn share_a_route(chart: Chart, one: Place, other: Place) -> Bool {
 // Reads a place that the instructor names. It's none unless an answer would have it marked right,
 // with the right kind and no typos.
 pub fn look_up(chart: Chart, text: Str) -> Recalled? {
-  [line] = (recognize(chart, split_lines(text), is_journey_set: true) catch _ { return none })
-    else return none
+  [line] = (recognize(chart, split_lines(text)) catch _ { return none }) else return none
   if line.meanings.any(place => compare(:place(place), line) == :right) { line } else { none }
 }
 

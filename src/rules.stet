@@ -29,7 +29,7 @@ spec fn is_copied_from(route: [Landmark], written: [Landmark], i: Int, j: Int) -
 pub proof fn forgetting_spoils_nothing(chart: Chart, request: Request, at: Size, lines: [Line]) {
   claim if offered(chart, request) returns journeys
       and at < journeys.size
-      and recognize(chart, lines, request.is_set()) returns answer
+      and recognize(chart, lines) returns answer
       and is_copied_from(journeys[at].landmarks, answer.map(line => line.written), 0, 0)
       and identify(journeys, answer) returns described {
     score(described.alignment) == lines.size
@@ -37,7 +37,7 @@ pub proof fn forgetting_spoils_nothing(chart: Chart, request: Request, at: Size,
 
   if offered(chart, request) returns journeys
       and at < journeys.size
-      and recognize(chart, lines, request.is_set()) returns answer {
+      and recognize(chart, lines) returns answer {
     copy_only_omits(journeys[at].landmarks, answer.map(line => line.written), answer, 0, 0)
   }
 }
