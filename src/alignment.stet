@@ -3,10 +3,10 @@ import ./landmarks { Landmark, Speed, limit_before }
 import ./omissions { is_right, only_omits }
 import ./readings { are_aligned, can_take, lead_to }
 import ./recall { Match, Recalled, compare }
-import ./ties { Choices }
+import ./ties { Choices, are_all_best, is_settled, is_sound }
 import ./worth {
-  answer_limit, written_limit, best_by, best_from, excess_at, full_only_if_omits, none_beats_best,
-  worth_of,
+  answer_limit, written_limit, has_tied_repeat, best_by, best_from, excess_at, full_only_if_omits,
+  none_beats_best, worth_of,
 }
 
 pub type Step =
@@ -47,13 +47,20 @@ pub type Alignment {
   claim worth_of(@rows, @route, @answer).is_fit(@fit)
   claim best_from(@route, @answer, 0, 0).is_fit(@fit)
 
+  // So is the danger, unless a repeated line settles the tie.
   claim worth_of(@rows, @route, @answer).danger == @danger
+  claim @danger <= best_from(@route, @answer, 0, 0).danger
+  claim has_tied_repeat(@route, @answer) or @danger == best_from(@route, @answer, 0, 0).danger
 
-// No other way to align the answer has more places, or else more credit, pairs or danger.
+// No other way to align the answer has more places, or else more credit or pairs. One that's level
+// on those has no more danger either, unless a repeated line settles the tie.
 pub proof fn is_the_best(aligned: Alignment, other: [Row]) {
   require are_aligned(other, aligned.route, aligned.answer)
-  claim worth_of(aligned.rows, aligned.route, aligned.answer)
-    .is_at_least(worth_of(other, aligned.route, aligned.answer))
+
+  spec ours = worth_of(aligned.rows, aligned.route, aligned.answer)
+  spec theirs = worth_of(other, aligned.route, aligned.answer)
+  claim ours.is_at_least(theirs)
+    or (ours.is_level_with(theirs) and has_tied_repeat(aligned.route, aligned.answer))
 
   none_beats_best(other, aligned.route, aligned.answer, other.size)
 }
@@ -141,8 +148,13 @@ pub fn align(route: [Landmark], answer: [Recalled]) -> Alignment {
     }
 
     invariant rows.count(row => row.earns_credit()) <= min(route_at, answer_at)
-    invariant worth_of(rows, route, answer).plus(best_from(route, answer, route_at, answer_at))
-      == best_from(route, answer, 0, 0)
+    invariant danger == worth_of(rows, route, answer).danger
+    invariant is_settled(
+      worth_of(rows, route, answer).plus(best_from(route, answer, route_at, answer_at)),
+      best_from(route, answer, 0, 0),
+      route,
+      answer,
+    )
 
     step: Step = if route_at == route.size {
       :extra
@@ -150,6 +162,7 @@ pub fn align(route: [Landmark], answer: [Recalled]) -> Alignment {
       steps[route_at][answer_at][Int(was_paired)] else panic("a best alignment goes on to the end")
     }
 
+    prove is_sound(step, route, answer, route_at, answer_at)
     danger += excess(beliefs.limit(route_at, answer_at), track_limit(route, route_at))
     rows.push(Row { step, route_at, answer_at })
     if step is not :missed and answer[answer_at].written is :speed(_) {
@@ -167,7 +180,8 @@ pub fn align(route: [Landmark], answer: [Recalled]) -> Alignment {
 // Returns the best first steps for `route[i..]` and `answer[j..]` at `[i][j]`, and the best fit of
 // the whole. It works back from the ends, and keeps the fits of just one landmark at a time.
 fn best_choices(route: [Landmark], answer: [Recalled]) -> (List<List<Choices>>, Fit) {
-  claim best_from(route, answer, 0, 0).is_fit(result.1)
+  claim result.0.size == route.size and best_from(route, answer, 0, 0).is_fit(result.1)
+  claim every at in 0..route.size { are_all_best(result.0[at], route, answer, at) }
 
   var choices = List.filled(route.size, List<Choices>())
   var fits = List.filled(answer.size + 1, Fit {})
@@ -195,13 +209,14 @@ fn best_choices_at(
     best_from(route, answer, route_at + 1, j).is_fit(later[j])
   }
 
-  claim result.1.size == later.size
+  claim are_all_best(result.0, route, answer, route_at) and result.1.size == later.size
   claim every j in 0..later.size { best_from(route, answer, route_at, j).is_fit(result.1[j]) }
 
   var choices = List.filled(later.size, Choices { can_miss: true })
   var fits = List.filled(later.size, later[answer.size])
   for at in reverse 0..answer.size {
     invariant every j in at..later.size { best_from(route, answer, route_at, j).is_fit(fits[j]) }
+    invariant every j in at..later.size { choices[j].are_best(route, answer, route_at, j) }
 
     (open, fit) = best_steps(
       route[route_at],

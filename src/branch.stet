@@ -17,18 +17,30 @@ pub data Rival { name: Text, is_too_fast: Bool }
 pub fn identify(journeys: [Journey], answer: [Recalled], requested: Size? = none) -> Branch {
   // What's marked is the journey that's named, and the lines that were written.
   claim any journey in journeys { result.is_marked_on(journey, answer) }
-  claim if requested is some(at) { result.is_marked_on(journeys[at], answer) }
+  claim if requested is some(at) {
+    result.is_marked_on(journeys[at], answer)
+      and result.alignment == aligned_on(journeys[at], answer)
+  }
 
-  // No journey has more credit, or as much and more places aligned.
-  claim if requested is none {
-    every journey in journeys { scores_as_well(result.worth(), worth_on(journey, answer)) }
+  // Every journey is tried.
+  claim every journey in journeys { aligned_on(journey, answer) returns _ }
+
+  // The journey isn't one that's passed over. None of the rest has more credit, or as much and more
+  // places aligned.
+  claim requested is not none or not is_passed_over(result.alignment, journeys, answer)
+  claim every journey in journeys {
+    if requested is none and not is_passed_over(aligned_on(journey, answer), journeys, answer) {
+      scores_as_well(result.worth(), worth_on(journey, answer))
+    }
   }
 
   // Of those that are level on both, none is shorter, or as short and more dangerous.
   claim every journey in journeys {
-    if requested is none and scores_as_well(worth_on(journey, answer), result.worth()) {
-      (-result.alignment.route.size, result.worth().danger)
-        >= (-journey.landmarks.size, worth_on(journey, answer).danger)
+    other = aligned_on(journey, answer)
+    if requested is none
+        and not is_passed_over(other, journeys, answer)
+        and scores_as_well(worth_on(journey, answer), result.worth()) {
+      (-result.alignment.route.size, result.alignment.danger) >= (-other.route.size, other.danger)
     }
   }
 
@@ -36,13 +48,14 @@ pub fn identify(journeys: [Journey], answer: [Recalled], requested: Size? = none
   claim every journey in journeys {
     if journey.name != result.journey.name
         and fits_as_well(worth_on(journey, answer), result.worth()) {
-      any rival in result.rivals { rival.describes(journey, answer) }
+      any rival in result.rivals { rival.describes(journey, aligned_on(journey, answer)) }
     }
   }
 
   claim every rival in result.rivals {
     any journey in journeys {
-      rival.describes(journey, answer) and fits_as_well(worth_on(journey, answer), result.worth())
+      rival.describes(journey, aligned_on(journey, answer))
+        and fits_as_well(worth_on(journey, answer), result.worth())
     }
   }
 
@@ -56,7 +69,7 @@ pub fn identify(journeys: [Journey], answer: [Recalled], requested: Size? = none
     }
   }
 
-  alignments = journeys.map(journey => align(journey.landmarks, with_origin_first(journey, answer)))
+  alignments = journeys.map(journey => aligned_on(journey, answer))
   chosen = requested else likeliest(alignments)
   prove every at, journey in journeys { worth_on(journey, answer).is_fit(alignments[at].fit) }
   prove every journey in journeys { is_full_if_omits(journey, answer) } by {
@@ -71,6 +84,10 @@ pub fn identify(journeys: [Journey], answer: [Recalled], requested: Size? = none
   }
 
   Branch { journey: journeys[chosen], alignment: alignments[chosen], rivals }
+}
+
+pub fn aligned_on(journey: Journey, answer: [Recalled]) -> Alignment {
+  align(journey.landmarks, with_origin_first(journey, answer))
 }
 
 // The score comes first, or one forgotten place could tip an answer onto a branch where its limits
@@ -153,8 +170,14 @@ pub spec fn Branch.is_marked_on(self, journey: Journey, answer: [Recalled]) -> B
     and @alignment.answer == as_marked(journey, answer)
 }
 
-pub spec fn Rival.describes(self, journey: Journey, answer: [Recalled]) -> Bool {
-  @name == journey.name and @is_too_fast == (worth_on(journey, answer).danger > 0)
+pub spec fn Rival.describes(self, journey: Journey, aligned: Alignment) -> Bool {
+  @name == journey.name and @is_too_fast == (aligned.danger > 0)
+}
+
+pub spec fn is_passed_over(aligned: Alignment, journeys: [Journey], answer: [Recalled]) -> Bool {
+  aligned.fit.places == 1
+    and (any row in aligned.rows { marks.is_out_of_order(aligned, row) })
+    and any journey in journeys { worth_on(journey, answer).places > 1 }
 }
 
 pub spec fn Branch.worth(self) -> Worth { best_from(@alignment.route, @alignment.answer, 0, 0) }

@@ -4,6 +4,7 @@ import ./alignment { Alignment, Row }
 import ./branch { as_marked, early_start, fits_as_well, starts_early, worth_on }
 import ./journey { Journey }
 import ./landmarks { Landmark }
+import ./marks { is_out_of_order }
 import ./readings { are_aligned, can_pair, is_on_route, taken_before }
 import ./recall { Recalled }
 import ./worth { Worth, best_from, best_without_a_line, worth_of }
@@ -22,6 +23,7 @@ pub proof fn loses_one_point(journey: Journey, answer: [Recalled], before: Align
   require before.route == journey.landmarks, before.answer == as_marked(journey, answer)
   require has_places_in_order(before.rows, before.route, before.answer), 0 <= gone < answer.size
   claim worth_on(journey, answer.without(gone)).credit >= before.fit.credit - 1
+  claim aligns_every_place(journey, answer.without(gone))
 
   spec route = journey.landmarks
   spec left = answer.without(gone)
@@ -36,6 +38,19 @@ pub proof fn loses_one_point(journey: Journey, answer: [Recalled], before: Align
     best_without_a_line(route, answer, gone, 0, 0)
     moving_loses_nothing(journey, left)
   }
+}
+
+pub spec fn aligns_every_place(journey: Journey, answer: [Recalled]) -> Bool {
+  worth_on(journey, answer).places == places_on(journey.landmarks, as_marked(journey, answer))
+}
+
+// So the journey isn't passed over afterward.
+pub proof fn stays_in_order(journey: Journey, answer: [Recalled], after: Alignment) {
+  require after.route == journey.landmarks, after.answer == as_marked(journey, answer)
+  require aligns_every_place(journey, answer)
+  claim every row in after.rows { not is_out_of_order(after, row) }
+
+  aligned_places_are_all(after.rows, after.route, after.answer, after.rows.size)
 }
 
 // What's left fits as well as the whole answer did, but for the line that's gone.
@@ -85,10 +100,12 @@ spec fn places_on(route: [Landmark], answer: [Recalled]) -> Int {
 }
 
 proof fn aligned_places_are_all(rows: [Row], route: [Landmark], answer: [Recalled], count: Int) {
-  require are_aligned(rows, route, answer), has_places_in_order(rows, route, answer)
-  require 0 <= count <= rows.size
-  claim worth_of(rows[..count], route, answer).places
-    == places_on(route, answer[..taken_before(rows, count).1])
+  require are_aligned(rows, route, answer), 0 <= count <= rows.size
+
+  spec aligned = worth_of(rows[..count], route, answer).places
+  spec written = places_on(route, answer[..taken_before(rows, count).1])
+  claim aligned <= written
+  claim (aligned == written) == has_places_in_order(rows[..count], route, answer)
 
   if count > 0 { aligned_places_are_all(rows, route, answer, count - 1) }
 }

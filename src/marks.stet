@@ -1,5 +1,5 @@
 // Gives each row of an alignment its mark.
-import ./alignment { Alignment, align }
+import ./alignment { Alignment, Row, align }
 import ./landmarks { Landmark, Place }
 import ./readings { is_on_route }
 import ./recall { Match, Recalled }
@@ -47,8 +47,16 @@ pub fn mark_rows(aligned: Alignment, whole_route: [Landmark]) -> List<Mark> {
     }
   }
 
+  claim every at, row in aligned.rows {
+    (result[at] is :out_of_order) == is_out_of_order(aligned, row)
+  }
+
   var missed = Set<Place>(), written_elsewhere = Set<Place>()
-  for row in aligned.rows {
+  for at, row in aligned.rows {
+    invariant every place: Place {
+      missed.has(place) == any other in aligned.rows[..at] { misses(aligned, other, place) }
+    }
+
     if row.step is :extra {
       written_elsewhere.extend(aligned.answer[row.answer_at].meanings)
     }
@@ -61,6 +69,20 @@ pub fn mark_rows(aligned: Alignment, whole_route: [Landmark]) -> List<Mark> {
     :missed => mark_missed(aligned.route[row.route_at], written_elsewhere)
     :extra => mark_extra(aligned.answer[row.answer_at], aligned.route, whole_route, missed)
   })
+}
+
+// The row's line isn't aligned, and could mean a place that has no line.
+pub spec fn is_out_of_order(aligned: Alignment, row: Row) -> Bool {
+  row.step is :extra
+    and aligned.answer.get(row.answer_at) is some(line)
+    and line.written is :place(_)
+    and any place in line.meanings {
+      any other in aligned.rows { misses(aligned, other, place) }
+    }
+}
+
+spec fn misses(aligned: Alignment, row: Row, place: Place) -> Bool {
+  row.step is :missed and aligned.route.get(row.route_at) == :place(place)
 }
 
 fn mark_missed(charted: Landmark, written_elsewhere: Set<Place>) -> Mark {

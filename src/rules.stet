@@ -81,14 +81,19 @@ pub proof fn forgetting_costs_one_point(
 
   if identify(journeys, answer, requested) returns before
       and mark_rows(before.alignment, before.journey.whole_route) returns marks
+      and identify(journeys, answer.without(forgotten), requested) returns _
       and not marks.any(mark => mark is :out_of_order | :repeated) {
     prove every route in journeys {
-      if before.is_marked_on(route, answer) {
+      if before.is_marked_on(route, answer)
+          and branch.aligned_on(route, answer.without(forgotten)) returns after {
         branch.worth_on(route, answer.without(forgotten)).credit >= score(before.alignment) - 1
+          and not branch.is_passed_over(after, journeys, answer.without(forgotten))
       }
     } by {
-      if before.is_marked_on(route, answer) {
+      if before.is_marked_on(route, answer)
+          and branch.aligned_on(route, answer.without(forgotten)) returns after {
         forgetting.loses_one_point(route, answer, before.alignment, forgotten)
+        forgetting.stays_in_order(route, answer.without(forgotten), after)
       }
     }
   }

@@ -2,7 +2,12 @@
 // and `j` is one in the answer.
 import ./alignment { Beliefs, Step, beliefs_in, excess, track_limit }
 import ./landmarks { Landmark, Speed }
+import ./readings { can_take }
 import ./recall { Match, Recalled }
+import ./worth {
+  Worth, best_by, best_from, has_only_limit, has_tied_repeat, is_reached, keeps_the_fit,
+  pair_keeps_the_fit, could_pair,
+}
 
 // The steps from one position that lead to the best fit.
 pub data Choices { paired: Match? = none, can_miss: Bool = false, can_skip: Bool = false }
@@ -33,11 +38,19 @@ pub fn settle(
   answer: [Recalled],
   choices: [List<Choices>],
 ) -> List<List<Steps>> {
-  bands = bands_in_reach(route, choices)
+  proved require choices.size == route.size
+  proved require every i in 0..route.size { are_all_best(choices[i], route, answer, i) }
+  claim result.size == route.size
+  claim every i in 0..route.size { are_sound(result[i], route, answer, i) }
+
+  bands = bands_in_reach(route, answer, choices)
   beliefs = beliefs_in(answer)
   var steps = List.filled(route.size, List<Steps>())
   var later = List<Dangers>.filled(answer.size + 1, [0, 0]), here = copy later
   for i, band in reverse bands {
+    invariant later.size == answer.size + 1 and here.size == later.size
+    invariant are_worst(later, route, answer, i, 0)
+
     steps[i] = settle_at(route, i, answer, beliefs, band, later, edit here)
     swap(edit here, edit later)
   }
@@ -56,10 +69,19 @@ fn settle_at(
   later: [Dangers],
   edit here: List<Dangers>,
 ) -> List<Steps> {
+  proved require i < route.size and band.is_at(route, answer, i) and beliefs.are_of(answer)
+  proved require later.size == answer.size + 1 and here.size == later.size
+  proved require are_worst(later, route, answer, i + 1, 0)
+  claim are_sound(result, route, answer, i)
+  claim here.size == later.size and are_worst(here, route, answer, i, 0)
+
   limit = track_limit(route, i)
   repeats = repeated_limits(band, answer, later)
   var steps = List<Steps>.filled(later.size, [none, none])
   for j in reverse band.first..band.end() {
+    invariant here.size == later.size and are_worst(here, route, answer, i, j)
+    invariant are_sound(steps, route, answer, i)
+
     over = excess(beliefs.limit(i, j), limit)
     is_limit = answer.get(j)?.written is some(:speed(_))
     for was_paired in [false, true] {
@@ -87,8 +109,19 @@ fn settle_at(
 // Says of each position in the band whether its line is a limit that's written again, with no other
 // limit between, after a line that could be paired with this landmark just as well.
 fn repeated_limits(band: Band, answer: [Recalled], later: [Dangers]) -> List<Bool> {
+  claim result.size == band.choices.size
+  claim every at, is_repeat in result {
+    if is_repeat {
+      band.has_earlier_pair(answer, answer[band.first + at].written, band.first + at)
+    }
+  }
+
   var repeats = List.filled(band.choices.size, false), pairable: Speed? = none
   for at, open in band.choices {
+    invariant if pairable is some(limit) {
+      band.has_earlier_pair(answer, :speed(limit), band.first + at)
+    }
+
     j = band.first + at
     some(:speed(limit)) = answer.get(j)?.written else continue
     if limit == pairable {
@@ -107,23 +140,49 @@ fn worse(so_far: Way?, step: Step, after: i128?) -> Way? {
 }
 
 // Keeps only the choices of the best alignments that have each place at its first line.
-fn bands_in_reach(route: [Landmark], choices: [List<Choices>]) -> List<Band> {
+fn bands_in_reach(route: [Landmark], answer: [Recalled], choices: [List<Choices>]) -> List<Band> {
+  proved require choices.size == route.size
+  proved require every i in 0..route.size { are_all_best(choices[i], route, answer, i) }
+  claim result.size == route.size and every i, band in result { band.is_at(route, answer, i) }
+
   var bands = List<Band>(), before = Band { first: 0, choices: [Choices { can_miss: true }] }
   for i, open in choices {
-    before = band_after(before, open)
-    if route[i] is :place(_) { before.keep_first_pair() }
-    bands.push(before)
+    invariant bands.size == i and every at, band in bands { band.is_at(route, answer, at) }
+    invariant before.end() <= answer.size + 1
+    invariant has_tied_repeat(route, answer) or before.enters(route, answer, i)
+
+    var band = band_after(before, open)
+    proof if not has_tied_repeat(route, answer) {
+      follows_the_best(band, before, open, route, answer, i, open.size)
+    }
+
+    prove band.is_at(route, answer, i)
+    if route[i] is :place(_) { band.keep_first_pair() }
+    prove band.is_at(route, answer, i)
+    bands.push(band)
+    before = band
   }
 
   bands
 }
 
 fn Band.keep_first_pair(edit self) {
+  claim @end() == (old self).end()
+  claim every j in 0..@end() {
+    @at(j) == (old self).at(j)
+      or (@at(j) == Choices { ..(old self).at(j), paired: none }
+        and (old self).at(j).paired is not none
+        and any first in 0..j { (old self).at(first).paired is not none })
+  }
+
   first = @choices.find_where(open => open.paired is not none) else return
   for at in first + 1..@choices.size { @choices[at].paired = none }
 }
 
 fn band_after(before: Band, choices: [Choices]) -> Band {
+  proved require before.end() <= choices.size
+  claim result.follows(before, choices, choices.size)
+
   var band = Band { first: before.first }
   for j in before.first..choices.size {
     if before.at(j).can_miss or before.at(j - 1).paired is not none or band.at(j - 1).can_skip {
@@ -138,4 +197,131 @@ fn band_after(before: Band, choices: [Choices]) -> Band {
   }
 
   band
+}
+
+// The rest of this file defines terms for the claims of `settle`, and proves them.
+
+// Each of these steps leads to the best fit.
+spec fn Choices.keep_the_fit(self, route: [Landmark], answer: [Recalled], i: Int, j: Int) -> Bool {
+  (if @paired is some(found) { keeps_the_fit(:paired(found), route, answer, i, j) })
+    and (if @can_miss { keeps_the_fit(:missed, route, answer, i, j) })
+    and if @can_skip { keeps_the_fit(:extra, route, answer, i, j) }
+}
+
+// And no other step does.
+pub spec fn Choices.are_best(self, route: [Landmark], answer: [Recalled], i: Int, j: Int) -> Bool {
+  @keep_the_fit(route, answer, i, j)
+    and (@paired is not none) == pair_keeps_the_fit(route, answer, i, j)
+    and @can_miss == keeps_the_fit(:missed, route, answer, i, j)
+    and @can_skip == keeps_the_fit(:extra, route, answer, i, j)
+}
+
+pub spec fn are_all_best(
+  choices: [Choices],
+  route: [Landmark],
+  answer: [Recalled],
+  i: Int,
+) -> Bool {
+  choices.size == answer.size + 1
+    and every j, open in choices { open.are_best(route, answer, i, j) }
+}
+
+// The worth has the best fit, and falls short in danger only if a repeated line settles a tie.
+pub spec fn is_settled(worth: Worth, best: Worth, route: [Landmark], answer: [Recalled]) -> Bool {
+  worth.is_level_with(best)
+    and worth.danger <= best.danger
+    and (worth == best or has_tied_repeat(route, answer))
+}
+
+pub spec fn is_sound(step: Step, route: [Landmark], answer: [Recalled], i: Int, j: Int) -> Bool {
+  can_take(step, route, answer, i, j)
+    and is_settled(
+      best_by(step, route, answer, i, j),
+      best_from(route, answer, i, j),
+      route,
+      answer,
+    )
+}
+
+spec fn are_sound(steps: [Steps], route: [Landmark], answer: [Recalled], i: Int) -> Bool {
+  steps.size == answer.size + 1 and every j, both in steps {
+    (if both[0] is some(step) { is_sound(step, route, answer, i, j) })
+      and if both[1] is some(step) { is_sound(step, route, answer, i, j) }
+  }
+}
+
+// With no tied repeat, each position that's reached from `from` on has the most danger there is.
+spec fn are_worst(
+  dangers: [Dangers],
+  route: [Landmark],
+  answer: [Recalled],
+  i: Int,
+  from: Int,
+) -> Bool {
+  has_tied_repeat(route, answer) or every j, both in dangers {
+    if j >= from and is_reached(route, answer, i, j) {
+      most = best_from(route, answer, i, j).danger
+      both[0] is some(one) and one == most and both[1] is some(other) and other == most
+    }
+  }
+}
+
+// With no tied repeat, the band has all the choices of the best alignments at `route[i]`.
+spec fn Band.is_at(self, route: [Landmark], answer: [Recalled], i: Int) -> Bool {
+  @end() <= answer.size + 1
+    and (every j in 0..answer.size + 1 { @at(j).keep_the_fit(route, answer, i, j) })
+    and (has_tied_repeat(route, answer) or @is_whole(route, answer, i, answer.size + 1))
+}
+
+spec fn Band.is_whole(self, route: [Landmark], answer: [Recalled], i: Int, end: Int) -> Bool {
+  every j in 0..end {
+    if is_reached(route, answer, i, j) {
+      @at(j).are_best(route, answer, i, j)
+    } else {
+      @at(j) == Choices {}
+    }
+  }
+}
+
+// Before `end`, the band has the choices at just the positions that a step leads to.
+spec fn Band.follows(self, before: Band, choices: [Choices], end: Int) -> Bool {
+  @end() <= choices.size and every j, open in choices {
+    is_led_to = before.at(j).can_miss or before.at(j - 1).paired is not none or @at(j - 1).can_skip
+    j >= end or @at(j) == if is_led_to { open } else { Choices {} }
+  }
+}
+
+spec fn Band.has_earlier_pair(self, answer: [Recalled], limit: Landmark, j: Int) -> Bool {
+  any first in 0..j {
+    @at(first).paired is not none and has_only_limit(answer, limit, first, j)
+  }
+}
+
+// The band's steps lead to just the positions at which a best alignment comes to `route[i]`.
+spec fn Band.enters(self, route: [Landmark], answer: [Recalled], i: Int) -> Bool {
+  every j in 0..answer.size + 1 {
+    (@at(j).can_miss or @at(j - 1).paired is not none)
+      == ((i == 0 and j == 0)
+        or (keeps_the_fit(:missed, route, answer, i - 1, j) and is_reached(route, answer, i - 1, j))
+        or could_pair(route, answer, i - 1, j - 1))
+  }
+}
+
+proof fn follows_the_best(
+  band: Band,
+  before: Band,
+  choices: [Choices],
+  route: [Landmark],
+  answer: [Recalled],
+  i: Int,
+  end: Int,
+) {
+  require 0 <= i < route.size, 0 <= end <= choices.size, are_all_best(choices, route, answer, i)
+  require before.enters(route, answer, i), band.follows(before, choices, choices.size)
+  decreases end
+  claim band.is_whole(route, answer, i, end)
+
+  if end > 0 {
+    follows_the_best(band, before, choices, route, answer, i, end - 1)
+  }
 }

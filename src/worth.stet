@@ -3,14 +3,19 @@
 import ./alignment { Fit, Row, Step }
 import ./landmarks { Landmark, Speed, limit_in_force }
 import ./omissions { is_right, only_omits }
-import ./readings { are_aligned, can_pair, is_on_route, taken_before }
+import ./readings { are_aligned, can_pair, can_take, is_on_route, taken_before }
 import ./recall { Recalled }
 
-// A Fit whose numbers have no limit.
+// A Fit whose numbers have no limit, and the danger that breaks a tie between two.
 pub spec data Worth { places: Int = 0, credit: Int = 0, pairs: Int = 0, danger: Int = 0 }
 
 pub spec fn Worth.is_fit(self, fit: Fit) -> Bool {
   @places == fit.places and @credit == fit.credit and @pairs == fit.pairs
+}
+
+// The two differ in their danger at most.
+pub spec fn Worth.is_level_with(self, other: Worth) -> Bool {
+  @places == other.places and @credit == other.credit and @pairs == other.pairs
 }
 
 // Each field only breaks a tie in those before it.
@@ -123,6 +128,63 @@ pub spec fn best_by(step: Step, route: [Landmark], answer: [Recalled], i: Int, j
   }
 
   rest.plus(Worth { danger: excess_at(route, answer, i, j) })
+}
+
+// An alignment of `route[i..]` with `answer[j..]` can start with `step`, and have the best fit.
+pub spec fn keeps_the_fit(
+  step: Step,
+  route: [Landmark],
+  answer: [Recalled],
+  i: Int,
+  j: Int,
+) -> Bool {
+  can_take(step, route, answer, i, j)
+    and best_by(step, route, answer, i, j).is_level_with(best_from(route, answer, i, j))
+}
+
+// The same, for a step that pairs them.
+pub spec fn pair_keeps_the_fit(route: [Landmark], answer: [Recalled], i: Int, j: Int) -> Bool {
+  route.get(i) is some(charted)
+    and answer.get(j) is some(line)
+    and can_pair(charted, line)
+    and pair_worth(charted, line)
+      .plus(best_from(route, answer, i + 1, j + 1))
+      .is_level_with(best_from(route, answer, i, j))
+}
+
+// Some alignment with the best fit gets to this position.
+pub spec fn is_reached(route: [Landmark], answer: [Recalled], i: Int, j: Int) -> Bool {
+  decreases (i, j)
+
+  if i < 0 or j < 0 { return false }
+  (i == 0 and j == 0)
+    or (keeps_the_fit(:missed, route, answer, i - 1, j) and is_reached(route, answer, i - 1, j))
+    or (keeps_the_fit(:extra, route, answer, i, j - 1) and is_reached(route, answer, i, j - 1))
+    or (pair_keeps_the_fit(route, answer, i - 1, j - 1) and is_reached(route, answer, i - 1, j - 1))
+}
+
+// Some alignment with the best fit pairs the two.
+pub spec fn could_pair(route: [Landmark], answer: [Recalled], i: Int, j: Int) -> Bool {
+  is_reached(route, answer, i, j) and pair_keeps_the_fit(route, answer, i, j)
+}
+
+// A place or a limit is written again, and pairing either line would give the best fit.
+pub spec fn has_tied_repeat(route: [Landmark], answer: [Recalled]) -> Bool {
+  any i in 0..route.size {
+    any again in 0..answer.size {
+      any first in 0..again {
+        could_pair(route, answer, i, first)
+          and could_pair(route, answer, i, again)
+          and (route[i] is :place(_) or has_only_limit(answer, answer[again].written, first, again))
+      }
+    }
+  }
+}
+
+pub spec fn has_only_limit(answer: [Recalled], limit: Landmark, from: Int, to: Int) -> Bool {
+  every j, line in answer {
+    if from <= j < to { line.written is :place(_) or line.written == limit }
+  }
 }
 
 // However an alignment begins, it can't go on to beat the best.
