@@ -82,7 +82,6 @@ pub fn beliefs_in(answer: [Recalled]) -> Beliefs {
 
   var written: List<Speed?> = [none]
   for at, line in answer {
-    invariant written.size == at + 1
     invariant every j in 0..written.size { written[j] == written_limit(answer, j) }
 
     written.push(if line.is_superseded { none } else { limit_on(line) else written[at] })

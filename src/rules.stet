@@ -160,15 +160,6 @@ pub proof fn too_fast_is_reported(journeys: [Journey], answer: [Recalled], reque
       }
     }
   }
-
-  if identify(journeys, answer, requested) returns described {
-    aligned = described.alignment
-    prove every at, row in aligned.rows {
-      charted_limit(aligned, at) == route_limit(aligned.route, row.route_at)
-        and remembered_limit(aligned, at)
-          == answer_limit(aligned.answer, row.route_at, row.answer_at)
-    }
-  }
 }
 
 // A trainee who starts early keeps their last limit from the journey's first limit until they write

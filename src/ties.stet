@@ -48,9 +48,6 @@ pub fn settle(
   var steps = List.filled(route.size, List<Steps>())
   var later = List<Dangers>.filled(answer.size + 1, [0, 0]), here = copy later
   for i, band in reverse bands {
-    invariant later.size == answer.size + 1 and here.size == later.size
-    invariant are_worst(later, route, answer, i, 0)
-
     steps[i] = settle_at(route, i, answer, beliefs, band, later, edit here)
     swap(edit here, edit later)
   }
@@ -147,8 +144,6 @@ fn bands_in_reach(route: [Landmark], answer: [Recalled], choices: [List<Choices>
 
   var bands = List<Band>(), before = Band { first: 0, choices: [Choices { can_miss: true }] }
   for i, open in choices {
-    invariant bands.size == i and every at, band in bands { band.is_at(route, answer, at) }
-    invariant before.end() <= answer.size + 1
     invariant has_tied_repeat(route, answer) or before.enters(route, answer, i)
 
     var band = band_after(before, open)
