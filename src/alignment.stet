@@ -1,12 +1,12 @@
 // Aligns an answer with one route, keeping both in their order.
 import ./landmarks { Landmark, Speed, limit_before }
 import ./omissions { is_right, only_omits }
-import ./readings { are_aligned, can_take, lead_to }
+import ./readings { are_aligned, lead_to }
 import ./recall { Match, Recalled, compare }
 import ./ties { Choices, are_all_best, is_settled, is_sound }
 import ./worth {
-  answer_limit, written_limit, has_tied_repeat, best_by, best_from, excess_at, full_only_if_omits,
-  none_beats_best, worth_of,
+  answer_limit, best_from, full_only_if_omits, has_tied_repeat, none_beats_best, worth_of,
+  written_limit,
 }
 
 pub type Step =
@@ -47,7 +47,8 @@ pub type Alignment {
   claim worth_of(@rows, @route, @answer).is_fit(@fit)
   claim best_from(@route, @answer, 0, 0).is_fit(@fit)
 
-  // So is the danger, unless a repeated line settles the tie.
+  // The danger is what they add up to as well. It's the most there is with that fit, unless a
+  // repeated line settles the tie.
   claim worth_of(@rows, @route, @answer).danger == @danger
   claim @danger <= best_from(@route, @answer, 0, 0).danger
   claim has_tied_repeat(@route, @answer) or @danger == best_from(@route, @answer, 0, 0).danger
@@ -135,7 +136,7 @@ pub fn align(route: [Landmark], answer: [Recalled]) -> Alignment {
   steps = ties.settle(route, answer, choices)
   beliefs = beliefs_in(answer)
   var rows = List<Row>(), route_at: Size = 0, answer_at: Size = 0, danger: i128 = 0
-  var was_paired = false  // whether the answer's last limit was
+  var was_paired = false  // the answer's last limit was paired with a speed change
   while route_at < route.size or answer_at < answer.size {
     invariant lead_to(rows, route, answer, route_at, answer_at)
     invariant every at in 0..route.size {
@@ -155,6 +156,7 @@ pub fn align(route: [Landmark], answer: [Recalled]) -> Alignment {
       answer,
     )
 
+    // There's always a step, since no rule for ties drops the alignment with the earliest lines.
     step: Step = if route_at == route.size {
       :extra
     } else {

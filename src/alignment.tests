@@ -185,3 +185,17 @@ test "ties are settled as the model says, in answers that keep repeating themsel
     expect_as_modelled(route, answer)
   }
 }
+
+test "a limit's repeat may be paired too, if that's the more dangerous reading" {
+  expect steps(
+    "station A; speed 30; speed 70; station B",
+    "station A; speed 20; speed 70; speed 70; station B",
+  ) == "right extra wrong_limit right right"
+}
+
+test "a line that's written again is aligned the second time if that fits better" {
+  expect steps(
+    short_route,
+    "signal S1; station Ashby; speed 60; signal S1; junction Moor; speed 30; station Moor",
+  ) == "extra right right right extra right right"
+}

@@ -920,3 +920,16 @@ test "a name that's written twice isn't taken for a like one that was left out" 
       .contains("Score:   6 of 7\nSpeed:   never too fast on this route\n")
   })
 }
+
+test "if the start or the end is out of order, a limit from beyond it is compared" with scenarios {
+  route = "station A; speed 40; station B; station C; speed 70; station D"
+  slower = "station A; speed 70; station B; speed 40; station C; station D; station E"
+  (charted, answer, options) = each(
+    (route, route.replace("B; station C", "C; station B"), "--to 'station C'"),
+    (slower, slower.replace("C; station D", "D; station C"), "--from 'station C'"),
+  )
+  with_tool(() => {
+    write_files([("chart", "line M; {charted}")])
+    expect report_of(answer, options).contains("Score:   3 of 4\nSpeed:   TOO FAST on 1 stretch\n")
+  })
+}

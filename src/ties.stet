@@ -5,8 +5,8 @@ import ./landmarks { Landmark, Speed }
 import ./readings { can_take }
 import ./recall { Match, Recalled }
 import ./worth {
-  Worth, best_by, best_from, has_only_limit, has_tied_repeat, is_reached, keeps_the_fit,
-  pair_keeps_the_fit, could_pair,
+  Worth, best_by, best_from, could_pair, has_only_limit, has_tied_repeat, is_reached, keeps_the_fit,
+  pair_keeps_the_fit,
 }
 
 // The steps from one position that lead to the best fit.
@@ -18,13 +18,11 @@ data Band { first: Size, choices: List<Choices> = [] }
 fn Band.at(self, j: Int) -> Choices { @choices.get(j - @first) else Choices {} }
 fn Band.end(self) -> Int { @first + @choices.size }
 
-// What may be done at a position depends on whether the answer's last limit was paired. So these
-// two have one item for when it wasn't, and then one for when it was.
-
-// The step to take, or none if no alignment may go on from there.
+// The step to take from a position, or none if no alignment may go on from there. The first item is
+// for when the answer's last limit wasn't paired, and the second for when it was.
 pub type Steps = [Step?; 2]
 
-// The total excess speed from there on.
+// The total excess speed from a position on, in the same two cases.
 type Dangers = [i128?; 2]
 
 // A step, and the total excess speed that follows it.
@@ -32,7 +30,7 @@ data Way { step: Step, danger: i128 }
 
 // Returns the steps for `route[i..]` and `answer[j..]` at `[i][j]`. A place that's written again is
 // aligned at its first line, and then so is a limit. Any other tie goes to the more dangerous
-// reading.
+// reading. Like the fits, the dangers are worked out from the ends.
 pub fn settle(
   route: [Landmark],
   answer: [Recalled],
@@ -136,7 +134,8 @@ fn worse(so_far: Way?, step: Step, after: i128?) -> Way? {
   if so_far is some(way) and way.danger >= danger { way } else { Way { step, danger } }
 }
 
-// Keeps only the choices of the best alignments that have each place at its first line.
+// Keeps only the choices of the best alignments that have each place at its first line. Only the
+// claims need the answer.
 fn bands_in_reach(route: [Landmark], answer: [Recalled], choices: [List<Choices>]) -> List<Band> {
   proved require choices.size == route.size
   proved require every i in 0..route.size { are_all_best(choices[i], route, answer, i) }
@@ -174,6 +173,7 @@ fn Band.keep_first_pair(edit self) {
   for at in first + 1..@choices.size { @choices[at].paired = none }
 }
 
+// Returns the next landmark's choices, at just the positions that the steps of `before` lead on to.
 fn band_after(before: Band, choices: [Choices]) -> Band {
   proved require before.end() <= choices.size
   claim result.follows(before, choices, choices.size)

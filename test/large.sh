@@ -42,6 +42,13 @@ grep -qxF 'Speed:   never too fast on this route' out
 grep -qxF 'Route:   Spur 10, back from station End 10 to station Halt 1' out
 [ "$(grep -c 'Not on this journey: signal' out)" = 450 ]
 
+# A right answer with every line written twice, and then all of it pasted again.
+sed -n '2,2001p' chart | sed p > doubled
+cat doubled doubled > answer
+"$PROGRAM" --brief 100 chart answer > out
+grep -qxF 'Score:   2000 of 2000' out
+grep -qxF 'Speed:   never too fast on this route' out
+
 # One line of 100,000 words, which ends in a number but starts with no charted place.
 awk 'BEGIN { printf "station"; for (i = 0; i < 100000; i++) printf " word"; print " 90" }' > answer
 "$PROGRAM" chart answer > out
