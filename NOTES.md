@@ -1,24 +1,24 @@
 # Notes
 
 ## Open question
-Should a brief report leave out stretches that are too fast? The ticket for `--brief` says that a
-trainee who scores well needn't be taken through the revision list, but SPEC.md has every such
-stretch reported whatever the score (rule 2). The `Speed:` line only counts them, so for now a brief
-report keeps those items of the list.
+Should a line that runs the other way also be passed over for a journey that has one place aligned
+and none out of order? Today it's passed over only for one with more places aligned, as the owner
+asked. So on a journey of two places, forgetting either can move the answer to the other line, where
+the rest of it is wrong. SPEC.md doesn't allow for that, and rule 1 has it as an exception.
 
 ## Rules that must always hold
 An answer is marked on a journey, which is a route or a part of one, outward or back. With no
 `--from`, `--to` or `--back`, each route offers the whole of itself, outward.
 
 1. One forgotten landmark never makes the correct ones after it wrong. A limit on the wrong side of
-   an aligned place isn't a correct line. And where two branches score the same, forgetting a line
-   may change which is chosen, and so which lines are right.
+   an aligned place isn't a correct line. And forgetting a line may change which branch is chosen,
+   and so which lines are right, where two score the same or it decides whether one is passed over.
 2. Every aligned stretch where the remembered limit is too high is reported, whatever the score.
-   A brief report gives each one too, with both limits.
+   A brief report lists every one of them too, with both limits.
 3. Each landmark on the chart earns credit at most once.
 4. Nobody is told that they'd be too fast on a stretch where their limit isn't above the chart's.
-   But if a journey's start or end is forgotten, limits written beyond it may be compared as if
-   they were on it.
+   But if a journey's start or end is forgotten or out of order, limits written beyond it may be
+   compared as if they were on it.
 5. The revision list puts driving too fast before everything else, and the worst excess first.
 6. Nothing that the trainee wrote is passed over: each line is marked, or the answer is refused.
    A brief report doesn't print those marks.
@@ -67,9 +67,9 @@ An answer is marked on a journey, which is a route or a part of one, outward or 
   to the first on the chart. But a journey with only one place aligned, and another out of order, is
   passed over if some journey has more places aligned.
 - A journey's start is its origin, and its end is its terminus. These rules treat it as a route.
-- When a trainee starts early, the places before the start may be from any branch or from none.
-  No limit is moved, or left uncompared, if the start's name could also mean a later place on the
-  journey.
+- When a trainee starts early, the places before the start may be from any branch or from none. An
+  answer that forgets the start doesn't count as starting early. No limit is moved, or left
+  uncompared, if the start's name could also mean a later place on the journey.
 - The last limit from before the origin holds from the journey's first limit until the next that's
   written, whichever speed change it's paired with. It holds from the origin if it's paired with
   none. So "90, A, 40" is too fast between A and its first limit of 40, but "90, 40, A" isn't.

@@ -101,12 +101,13 @@ A journey is marked as a route is, with its start as the origin and its end as t
 - Names are still looked up on the whole chart. A place of the marked route that isn't on the
   journey, including a signal that faces the other way, is "not on this journey" and costs nothing.
 - A trainee may start early, with or without these options. If only limits and places that aren't on
-  the journey come before its start, the last of those limits is moved just after the start. The
-  earlier limits are shown, and never compared.
+  the journey come before its start, the last of those limits is moved just after the start. It
+  holds from the journey's first limit until the next that's written, whichever speed change it's
+  paired with. The earlier limits are shown, and never compared.
 
-A place that isn't on the journey isn't aligned. So if the start or the end is forgotten, limits
-written beyond it may be compared as if they were on the journey. On "A, 40, B, 70, C, 20, D" set as
-far as B, the answer "A, 40, 70, C" is called too fast.
+A place that isn't on the journey isn't aligned. So if the start or the end is forgotten or out of
+order, limits written beyond it may be compared as if they were on the journey. On "A, 40, B, 70, C,
+20, D" set as far as B, the answer "A, 40, 70, C" is called too fast.
 
 ## Answers and charts
 
@@ -167,6 +168,10 @@ its point, and extra lines cost nothing. The revision list is in this order:
 4. Stretches that are too slow, with the largest difference first.
 5. Places that are repeated, and then misspellings.
 
+If a place is written again, and aligning either line would give as many places, points and paired
+speed changes, the first is aligned. After that, the same goes for a limit that's written again with
+no other limit between. Any other tie goes to the more dangerous reading.
+
 Some small changes are never typos. The charted place is then forgotten, and the written one is not
 on the chart:
 
@@ -190,13 +195,21 @@ aligned. A `Check:` line names each other route with more places aligned, or as 
 the score, and says if the answer is too fast there. Read those too, since the `Speed:` line is only
 about the marked route.
 
+Limits alone can score well on a line that runs the other way. So a journey with only one place
+aligned, and another out of order, is passed over if some journey has more places aligned. That rule
+stops there, and the line that runs the other way is still marked if it scores most and:
+
+- No journey has two places aligned, as when the trainee forgets one end of a journey of two places.
+- It has two places aligned itself, as it may when the trainee swaps two.
+- None of its places is out of order, as when the answer names only one of them.
+
 A forgotten landmark doesn't make the correct lines after it wrong. That rule has two limits:
 
 - On any one route the places are aligned first, and a limit on the wrong side of an aligned place
   isn't a correct line. So on "A, 10, 20, 30, B", the answer "B, A, 10, 20, 30" scores 4, but
   without A it scores 1, since its limits then lie beyond B.
-- Where two branches score the same, with the line or without it, forgetting that line may change
-  which is chosen, and so which lines are right.
+- Forgetting a line may change which branch is chosen, and so which lines are right. That's where
+  two score the same, with the line or without it, or where it decides whether one is passed over.
 
 ## What's proved, and what's tested
 
@@ -213,8 +226,7 @@ a route means a journey that's offered.
 - **A whole route, on a part.** An answer that's right for a whole route, outward or back, gets full
   marks and is never too fast on any part of that route in that direction. That's proved when
   `--branch` names the route, and no name in the answer could mean two of its places. Without
-  `--branch`, another route may score more and be marked instead, even a line that runs the other
-  way.
+  `--branch`, another route may score more and be marked instead.
 - **Forgetting.** If an answer copies a journey that's offered and leaves out any number of
   landmarks, every line of it earns credit, whichever branch the program chooses. That still holds
   if `--branch` names that journey, if the first limit is written before the origin, or if names are
@@ -226,14 +238,19 @@ a route means a journey that's offered.
   when the line that's aligned with it is right.
 - **The alignment** has each landmark of the marked route, and each line of the answer, in exactly
   one row. Both keep their order, except that an early start's last limit moves just after the
-  origin. No other alignment is better, by the order in NOTES.md.
-- **The branch** is the one that was asked for. Otherwise it has the highest score, and then the
-  most places aligned, and a tie goes to the shortest and then to the most dangerous.
+  origin. No other alignment has more places, or else more points, or else more speed changes
+  paired. Of those that are level it's the most dangerous, unless a place or a limit is written
+  again and either line would do. How those ties are settled is only tested.
+- **The branch** is the one that was asked for. Otherwise it isn't one that's passed over, and among
+  the rest it has the highest score, and then the most places aligned. A tie goes to the shortest
+  and then to the most dangerous.
 - **Speed.** Every aligned stretch where the remembered limit is too high is on the revision list,
   with both limits, and nothing else on the list is called too fast. Those stretches come first,
   with the largest excess first. A stretch with no limit remembered is listed too, unless it's
   between the origin and the chart's first limit. An early start's earlier limits don't count as
   remembered.
+- **An early start.** From the journey's first limit until they write another, a trainee who starts
+  early is told of every limit that's lower than the last one they wrote before the start.
 - **However the answer is aligned,** a warning that it's too fast gives a limit that the route has
   and a speed that the trainee wrote. If they never wrote a speed as low as the route's lowest
   limit, the list has a stretch that's too fast or has no limit.
@@ -248,9 +265,10 @@ a route means a journey that's offered.
 The rules on speed compare the limits as they're aligned, which isn't always as the trainee meant:
 
 - A warning can be missed. A place that isn't recognized, or is out of order, isn't aligned, so
-  passing it too fast may get no warning.
-- A warning can be false. That can happen if a limit is written twice with no aligned place between,
-  or if a journey's start or end is forgotten or out of order. REVIEWS.md has examples.
+  passing it too fast may get no warning. And if a journey's start is forgotten, a limit from before
+  it may be paired with a later change, which leaves the first stretch with no limit remembered.
+- A warning can be false. That can happen if a journey's start or end is forgotten or out of order,
+  or if the answer is marked on a line that wasn't meant.
 
 The proofs say nothing about a run that crashes. These are only tested:
 
@@ -259,6 +277,10 @@ The proofs say nothing about a run that crashes. These are only tested:
 - Which journeys are offered: finding PLACE, which signals count, where a route is cut, and that
   identical journeys count once.
 - Which misspellings are recognized, and that a wrong name isn't taken for a charted one.
+- That the first line is taken when a place or a limit is written again, and that the reading is
+  then the most dangerous one left. Those are compared with a model that tries every alignment.
+- That an answer which copies a journey with all its limits is never too fast there, even if places
+  are left out or lines are written twice in a row.
 - Forgetting a line of an answer that has a place out of order or repeated. That usually costs one
   point at most, but not always, as "Marking" shows.
 - Which mark a mistake gets, whether a name is called misspelled, and the rest of the revision list
