@@ -1,40 +1,37 @@
 # Notes
 
-## Open question
-Should a line that runs the other way also be passed over for a journey that has one place aligned
-and none out of order? Today it's passed over only for one with more places aligned, as the owner
-asked. So on a journey of two places, forgetting either can move the answer to the other line, where
-the rest of it is wrong. SPEC.md doesn't allow for that, and rule 1 has it as an exception.
-
 ## Rules that must always hold
 An answer is marked on a journey, which is a route or a part of one, outward or back. With no
 `--from`, `--to` or `--back`, each route offers the whole of itself, outward.
 
 1. One forgotten landmark never makes the correct ones after it wrong. A limit on the wrong side of
-   an aligned place isn't a correct line. And forgetting a line may change which branch is chosen,
-   and so which lines are right, where two score the same or it decides whether one is passed over.
-2. Every aligned stretch where the remembered limit is too high is reported, whatever the score.
-   A brief report lists every one of them too, with both limits.
+   an aligned place isn't a correct line. If no place of the marked journey is out of order or
+   repeated, forgetting a line costs at most one point, whichever branch is then chosen.
+
+   The one exception is an answer that forgetting moves to another journey. It never applies with
+   `--branch`, or to an answer that only leaves things out of a journey, and it takes one of these:
+   - The two journeys score the same, with the line or without it.
+   - The line decides whether one of the two is passed over. That's so on a chart with a line for
+     each direction, when an answer for the whole route forgets one end of a journey of two places.
+   - Without the line, the others are aligned differently, so that the score on one of the two
+     changes by something other than that line's own point.
+2. Every aligned stretch where the remembered limit is too high is reported with both limits,
+   whatever the score. That includes a limit from an early start, and holds in a brief report too.
+   Those stretches come first on the revision list, with the worst excess first.
 3. Each landmark on the chart earns credit at most once.
-4. Nobody is told that they'd be too fast on a stretch where their limit isn't above the chart's.
-   But if a journey's start or end is forgotten or out of order, limits written beyond it may be
-   compared as if they were on it.
-5. The revision list puts driving too fast before everything else, and the worst excess first.
-6. Nothing that the trainee wrote is passed over: each line is marked, or the answer is refused.
-   A brief report doesn't print those marks.
-7. If no place of the marked journey is out of order or repeated, forgetting one more line costs at
-   most one point, whichever branch is then chosen, even with places from another branch.
-8. If another journey that's offered aligns more of the answer's places, and the answer is too fast
+4. Nobody is told that they'd be too fast on a stretch where their limit isn't above the chart's. So
+   an answer that copies a journey with all its limits is never too fast there, even if places are
+   left out or lines are written twice in a row. But if any other answer has a journey's start or
+   end forgotten or out of order, limits written beyond it may be compared as if they were on it.
+5. If another journey that's offered aligns more of the answer's places, and the answer is too fast
    there, the report says so.
-9. A place that's written as the chart has it is always recognized, and never refused.
-10. Each piece of track has the chart's limit on every journey that covers it, in either direction.
-11. An answer that's right for a whole route, outward or back, gets full marks and is never too fast
-    when it's marked on any part of that route in that direction.
-12. Without `--brief`, or below its percent, the report is the full one, unchanged.
-13. A brief report has the same route and the same score as the full one would.
-14. A trainee who starts early with a limit is told of every aligned stretch where it's too high.
-15. An answer that copies a journey with all its limits is never too fast there, even if places are
-    left out or lines are written twice in a row.
+6. Nothing that the trainee wrote is ignored: each line is marked, or the answer is refused. A brief
+   report doesn't print those marks.
+7. A place that's written as the chart has it is always recognized, and never refused.
+8. Each piece of track has the chart's limit on every journey that covers it, in either direction.
+9. An answer that's right for a whole route, outward or back, gets full marks and is never too fast
+   when it's marked on any part of that route in that direction.
+10. `--brief` never changes the route or the score. Below its percent, the report is the full one.
 
 ## Other rules
 - Case, accents, spaces, punctuation and invisible characters don't count in a name, so signals 1.25
