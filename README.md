@@ -215,7 +215,7 @@ A forgotten landmark doesn't make the correct lines after it wrong. That rule ha
 
 These are proved for every chart and answer. The proofs start once the chart has been read, and each
 line of the answer has been read as a place or a limit. They stop before the report is printed.
-`stet prove --list-claims` lists the claims, and src/rules.stet has the main ones. From "Credit" on,
+`stet prove --list-claims` lists the claims, and src/proving/rules.stet has the main ones. From "Credit" on,
 a route means a journey that's offered.
 
 - **Names.** A place that's written as the chart has it is always recognized. An answer whose lines

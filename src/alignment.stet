@@ -1,10 +1,10 @@
 // Aligns an answer with one route, keeping both in their order.
 import ./landmarks { Landmark, Speed, limit_before }
-import ./omissions { is_right, only_omits }
-import ./readings { are_aligned, lead_to }
 import ./recall { Match, Recalled, compare }
 import ./ties { Choices, are_all_best, is_settled, is_sound }
-import ./worth {
+import ./proving/alignments { are_aligned, lead_to }
+import ./proving/omissions { is_right, only_omits }
+import ./proving/worth {
   answer_limit, best_from, full_only_if_omits, has_tied_repeat, none_beats_best, worth_of,
   written_limit,
 }

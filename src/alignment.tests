@@ -1,6 +1,6 @@
 import random
 import ./landmarks { Kind, Place }
-import ./samples { answer_to, chart_of }
+import ./testing/samples { answer_to, chart_of }
 
 fn steps(route: Str, answer: Str) -> Text {
   sample = chart_of("line M; {route}")

@@ -3,10 +3,10 @@ import ./alignment { Alignment, align }
 import ./journey { Journey }
 import ./landmarks { Landmark }
 import ./marks
-import ./omissions { only_omits }
-import ./readings { can_pair, is_on_route }
 import ./recall { Recalled, compare }
-import ./worth { Worth, best_from, full_only_if_omits, places_in }
+import ./proving/alignments as readings { can_pair, is_on_route }
+import ./proving/omissions { only_omits }
+import ./proving/worth { Worth, best_from, full_only_if_omits, places_in }
 
 pub data Branch { journey: Journey, alignment: Alignment, rivals: List<Rival> }
 

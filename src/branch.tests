@@ -1,6 +1,6 @@
-import ./journey { offered }
-import ./samples { answer_to, chart_of, dock_end, forked_chart, main_end, trunk }
 import ./chart { Chart }
+import ./journey { offered }
+import ./testing/samples { answer_to, chart_of, dock_end, forked_chart, main_end, trunk }
 
 // Returns the branch's name, and then its rivals'.
 fn names(sample: Chart, answer: Str) -> Text {

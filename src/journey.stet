@@ -4,7 +4,7 @@ import ./chart { Chart, Route, runs_end_to_end }
 import ./landmarks { Landmark, limit_in_force }
 import ./names { is_same_place }
 import ./recall { Recalled, compare }
-import ./worth { route_limit }
+import ./proving/worth { route_limit }
 
 // `whole_route` has every landmark of the route that it's named after, whichever way they face.
 pub data Journey { name: Text, landmarks: List<Landmark>, whole_route: List<Landmark> }

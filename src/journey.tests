@@ -1,9 +1,9 @@
 import random
-import ./networks { Setting }
-import ./printouts { request_for }
 import ./recall { look_up }
-import ./samples { chart_of }
-import ./settings { with_setting }
+import ./testing/networks { Setting }
+import ./testing/printouts { request_for }
+import ./testing/samples { chart_of }
+import ./testing/settings { with_setting }
 
 fn short_label(landmark: Landmark) -> Text {
   match landmark {

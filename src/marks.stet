@@ -1,8 +1,8 @@
 // Gives each row of an alignment its mark.
 import ./alignment { Alignment, Row, align }
 import ./landmarks { Landmark, Place }
-import ./readings { is_on_route }
 import ./recall { Match, Recalled }
+import ./proving/alignments { is_on_route }
 
 pub type Mark =
   | paired(Match)

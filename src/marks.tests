@@ -1,5 +1,5 @@
 import ./alignment { align }
-import ./samples { answer_to, chart_of, dock_end, forked_chart, trunk }
+import ./testing/samples { answer_to, chart_of, dock_end, forked_chart, trunk }
 
 // Returns the score on the branch to the dock, and every mark but "right".
 fn summary(answer: Str) -> Text {

@@ -3,8 +3,8 @@ import unicode
 import ./chart { Chart }
 import ./landmarks { Landmark, Line, Place, split_lines }
 import ./names { NameKey, is_same_place, words_in }
-import ./omissions { is_right }
-import ./readings { can_pair, is_on_route }
+import ./proving/alignments { can_pair, is_on_route }
+import ./proving/omissions { is_right }
 
 // A line of an answer. It has several meanings only if they're equally close to what was written.
 pub data Recalled {

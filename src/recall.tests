@@ -1,7 +1,7 @@
 import random
 import ./landmarks { BadLine }
-import ./networks { draw_network, is_speed, misspelled }
-import ./samples { answer_to, chart_of }
+import ./testing/networks { draw_network, is_speed, misspelled }
+import ./testing/samples { answer_to, chart_of }
 
 // Returns each landmark of a small chart that a line can be aligned with, and how well.
 fn readings(line: Str) -> Text {

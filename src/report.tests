@@ -1,10 +1,10 @@
 import random
 import ./branch
 import ./journey { offered }
-import ./networks { Network, Slip, as_written, is_speed, limit_after, respelled }
-import ./printouts { Printout, Row, print_out, report_text }
-import ./samples { answer_to, chart_of, dock_end, forked_chart, trunk }
-import ./settings { draw_journeys }
+import ./testing/networks { Network, Slip, as_written, is_speed, limit_after, respelled }
+import ./testing/printouts { Printout, Row, print_out, report_text }
+import ./testing/samples { answer_to, chart_of, dock_end, forked_chart, trunk }
+import ./testing/settings { draw_journeys }
 
 fn report_on(answer: Str) -> Text {
   sample = forked_chart()

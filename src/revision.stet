@@ -3,7 +3,7 @@ import ./alignment { Alignment }
 import ./landmarks { Kind, Landmark }
 import ./marks { Mark }
 import ./stretches { Stretch, charted_limit, remembered_limit }
-import ./worth
+import ./proving/worth
 
 // These are in order, from the most serious.
 pub table Fault  | heading: Str {

@@ -1,5 +1,5 @@
 import ./alignment { align }
-import ./samples { answer_to, chart_of }
+import ./testing/samples { answer_to, chart_of }
 
 // Each item is written as its fault, and then its charted limit or its kind of place.
 fn items(charted: Str, answer: Str) -> Text {

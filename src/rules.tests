@@ -1,13 +1,13 @@
 // Tries the rules on generated routes, from the text of a chart to the text of its report. That
-// covers the parts that the proofs don't: reading, recognizing names, the branch and the printing.
+// takes in the steps that the proofs leave out: reading, recognizing misspellings and printing.
 import random { Rng }
 import ./branch
 import ./journey { offered }
-import ./networks { Network, Setting, Slip, is_speed, speed_in }
-import ./printouts { Printout, print_out }
 import ./report
-import ./samples { answer_to, chart_of }
-import ./settings { draw_journeys, drive, parts_of }
+import ./testing/networks { Network, Setting, Slip, is_speed, speed_in }
+import ./testing/printouts { Printout, print_out }
+import ./testing/samples { answer_to, chart_of }
+import ./testing/settings { draw_journeys, drive, parts_of }
 
 type Tens = Int where 1 <= it <= 4
 

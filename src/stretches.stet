@@ -1,7 +1,7 @@
 // Compares the chart's limit with the trainee's, all the way along an alignment.
 import ./alignment { Alignment, beliefs_in, track_limit }
 import ./landmarks { Speed }
-import ./worth { answer_limit, route_limit }
+import ./proving/worth { answer_limit, route_limit }
 
 // The track from one row to a later one, over which neither limit changes. The trainee believes
 // that a limit holds until the next one that they wrote, and has none before their first.

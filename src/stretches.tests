@@ -1,5 +1,5 @@
 import ./alignment { align }
-import ./samples { answer_to, chart_of }
+import ./testing/samples { answer_to, chart_of }
 
 const route = "station A; speed 60; station B; speed 30; station C; speed 50; station D"
 

@@ -2,9 +2,9 @@
 // and `j` is one in the answer.
 import ./alignment { Beliefs, Step, beliefs_in, excess, track_limit }
 import ./landmarks { Landmark, Speed }
-import ./readings { can_take }
 import ./recall { Match, Recalled }
-import ./worth {
+import ./proving/alignments { can_take }
+import ./proving/worth {
   Worth, best_by, best_from, could_pair, has_only_limit, has_tied_repeat, is_reached, keeps_the_fit,
   pair_keeps_the_fit,
 }

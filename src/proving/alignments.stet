@@ -1,9 +1,9 @@
 // Defines, for the claims, the ways in which an answer can be read against a route. Nothing here
 // runs. Throughout, `i` is a position in the route and `j` is one in the answer.
-import ./alignment { Row, Step }
-import ./landmarks { Landmark }
+import ../alignment { Row, Step }
+import ../landmarks { Landmark }
+import ../recall { Recalled }
 import ./omissions { is_right }
-import ./recall { Recalled }
 
 // The rows go through the whole route and the whole answer, in order, and pair only what can be.
 pub spec fn are_aligned(rows: [Row], route: [Landmark], answer: [Recalled]) -> Bool {

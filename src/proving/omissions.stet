@@ -1,6 +1,6 @@
 // Defines "right, apart from what it leaves out" for the claims. Nothing here runs.
-import ./landmarks { Landmark }
-import ./recall { Recalled }
+import ../landmarks { Landmark }
+import ../recall { Recalled }
 
 // The line gives the landmark's limit, or else its kind and a name that could mean it.
 pub spec fn is_right(charted: Landmark, line: Recalled) -> Bool {

@@ -1,7 +1,7 @@
 // Helpers that the tests share. They write a chart or an answer with semicolons between its lines.
-import ./chart { Chart }
-import ./landmarks
-import ./recall { Recalled }
+import ../chart { Chart }
+import ../landmarks
+import ../recall { Recalled }
 
 pub fn chart_of(text: Str) -> Chart { chart.parse(text.replace(";", "\n")) }
 

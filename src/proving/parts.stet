@@ -1,12 +1,12 @@
 // Shows, for the claims, that an answer which is right for a whole route is right for any part of
 // it. Nothing here runs. Throughout, `i` is a position in the part and `j` is one in the answer.
-import ./branch { as_marked, starts_early, worth_on }
-import ./journey { Journey }
-import ./landmarks { Landmark, limit_in_force }
+import ../branch { as_marked, starts_early, worth_on }
+import ../journey { Journey }
+import ../landmarks { Landmark, limit_in_force }
+import ../recall { Recalled }
+import ./alignments { can_pair, is_on_route }
 import ./omissions { is_right }
-import ./readings { can_pair, is_on_route }
-import ./recall { Recalled }
-import ./worth { written_limit, best_from }
+import ./worth { best_from, written_limit }
 
 // Every line is right, and no name could also mean another place of the route.
 pub spec fn is_right_for(route: [Landmark], answer: [Recalled]) -> Bool {

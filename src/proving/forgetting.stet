@@ -1,12 +1,12 @@
 // Shows, for the claims, how much an answer can lose on one route when a line is left out of it.
 // Nothing here runs. Throughout, `i` is a position in the route and `j` is one in the answer.
-import ./alignment { Alignment, Row }
-import ./branch { as_marked, early_start, fits_as_well, starts_early, worth_on }
-import ./journey { Journey }
-import ./landmarks { Landmark }
-import ./marks { is_out_of_order }
-import ./readings { are_aligned, can_pair, is_on_route, taken_before }
-import ./recall { Recalled }
+import ../alignment { Alignment, Row }
+import ../branch { as_marked, early_start, fits_as_well, starts_early, worth_on }
+import ../journey { Journey }
+import ../landmarks { Landmark }
+import ../marks { is_out_of_order }
+import ../recall { Recalled }
+import ./alignments { are_aligned, can_pair, is_on_route, taken_before }
 import ./worth { Worth, best_from, best_without_a_line, worth_of }
 
 // Each line that could mean a place on the route is aligned with one.

@@ -1,12 +1,12 @@
 // Marks an answer, and reads the report back from its text, as a trainee would.
-import ./branch
-import ./chart { Chart }
-import ./journey { Request, offered }
-import ./landmarks { split_lines }
+import ../branch
+import ../chart { Chart }
+import ../journey { Request, offered }
+import ../landmarks { split_lines }
+import ../percent { Percent }
+import ../recall { look_up, recognize }
+import ../report
 import ./networks { Network, Setting }
-import ./percent { Percent }
-import ./recall { look_up, recognize }
-import ./report
 import ./samples { chart_of }
 
 // A cell that's printed as a dash is empty here. `speeds` has the two limits and any warning.

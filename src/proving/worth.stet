@@ -1,10 +1,10 @@
 // Defines, for the claims, what makes one alignment better than another. Nothing here runs.
 // Throughout, `i` is a position in the route and `j` is one in the answer.
-import ./alignment { Fit, Row, Step }
-import ./landmarks { Landmark, Speed, limit_in_force }
+import ../alignment { Fit, Row, Step }
+import ../landmarks { Landmark, Speed, limit_in_force }
+import ../recall { Recalled }
+import ./alignments { are_aligned, can_pair, can_take, is_on_route, taken_before }
 import ./omissions { is_right, only_omits }
-import ./readings { are_aligned, can_pair, can_take, is_on_route, taken_before }
-import ./recall { Recalled }
 
 // A Fit whose numbers have no limit, and the danger that breaks a tie between two.
 pub spec data Worth { places: Int = 0, credit: Int = 0, pairs: Int = 0, danger: Int = 0 }

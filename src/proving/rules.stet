@@ -1,17 +1,17 @@
 // States the rules for the calls that main and the report make, from a chart and the lines of an
 // answer to the score and the revision list. Nothing here runs.
-import ./alignment { Alignment }
-import ./branch { identify }
-import ./chart { Chart, Route }
+import ../alignment { Alignment }
+import ../branch { identify }
+import ../chart { Chart, Route }
+import ../journey { Journey, Request, journey_on, met_before, offered, travel }
+import ../landmarks { Landmark, Line, Speed }
+import ../marks { mark_rows, score }
+import ../recall { Recalled, recognize }
+import ../revision { Item }
+import ../stretches { charted_limit, remembered_limit }
 import ./forgetting
-import ./journey { Journey, Request, journey_on, met_before, offered, travel }
-import ./landmarks { Landmark, Line, Speed }
-import ./marks { mark_rows, score }
 import ./omissions { only_omits }
 import ./parts { is_part_of, is_right_for }
-import ./recall { Recalled, recognize }
-import ./revision { Item }
-import ./stretches { charted_limit, remembered_limit }
 import ./worth { answer_limit, route_limit }
 
 // `written[j..]` is `route[i..]`, letter for letter, with any number of its landmarks left out.
