@@ -36,7 +36,7 @@ test "the right limits in the wrong place aren't credited at a place's expense" 
   ) == "right right extra extra right missed missed right"
 }
 
-test "of two equal readings, the more dangerous is taken" {
+test "of two equal alignments, the more dangerous is taken" {
   // The trainee may speed up at the first change, or slow down only at the last.
   expect steps(
     "station A; speed 20; speed 30; speed 50; station B",
@@ -71,21 +71,22 @@ fn Token.recalled(self) -> Recalled {
   Recalled { written: @landmark(), meanings: [Place { kind: :station, name: @name }] }
 }
 
-// `pairs` has the position in the route and in the answer of each line that's paired.
-data Reading { pairs: List<(Int, Int)> = [], fit: Fit = Fit {}, danger: Int = 0 }
+// An alignment, as the model sees it. `pairs` has the position in the route and in the answer of
+// each line that's paired.
+data Candidate { pairs: List<(Int, Int)> = [], fit: Fit = Fit {}, danger: Int = 0 }
 
 // A slow model, which tries every alignment of `route[i..]` with `answer[j..]`, and returns all
 // those with the best fit.
-fn best_readings(route: [Token], answer: [Token], i: Int, j: Int) -> List<Reading> {
-  if i == route.size { return [Reading {}] }
+fn best_candidates(route: [Token], answer: [Token], i: Int, j: Int) -> List<Candidate> {
+  if i == route.size { return [Candidate {}] }
 
-  var options = best_readings(route, answer, i + 1, j)
+  var options = best_candidates(route, answer, i + 1, j)
   if j < answer.size {
-    options += best_readings(route, answer, i, j + 1)
+    options += best_candidates(route, answer, i, j + 1)
     if route[i] == answer[j]
         or (speed_of(route[i]) is not none and speed_of(answer[j]) is not none) {
-      options += best_readings(route, answer, i + 1, j + 1).map(rest => {
-        Reading {
+      options += best_candidates(route, answer, i + 1, j + 1).map(rest => {
+        Candidate {
           ..rest,
           pairs: [(i, j)] + rest.pairs,
           fit: with_pair(rest.fit, route[i], answer[j]),
@@ -100,19 +101,19 @@ fn best_readings(route: [Token], answer: [Token], i: Int, j: Int) -> List<Readin
   options
 }
 
-// Leaves out each reading that aligns a place with a later line than another does. The places are
+// Leaves out each candidate that aligns a place with a later line than another does. The places are
 // taken in the route's order.
-fn with_first_places(route: [Token], take readings: List<Reading>) -> List<Reading> {
+fn with_first_places(route: [Token], take candidates: List<Candidate>) -> List<Candidate> {
   for at, token in route {
     if speed_of(token) is not none { continue }
-    first = readings.filter_map(reading => reading.line_for(at)).min() else continue
-    readings.retain(reading => (reading.line_for(at) else first) == first)
+    first = candidates.filter_map(candidate => candidate.line_for(at)).min() else continue
+    candidates.retain(candidate => (candidate.line_for(at) else first) == first)
   }
 
-  readings
+  candidates
 }
 
-fn Reading.line_for(self, at: Int) -> Int? { @pairs.first_where(pair => pair.0 == at)?.1 }
+fn Candidate.line_for(self, at: Int) -> Int? { @pairs.first_where(pair => pair.0 == at)?.1 }
 
 // Returns the earlier lines that give the same limit as `answer[j]`, with no other limit between.
 fn same_limit_before(answer: [Token], j: Int) -> List<Int> {
@@ -126,13 +127,13 @@ fn same_limit_before(answer: [Token], j: Int) -> List<Int> {
   found
 }
 
-// Leaves out each reading that passes over a limit and pairs its repeat, if the first would do.
-fn with_first_limits(answer: [Token], readings: [Reading]) -> List<Reading> {
-  possible = Set.of(readings.flat_map(reading => reading.pairs))
-  readings.filter(reading => reading.pairs.all(((i, j)) => {
+// Leaves out each candidate that passes over a limit and pairs its repeat, if the first would do.
+fn with_first_limits(answer: [Token], candidates: [Candidate]) -> List<Candidate> {
+  possible = Set.of(candidates.flat_map(candidate => candidate.pairs))
+  candidates.filter(candidate => candidate.pairs.all(((i, j)) => {
     earlier = same_limit_before(answer, j)
     previous = earlier.first() else return true
-    reading.pairs.any(pair => pair.1 == previous) or not earlier.any(k => possible.has((i, k)))
+    candidate.pairs.any(pair => pair.1 == previous) or not earlier.any(k => possible.has((i, k)))
   }))
 }
 
@@ -153,18 +154,19 @@ fn danger_at(route: [Token], answer: [Token], i: Int, j: Int) -> Int {
 // The rows are the most dangerous of the best alignments that take a repeated line the first time.
 fn expect_as_modelled(route: [Token], answer: [Token]) {
   found = align(route.map(token => token.landmark()), answer.map(token => token.recalled()))
-  var reading = Reading {}
+  var candidate = Candidate {}
   for row in found.rows {
-    reading.danger += danger_at(route, answer, row.route_at, row.answer_at)
+    candidate.danger += danger_at(route, answer, row.route_at, row.answer_at)
     if row.step is :paired(_) {
-      reading.pairs.push((row.route_at, row.answer_at))
-      reading.fit = with_pair(reading.fit, route[row.route_at], answer[row.answer_at])
+      candidate.pairs.push((row.route_at, row.answer_at))
+      candidate.fit = with_pair(candidate.fit, route[row.route_at], answer[row.answer_at])
     }
   }
 
-  allowed = with_first_limits(answer, with_first_places(route, best_readings(route, answer, 0, 0)))
-  expect allowed.has(reading) and allowed.all(other => other.danger <= reading.danger)
-  expect found.fit == reading.fit and found.danger == reading.danger
+  allowed =
+    with_first_limits(answer, with_first_places(route, best_candidates(route, answer, 0, 0)))
+  expect allowed.has(candidate) and allowed.all(other => other.danger <= candidate.danger)
+  expect found.fit == candidate.fit and found.danger == candidate.danger
 }
 
 test "the rows are as good as the best of all alignments" (route: Tokens, answer: Tokens) {
@@ -186,7 +188,7 @@ test "ties are settled as the model says, in answers that keep repeating themsel
   }
 }
 
-test "a limit's repeat may be paired too, if that's the more dangerous reading" {
+test "a limit's repeat may be paired too, if that's the more dangerous alignment" {
   expect steps(
     "station A; speed 30; speed 70; station B",
     "station A; speed 20; speed 70; speed 70; station B",

@@ -4,7 +4,7 @@ import ./journey { Journey }
 import ./landmarks { Landmark }
 import ./marks
 import ./recall { Recalled, compare }
-import ./proving/alignments as readings { can_pair, is_on_route }
+import ./proving/alignments { can_pair, is_on_route }
 import ./proving/omissions { only_omits }
 import ./proving/worth { Worth, best_from, full_only_if_omits, places_in }
 

@@ -35,8 +35,9 @@ Options is cli.Cli {
   brief as "--brief PERCENT"
 }
 
-const answer_refused: u8 = 1
-const chart_refused: u8 = 2
+// The exit codes.
+const answer_refused: u8 = 1  // the other answers are still marked
+const exam_refused: u8 = 2    // there's a mistake in the chart or in an option
 
 type Refusal { message: Text }
 
@@ -118,6 +119,6 @@ fn mark_answers(exam: Exam, files: [cli.File], brief: Percent?) -> u8 {
 
 fn main() -> u8 {
   options = cli.read<Options>("route-recall") catch e { return cli.report(e) }
-  exam = set_exam(options) catch bad { return report_error(chart_refused, bad.message) }
+  exam = set_exam(options) catch bad { return report_error(exam_refused, bad.message) }
   mark_answers(exam, options.answers, options.brief)
 }

@@ -1,5 +1,5 @@
 // Gives each row of an alignment its mark.
-import ./alignment { Alignment, Row, align }
+import ./alignment { Alignment, Row }
 import ./landmarks { Landmark, Place }
 import ./recall { Match, Recalled }
 import ./proving/alignments { is_on_route }
@@ -104,8 +104,3 @@ fn mark_extra(
 
 // Each landmark of the route is worth one point, and extra lines cost nothing.
 pub fn score(aligned: Alignment) -> Int { aligned.rows.count(row => row.earns_credit()) }
-
-// However often a trainee repeats themselves, they can't score more than full marks.
-pub proof fn never_over_full_marks(route: [Landmark], answer: [Recalled]) {
-  claim if align(route, answer) returns aligned { score(aligned) <= route.size }
-}

@@ -75,7 +75,7 @@ pub fn NameKey.typos_in(self, written: NameKey) -> Int? {
 
   if @whole == written.whole { return 0 }
   if @digits != written.digits { return none }
-  fewest = try written.readings(@kind)
+  fewest = try written.forms(@kind)
     .filter_map(((text, typos)) => typos + try @typos_in_text(text, written.words))
     .min()
   if @has_other_last_letter(written) { none } else { fewest }
@@ -101,15 +101,16 @@ fn NameKey.typos_in_ending(self, kind: Kind) -> Int? {
   count_typos(kind.name, @last_word, typos_allowed(kind.name.size))
 }
 
-// Returns what this written name may be, as the name of a place of the charted kind, since it may
-// end with that kind whichever kind its line gives. Each has the typos in the ending that it drops.
-fn NameKey.readings(self, charted: Kind) -> List<(Text, Int)> {
-  var readings: List<(Text, Int)> = [(@text, 0), (@whole, 0), (@stem + @last_word, 0)]
-  if @whole.strip_suffix(charted.name) is some(name) { readings.push((name, 0)) }
-  if @typos_in_ending(charted) is some(typos) { readings.push((@stem, typos)) }
+// Returns the forms that this written name may have as the name of a place of the charted kind,
+// since it may end with that kind whichever kind its line gives. Each comes with the typos in the
+// ending that it drops.
+fn NameKey.forms(self, charted: Kind) -> List<(Text, Int)> {
+  var forms: List<(Text, Int)> = [(@text, 0), (@whole, 0), (@stem + @last_word, 0)]
+  if @whole.strip_suffix(charted.name) is some(name) { forms.push((name, 0)) }
+  if @typos_in_ending(charted) is some(typos) { forms.push((@stem, typos)) }
 
-  readings.dedup()
-  readings
+  forms.dedup()
+  forms
 }
 
 // Text that's closer to this name with another compass point in it, or with the opposite of one of

@@ -4,7 +4,7 @@ import ./testing/networks { draw_network, is_speed, misspelled }
 import ./testing/samples { answer_to, chart_of }
 
 // Returns each landmark of a small chart that a line can be aligned with, and how well.
-fn readings(line: Str) -> Text {
+fn matches(line: Str) -> Text {
   sample = chart_of(
     "line M; station Marton; speed 40; junction Ashby; station Ashby; junction Moor; branch B from Moor; station Morton"
   )
@@ -15,21 +15,21 @@ fn readings(line: Str) -> Text {
 }
 
 test "a name means the closest charted one" {
-  expect readings("station Morton") == "station Morton: right"
-  expect readings("station Mortom") == "station Morton: misspelled"
-  expect readings("station Merton") == "station Marton: misspelled, station Morton: misspelled"
-  expect readings("station Leeds") == ""
+  expect matches("station Morton") == "station Morton: right"
+  expect matches("station Mortom") == "station Morton: misspelled"
+  expect matches("station Merton") == "station Marton: misspelled, station Morton: misspelled"
+  expect matches("station Leeds") == ""
 }
 
 test "the kind chooses between places that share a name" {
-  expect readings("station Ashbey") == "station Ashby: misspelled"
-  expect readings("junction Ashby") == "junction Ashby: right"
-  expect readings("station Moor") == "junction Moor: wrong_kind"
+  expect matches("station Ashbey") == "station Ashby: misspelled"
+  expect matches("junction Ashby") == "junction Ashby: right"
+  expect matches("station Moor") == "junction Moor: wrong_kind"
 }
 
 test "a speed change can be aligned with any other" {
-  expect readings("speed 40") == "speed 40: right"
-  expect readings("speed 41") == "speed 40: wrong_limit"
+  expect matches("speed 40") == "speed 40: right"
+  expect matches("speed 41") == "speed 40: wrong_limit"
 }
 
 test "a station that's named after a junction is told from the junction" {

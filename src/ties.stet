@@ -30,7 +30,7 @@ data Way { step: Step, danger: i128 }
 
 // Returns the steps for `route[i..]` and `answer[j..]` at `[i][j]`. A place that's written again is
 // aligned at its first line, and then so is a limit. Any other tie goes to the more dangerous
-// reading. Like the fits, the dangers are worked out from the ends.
+// alignment. Like the fits, the dangers are worked out from the ends.
 pub fn settle(
   route: [Landmark],
   answer: [Recalled],

@@ -1,4 +1,4 @@
-// Defines, for the claims, the ways in which an answer can be read against a route. Nothing here
+// Defines, for the claims, the ways in which an answer can be aligned with a route. Nothing here
 // runs. Throughout, `i` is a position in the route and `j` is one in the answer.
 import ../alignment { Row, Step }
 import ../landmarks { Landmark }
