@@ -1,6 +1,7 @@
-// These tests write a chart on one line, with semicolons between its lines.
+import ./testing/samples { chart_of }
+
 fn routes(text: Str) -> List<Text> {
-  parse(text.replace(";", "\n")).routes.map(route => {
+  chart_of(text).routes.map(route => {
     "{route.name}: " + route.landmarks.map(landmark => landmark.label()).join("; ")
   })
 }
@@ -77,7 +78,7 @@ const signalled =
   "line Main; station A; speed 40; return signal R1; junction J; Return SIG R2; station B"
 
 test "a branch inherits just the return signals before its junction" {
-  sample = parse("{signalled}; branch Dock from J; signal R2; station C".replace(";", "\n"))
+  sample = chart_of("{signalled}; branch Dock from J; signal R2; station C")
   expect sample.routes.map(route => route.return_signals.map(signal => signal.label()).join(", "))
     == ["signal R1, signal R2", "signal R1"]
 }

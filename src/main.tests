@@ -1,5 +1,6 @@
 // These tests run the real main on a simulated machine.
 import server/scenarios { CommandResult, run_command, start_command }
+import ./testing/commands { main_line, refusal, report_of, to_moor, write_file }
 
 const valley: [u8] = embed "../examples/valley.chart"
 const ann: [u8] = embed "../examples/ann.txt"
@@ -60,20 +61,11 @@ test "the instructor may choose the branch" with scenarios {
   })
 }
 
-// Marks one answer, which has semicolons between its lines.
-fn mark(answer: Str, options: Str = "") -> CommandResult {
-  scenarios.write_file("a.txt", answer.replace("; ", "\n"))
-  run_command("{options} chart a.txt")
-}
-
-const to_moor = "station Ashby Central; speed 40; signal AC12; speed 70; station Marlbrook; "
-  + "signal AC18; junction Moor Junction"
-
 test "beside a place from another branch, a forgotten signal spoils no limit" with scenarios {
   with_tool(() => {
-    expect mark("{to_moor}; speed 90; signal FW3; speed 50; station Saltmere").stdout
+    expect report_of("{to_moor} Junction; speed 90; signal FW3; speed 50; station Saltmere")
       .contains("Score:   10 of 11\n")
-    expect mark("{to_moor}; speed 90; speed 50; station Saltmere").stdout == """
+    expect report_of("{to_moor} Junction; speed 90; speed 50; station Saltmere") == """
       Answer:  a.txt
       Route:   Main line
       Check:   the answer fits Harbour branch at least as well, and is TOO FAST there
@@ -107,7 +99,7 @@ test "beside a place from another branch, a forgotten signal spoils no limit" wi
 
 test "of two branches with the same score, the one with more places is marked" with scenarios {
   with_tool(() => {
-    expect mark("{to_moor}; speed 90; station Harbour Quay").stdout
+    expect report_of("{to_moor} Junction; speed 90; station Harbour Quay")
       .contains("Route:   Harbour branch\nScore:   8 of 15\nSpeed:   TOO FAST on 3 stretches\n")
   })
 }
@@ -121,7 +113,8 @@ test "a limit after a name is refused, just as it is with the word speed" with s
   )
   next = each("station Fenwick", "tunnel Long")
   with_tool(() => {
-    expect mark("station Ashby Central; speed 40; {line}; {next}") == CommandResult {
+    write_file("a.txt", "station Ashby Central; speed 40; {line}; {next}")
+    expect run_command("chart a.txt") == CommandResult {
       exit_code: 1,
       stderr: "route-recall: a.txt:3: a speed change needs a line of its own\n",
     }
@@ -131,36 +124,31 @@ test "a limit after a name is refused, just as it is with the word speed" with s
   })
 }
 
-const town = "station Ashby; speed 30; signal Ashby 12A; speed 60; station Upper Marlbrook; "
-  + "signal Fenwick Outer Home; speed 20; station Dock 2; station Dock"
-
-// Marks an answer against the town's chart, and expects this score and revision list.
-fn expect_in_town(answer: Str, score: Int, items: [Str]) {
-  scenarios.write_file("chart", "line Town line; {town}".replace("; ", "\n"))
-  result = mark(answer)
-  expect result.exit_code == 0
-  expect result.stdout.contains("Score:   {score} of 9\nSpeed:   never too fast on this route\n")
-  expect result.stdout.ends_with("Revision list\n  {items.join("\n  ")}\n")
-}
-
-test "an opposite name, or another last letter, is another place" with scenarios {
-  with_tool(() => {
-    expect_in_town(town.replace("Upper", "Lower").replace("Outer", "Inner"), 7, [
-      "1. Forgotten: signal Fenwick Outer Home, which follows station Upper Marlbrook (row 6)",
-      "2. Forgotten: station Upper Marlbrook, which follows signal Ashby 12A (row 5)",
-      "3. Not on the chart: signal Fenwick Inner Home (row 8)",
-      "4. Not on the chart: station Lower Marlbrook (row 7)",
-    ])
-    expect_in_town(town.replace("12A", "12B"), 8, [
-      "1. Forgotten: signal Ashby 12A, which follows station Ashby (row 3)",
-      "2. Not on the chart: signal Ashby 12B (row 4)",
-    ])
-  })
-}
-
-test "a misspelled name, or one that ends in its own number, is still marked" with scenarios {
-  with_tool(() => {
-    expect_in_town(
+test "an opposite name or another last letter is another place, but a misspelling isn't"
+    with scenarios {
+  town = "station Ashby; speed 30; signal Ashby 12A; speed 60; station Upper Marlbrook; "
+    + "signal Fenwick Outer Home; speed 20; station Dock 2; station Dock"
+  (answer, score, items): (Text, Int, List<Str>) = each(
+    (
+      town.replace("Upper", "Lower").replace("Outer", "Inner"),
+      7,
+      [
+        "1. Forgotten: signal Fenwick Outer Home, which follows station Upper Marlbrook (row 6)",
+        "2. Forgotten: station Upper Marlbrook, which follows signal Ashby 12A (row 5)",
+        "3. Not on the chart: signal Fenwick Inner Home (row 8)",
+        "4. Not on the chart: station Lower Marlbrook (row 7)",
+      ],
+    ),
+    (
+      town.replace("12A", "12B"),
+      8,
+      [
+        "1. Forgotten: signal Ashby 12A, which follows station Ashby (row 3)",
+        "2. Not on the chart: signal Ashby 12B (row 4)",
+      ],
+    ),
+    // A name that ends in its own number is marked, and isn't refused for holding a limit.
+    (
       town.replace("12A", "21").replace("Upper", "Uper").replace("Outer", "Outre"),
       8,
       [
@@ -169,7 +157,13 @@ test "a misspelled name, or one that ends in its own number, is still marked" wi
         "3. Misspelled: signal Fenwick Outer Home, written as signal Fenwick Outre Home (row 7)",
         "4. Misspelled: station Upper Marlbrook, written as station Uper Marlbrook (row 6)",
       ],
-    )
+    ),
+  )
+  with_tool(() => {
+    write_file("chart", "line Town line; {town}")
+    printed = report_of(answer)
+    expect printed.contains("Score:   {score} of 9\nSpeed:   never too fast on this route\n")
+    expect printed.ends_with("Revision list\n  {items.join("\n  ")}\n")
   })
 }
 
@@ -200,12 +194,6 @@ test "a reader that goes away ends the tool with 141" with scenarios {
     process.close_output()
     expect process.wait_for_exit(1m) == 141
   })
-}
-
-fn report_of(answer: Str, options: Str = "") -> Text {
-  result = mark(answer, options)
-  expect result.exit_code == 0 and result.stderr == ""
-  result.stdout
 }
 
 test "going outward, a return signal isn't on the journey" with scenarios {
@@ -243,12 +231,14 @@ test "going outward, a return signal isn't on the journey" with scenarios {
 }
 
 test "an answer can't say which way a signal faces" with scenarios {
-  with_tool(() => { expect mark("return signal AC9").exit_code == 1 })
+  with_tool(() => {
+    write_file("ann", "return signal AC9")
+    expect run_command("chart ann").exit_code == 1
+  })
 }
 
 test "a section is marked out of its own landmarks" with scenarios {
-  answer =
-    "station Saltmere; speed 45; junction Kiln; signal HB7; speed 15; " + "station Harbour Quay"
+  answer = "station Saltmere; speed 45; junction Kiln; signal HB7; speed 15; station Harbour Quay"
   with_tool(() => {
     expect report_of(answer, "--from 'station Saltmere' --to 'station Harbour Quay'") == """
       Answer:  a.txt
@@ -305,16 +295,13 @@ test "a journey begins with the limit in force at its start" with scenarios {
   })
 }
 
-fn refusal(message: Str) -> CommandResult {
-  CommandResult { exit_code: 2, stderr: "route-recall: {message}\n" }
-}
-
 test "a journey's place needs the right kind and no typos" with scenarios {
   option = each("--from", "--to")
   place =
     each("station Saltmear", "signal Saltmere", "Saltmere", "speed 45", "", "return signal HB2")
   with_tool(() => {
-    expect mark("station Saltmere; speed 45", "{option} '{place}'")
+    write_file("ann", "station Saltmere; speed 45")
+    expect run_command("{option} '{place}' chart ann")
       == refusal("the chart has no place \"{place}\"; give its kind, and its name with no typos")
   })
 }
@@ -322,11 +309,13 @@ test "a journey's place needs the right kind and no typos" with scenarios {
 test "nothing is marked if no journey is offered, or none by the branch that's named"
     with scenarios {
   with_tool(() => {
-    expect mark("", "--from 'station Saltmere' --to 'station Fenwick'")
+    write_file("empty", "")
+    write_file("ann", "signal HB7; speed 45")
+    expect run_command("--from 'station Saltmere' --to 'station Fenwick' chart empty")
       == refusal("the chart has no journey from station Saltmere to station Fenwick")
-    expect mark("", "--branch 'main line' --to 'station Saltmere'")
+    expect run_command("--branch 'main line' --to 'station Saltmere' chart empty")
       == refusal("Main line has no journey to station Saltmere")
-    expect mark("signal HB7; speed 45", "--back --from 'signal HB7'")
+    expect run_command("--back --from 'signal HB7' chart ann")
       == refusal("the chart has no journey back from signal HB7")
   })
 }
@@ -431,7 +420,7 @@ test "identical journeys are marked under the name that's asked for" with scenar
 test "if the end is forgotten, a limit from beyond it is compared" with scenarios {
   with_tool(() => {
     route = "station A; speed 40; station B; speed 70; station C; speed 20; station D"
-    scenarios.write_file("chart", "line M; {route}".replace("; ", "\n"))
+    write_file("chart", "line M; {route}")
     expect report_of("station A; speed 40; speed 70; station C", "--to 'station B'")
       .contains("Score:   2 of 3\nSpeed:   TOO FAST on 1 stretch\n")
   })
@@ -445,26 +434,19 @@ test "a right answer stays right on a part, even if one of its names could mean 
   (option, place, total) =
     each(("--to", first, 3), ("--to", second, 5), ("--from", first, 6), ("--from", second, 4))
   with_tool(() => {
-    scenarios.write_file("chart", "line M; {route}".replace("; ", "\n"))
+    write_file("chart", "line M; {route}")
     expect report_of(route, "{option} 'station {place}'")
       .contains("Score:   {total} of {total}\nSpeed:   never too fast on this route\n")
   })
 }
 
-// Writes each file, which has semicolons between its lines.
-fn write_files(files: [(Str, Str)]) {
-  for (name, text) in files { scenarios.write_file(name, text.replace("; ", "\n")) }
-}
-
 test "a score that just reaches the percent gets a brief report" with scenarios {
   with_tool(() => {
-    write_files([
-      (
-        "chart",
-        "line Main line; station Ashby; speed 40; signal S1; station Marlbrook; station Fenwick",
-      ),
-      ("ann", "station Ashby; speed 40; station Marlbrook; station Fenwick"),
-    ])
+    write_file(
+      "chart",
+      "line Main line; station Ashby; speed 40; signal S1; station Marlbrook; station Fenwick",
+    )
+    write_file("ann", "station Ashby; speed 40; station Marlbrook; station Fenwick")
     expect run_command("--brief {each("80", "080")} chart ann") == CommandResult {
       stdout: """
         Answer:  ann
@@ -485,10 +467,8 @@ test "a score isn't rounded up to the percent" with scenarios {
   opening = "Answer:  ann\nRoute:   Main line\nScore:   2 of 3\n"
     + "Speed:   never too fast on this route\n\n"
   with_tool(() => {
-    write_files([
-      ("chart", "line Main line; station Ashby; speed 40; station Fenwick"),
-      ("ann", "station Ashby; speed 30; station Fenwick"),
-    ])
+    write_file("chart", "line Main line; station Ashby; speed 40; station Fenwick")
+    write_file("ann", "station Ashby; speed 30; station Fenwick")
     expect run_command("--brief 66 chart ann")
       == CommandResult { stdout: "{opening}Brief report: 1 revision item left out.\n" }
     expect run_command("--brief 67 chart ann") == CommandResult {
@@ -513,20 +493,18 @@ const harbour = "line Main line; station Ashby; speed 40; signal AC12; speed 70;
 
 test "each answer of a class gets a brief or a full report by itself" with scenarios {
   with_tool(() => {
-    write_files([
-      ("chart", harbour),
-      (
-        "ann",
-        "station Ashby; speed 40; signal AC12; speed 70; station Marlbrook; junction Moor; "
-          + "speed 25; signal HB1; station Saltmere",
-      ),
-      ("ben", "station Ashby; speed 40; speed 70; junction Moor; speed 90; station Fenwick"),
-      (
-        "cat",
-        "station Ashby; speed 40; speed 70; station Marlbrooke; junction Moor; speed 80; "
-          + "signal FW3; station Fenwick",
-      ),
-    ])
+    write_file("chart", harbour)
+    write_file(
+      "ann",
+      "station Ashby; speed 40; signal AC12; speed 70; station Marlbrook; junction Moor; "
+        + "speed 25; signal HB1; station Saltmere",
+    )
+    write_file("ben", "station Ashby; speed 40; speed 70; junction Moor; speed 90; station Fenwick")
+    write_file(
+      "cat",
+      "station Ashby; speed 40; speed 70; station Marlbrooke; junction Moor; speed 80; "
+        + "signal FW3; station Fenwick",
+    )
     expect run_command("--brief 75 chart ann ben cat") == CommandResult {
       stdout: """
         Answer:  ann
@@ -577,7 +555,8 @@ test "each answer of a class gets a brief or a full report by itself" with scena
 test "the percent is of the journey's points" with scenarios {
   answer = "station Marlbrooke; speed 70; signal AC9; speed 40; station Ashby"
   with_tool(() => {
-    write_files([("chart", harbour), ("ann", answer)])
+    write_file("chart", harbour)
+    write_file("ann", answer)
     expect run_command("--brief 100 --back --from 'station Marlbrook' chart ann") == CommandResult {
       stdout: """
         Answer:  ann
@@ -594,11 +573,9 @@ test "the percent is of the journey's points" with scenarios {
 
 test "a brief report keeps its Check lines, and a bad answer is still refused" with scenarios {
   with_tool(() => {
-    write_files([
-      ("chart", harbour),
-      ("ann", "station Ashby; speed 20; junction Moor"),
-      ("ben", "station Ashby; speed fast"),
-    ])
+    write_file("chart", harbour)
+    write_file("ann", "station Ashby; speed 20; junction Moor")
+    write_file("ben", "station Ashby; speed fast")
     expect run_command("--brief 0 --branch 'Harbour branch' chart ann ben") == CommandResult {
       ..run_command("chart ben"),
       exit_code: 1,
@@ -639,7 +616,7 @@ test "a brief report still lists each stretch that's too fast" with scenarios {
 // An extra line costs nothing, so even full marks don't show that an answer is safe.
 test "an answer with full marks is told where it's too fast" with scenarios {
   with_tool(() => {
-    write_files([("chart", "line M; station A; speed 40; signal S1; station B")])
+    write_file("chart", "line M; station A; speed 40; signal S1; station B")
     expect report_of("station A; speed 40; signal S1; speed 90; station B", "--brief 100") == """
       Answer:  a.txt
       Route:   M
@@ -657,7 +634,7 @@ test "an answer with full marks is told where it's too fast" with scenarios {
 
 test "an empty answer reaches 0 percent, and isn't called safe" with scenarios {
   with_tool(() => {
-    write_files([("chart", "line M; station A; speed 40; station B")])
+    write_file("chart", "line M; station A; speed 40; station B")
     expect report_of("", "--brief 0").ends_with(
       "Speed:   NO LIMIT remembered on 1 stretch\n\nBrief report: 3 revision items left out.\n"
     )
@@ -675,14 +652,15 @@ test "a percent is a whole number from 0 to 100, in digits alone" with scenarios
 
 test "an early start's limit is too fast until the change that it's paired with" with scenarios {
   with_tool(() => {
-    write_files([
-      (
-        "chart",
-        "line Main; station Ashby; speed 60; station Brook; speed 20; station Cole; speed 60; "
-          + "signal S1; station Dale",
-      ),
-      ("ann", "station Ashby; speed 60; station Brook; station Cole; signal S1; station Dale"),
-    ])
+    write_file(
+      "chart",
+      "line Main; station Ashby; speed 60; station Brook; speed 20; station Cole; speed 60; "
+        + "signal S1; station Dale",
+    )
+    write_file(
+      "ann",
+      "station Ashby; speed 60; station Brook; station Cole; signal S1; station Dale",
+    )
     expect run_command("--from 'station Cole' chart ann") == CommandResult {
       stdout: """
         Answer:  ann
@@ -714,10 +692,8 @@ test "a limit is remembered from the start only if it's written before the start
   rest = "station Marlbrook; signal AC18; junction Moor; speed 90; signal FW3; speed 50; "
     + "station Fenwick"
   with_tool(() => {
-    write_files([
-      ("ann", "speed 70; station Ashby Central; {rest}"),
-      ("ben", "station Ashby Central; speed 70; {rest}"),
-    ])
+    write_file("ann", "speed 70; station Ashby Central; {rest}")
+    write_file("ben", "station Ashby Central; speed 70; {rest}")
     expect run_command("--brief 80 chart ann ben") == CommandResult {
       stdout: """
         Answer:  ann
@@ -748,13 +724,11 @@ const post = "station Ashby; speed 70; signal Post 12km; signal AC18; station Fe
 
 test "an answer with a limit in km/hr is refused, but a distance in km is a name" with scenarios {
   with_tool(() => {
-    write_files([
-      ("chart", "line Main; {post}"),
-      ("ann", post.replace("AC18", "AC18 90km/hr")),
-      ("ben", post.replace("AC18", "AC19 90 km/hour")),
-      ("cal", post.replace("AC18", "AC18 90kmhr")),
-      ("dee", post),
-    ])
+    write_file("chart", "line Main; {post}")
+    write_file("ann", post.replace("AC18", "AC18 90km/hr"))
+    write_file("ben", post.replace("AC18", "AC19 90 km/hour"))
+    write_file("cal", post.replace("AC18", "AC18 90kmhr"))
+    write_file("dee", post)
     expect run_command("--brief 80 chart ann ben cal dee") == CommandResult {
       exit_code: 1,
       stdout: """
@@ -775,44 +749,40 @@ test "an answer with a limit in km/hr is refused, but a distance in km is a name
 
 test "a chart with a limit in km/hr is refused" with scenarios {
   with_tool(() => {
-    write_files([("chart", "line Main; {post.replace("AC18", "AC18 30 km/hr")}"), ("ann", post)])
+    write_file("chart", "line Main; {post.replace("AC18", "AC18 30 km/hr")}")
+    write_file("ann", post)
     expect run_command("chart ann") == refusal("chart:5: a speed change needs a line of its own")
   })
 }
 
-const main_line = "station Ashby Central; speed 40; signal AC12; speed 70; station Marlbrook; "
-  + "signal AC18; junction Moor; speed 90; signal FW3; speed 50; station Fenwick"
-
-// Expects this score on the main line, no warning, and so many other items to revise.
-fn expect_safe(answer: Str, score: Int, left_out: Str) {
-  expect report_of(answer, "--brief 80") == """
-    Answer:  a.txt
-    Route:   Main line
-    Score:   {score} of 11
-    Speed:   never too fast on this route
-
-    Brief report: {left_out} left out.
-
-    """
-}
-
-test "a right limit that's written again isn't too fast" with scenarios {
+test "a right limit that's written again isn't too fast, and nor is an answer that's pasted twice"
+    with scenarios {
+  (answer, score, left_out) = each(
+    (main_line.replace("station Marlbrook", "speed 70"), 10, "1 revision item"),
+    (main_line.replace("speed 90; ", "speed 90; ".repeat(3)), 11, "0 revision items"),
+    ("{main_line}; {main_line}", 11, "7 revision items"),
+  )
   with_tool(() => {
-    expect_safe(main_line.replace("station Marlbrook", "speed 70"), 10, "1 revision item")
-    expect_safe(main_line.replace("speed 90; ", "speed 90; ".repeat(3)), 11, "0 revision items")
+    expect report_of(answer, "--brief 80") == """
+      Answer:  a.txt
+      Route:   Main line
+      Score:   {score} of 11
+      Speed:   never too fast on this route
+
+      Brief report: {left_out} left out.
+
+      """
   })
 }
 
 test "a tie between a limit that's written again and another goes to the more dangerous"
     with scenarios {
   with_tool(() => {
-    write_files([
-      (
-        "chart",
-        "line Main; station Ashby; speed 40; station Brook; speed 10; speed 40; station Cole",
-      ),
-      ("ann", "station Ashby; speed 40; station Brook; speed 40; speed 10; station Cole"),
-    ])
+    write_file(
+      "chart",
+      "line Main; station Ashby; speed 40; station Brook; speed 10; speed 40; station Cole",
+    )
+    write_file("ann", "station Ashby; speed 40; station Brook; speed 40; speed 10; station Cole")
     expect run_command("chart ann") == CommandResult {
       stdout: """
         Answer:  ann
@@ -870,19 +840,13 @@ test "a journey's end that's written again is aligned the first time" with scena
   })
 }
 
-test "a perfect answer that's pasted twice isn't too fast" with scenarios {
-  with_tool(() => {
-    expect_safe("{main_line}; {main_line}", 11, "7 revision items")
-  })
-}
-
 test "a right answer isn't marked on the line that runs the other way" with scenarios {
   down = "station Ashby; speed 40; speed 60; station Brook; speed 30; station Cole; speed 60; "
     + "speed 40; station Dale; station Elm"
   up = "station Elm; speed 40; station Dale; speed 60; speed 20; station Cole; speed 60; "
     + "station Brook; speed 40; station Ashby"
   with_tool(() => {
-    write_files([("chart", "line Down; {down}; line Up; {up}")])
+    write_file("chart", "line Down; {down}; line Up; {up}")
     expect report_of(down, "--from 'station Dale'") == """
       Answer:  a.txt
       Route:   Down, from station Dale to station Elm
@@ -915,7 +879,7 @@ test "a name that's written twice isn't taken for a like one that was left out" 
   route = "station A; speed 30; station Work; speed 90; station Workstation; speed 50; station B"
   answer = route.replace("station Work; ", "").replace("speed 50", "station Workstation; speed 50")
   with_tool(() => {
-    write_files([("chart", "line M; {route}")])
+    write_file("chart", "line M; {route}")
     expect report_of(answer, each("", "--from 'station A'"))
       .contains("Score:   6 of 7\nSpeed:   never too fast on this route\n")
   })
@@ -929,7 +893,7 @@ test "if the start or the end is out of order, a limit from beyond it is compare
     (slower, slower.replace("C; station D", "D; station C"), "--from 'station C'"),
   )
   with_tool(() => {
-    write_files([("chart", "line M; {charted}")])
+    write_file("chart", "line M; {charted}")
     expect report_of(answer, options).contains("Score:   3 of 4\nSpeed:   TOO FAST on 1 stretch\n")
   })
 }

@@ -3,10 +3,12 @@ import ../chart { Chart }
 import ../landmarks
 import ../recall { Recalled }
 
-pub fn chart_of(text: Str) -> Chart { chart.parse(text.replace(";", "\n")) }
+pub fn as_lines(text: Str) -> Text { text.replace(";", "\n") }
+
+pub fn chart_of(text: Str) -> Chart { chart.parse(as_lines(text)) }
 
 pub fn answer_to(training_chart: Chart, text: Str) -> List<Recalled> {
-  recall.recognize(training_chart, landmarks.split_lines(text.replace(";", "\n")))
+  recall.recognize(training_chart, landmarks.split_lines(as_lines(text)))
 }
 
 pub const trunk = "station Ashby; speed 60; signal S1; junction Moor"
