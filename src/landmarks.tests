@@ -108,9 +108,18 @@ test "however a line is mistyped, it's refused or read with every digit that it 
   }
 }
 
+const readme: [u8] = embed "../README.md"
+
+fn listed_units() -> List<Text> {
+  text = readme.utf8_lossy()
+  (_, some(rest)) = text.cut_text("The units are ") else panic("README.md lists the units")
+  words = rest.cut_text("`.").0.words().filter(word => word != "and")
+  words.map(word => word.replace("`", "").replace(",", ""))
+}
+
 // Returns the lines that are read as this limit, and the limit with each way to write a unit.
 fn ways_to_write(limit: Speed) -> List<Text> {
-  units = ["mph", "MPH", "m.p.h.", "km/h", "kmh", "kph", "kmph"]
+  units = listed_units().flat_map(unit => [unit, unit.upper_ascii()])
   mistypings("speed {limit}", "ex").filter(line => {
     (parse_answer(line) catch _ { return false }) == [Landmark.speed(limit)]
   }) + units.flat_map(unit => ["{limit} {unit}", "{limit}{unit}"])
@@ -129,15 +138,6 @@ test "a limit that shares its line with a place is refused, in an answer or a ch
 test "a name that only looks like a limit is read as a name" {
   name = each("Speen 2", "North Speen", "Yard Limit 1", "MPH 12", "Mile 90", "12 Km Post")
   expect labels("signal {name}") == "signal {name}"
-}
-
-const readme: [u8] = embed "../README.md"
-
-fn listed_units() -> List<Text> {
-  text = readme.utf8_lossy()
-  (_, some(rest)) = text.cut_text("The units are ") else panic("README.md lists the units")
-  words = rest.cut_text("`.").0.words().filter(word => word != "and")
-  words.map(word => word.replace("`", "").replace(",", ""))
 }
 
 test "each unit in README.md gives a limit away, however it's typed" {

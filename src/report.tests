@@ -87,6 +87,14 @@ fn written_lines(rows: [Row]) -> List<Text> {
 // Returns a place's name, however it's spelled and whichever kind it's said to be.
 fn name_in(line: Str) -> Text { respelled(line.cut(' ').1 else "") }
 
+// Counts the lines before the origin is first written, if they have no other place of the route.
+// That's how early the trainee starts.
+fn lines_before_start(lines: [Text], route: [Text]) -> Int {
+  places = route.filter(line => not is_speed(line)).map(line => name_in(line))
+  start = lines.find_where(line => places.has(name_in(line))) else return 0
+  if name_in(lines[start]) == places[0] { start } else { 0 }
+}
+
 test "every line that was written is printed in its order, beside the whole route" (seed: u64) {
   exam = draw_exam(seed)
   route = exam.network.routes.first_where(route => route.name == exam.printed.route)
@@ -94,10 +102,8 @@ test "every line that was written is printed in its order, beside the whole rout
   expect charted_lines(exam.printed.rows) == route.lines
 
   var shown = copy exam.answer
-  places = route.lines.filter(line => not is_speed(line)).map(line => name_in(line))
-  if shown.find_where(line => places.has(name_in(line))) is some(start)
-      and name_in(shown[start]) == places[0]
-      and shown[..start].find_last_where(line => is_speed(line)) is some(last) {
+  start = lines_before_start(shown, route.lines)
+  if shown[..start].find_last_where(line => is_speed(line)) is some(last) {
     limit = shown.remove(last)
     shown.insert(start, limit)
   }
@@ -193,28 +199,14 @@ test "the revision list has the places that are marked wrong, most serious first
   expect printed.items == in_order
 }
 
-// Counts the rows before the origin is first written, if they have no other place of the route.
-fn early_rows(rows: [Row]) -> Int {
-  route = charted_lines(rows)
-  start = rows.find_where(row => route.any(charted => means(row, charted))) else return 0
-  if means(rows[start], route[0]) { start } else { 0 }
-}
-
-// Counts the same lines in the answer as it was written, where no limit has been moved.
-fn lines_before_start(answer: [Text], route: [Text]) -> Int {
-  places = route.filter(line => not is_speed(line)).map(line => name_in(line))
-  start = answer.find_where(line => places.has(name_in(line))) else return 0
-  if name_in(answer[start]) == places[0] { start } else { 0 }
-}
-
 // Drives down the printed table, and returns the chart's limit and the trainee's on the track that
 // follows a row. They aren't compared off the route, or while the first limit may still come.
 fn limits_after(rows: [Row], at: Int, early_limit: Int?) -> (Int, Int?)? {
   route = charted_lines(rows)
   passed = charted_lines(rows[..at + 1]).size
-  believed = limit_after(
-    written_lines(rows[..at + 1].last_items(max(at + 1 - early_rows(rows), 0)))
-  ) else if passed > 1 { early_limit } else { none }
+  start = lines_before_start(rows.map(row => row.written), route)
+  believed = limit_after(written_lines(rows[min(start, at + 1)..at + 1]))
+    else if passed > 1 { early_limit } else { none }
   if passed == 0 or passed == route.size or (passed == 1 and believed is none) { return none }
   (try limit_after(route[..max(passed, 2)]), believed)
 }
