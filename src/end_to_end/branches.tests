@@ -1,7 +1,7 @@
 // Tests which branch the command marks an answer on.
 import server/scenarios { CommandResult, run_command }
 import ../main { with_tool }
-import ../testing/commands { report_of, to_moor, write_file }
+import ../testing/commands { refusal, report_of, to_moor, write_file }
 
 test "the instructor may choose the branch" with scenarios {
   with_tool(() => {
@@ -58,11 +58,13 @@ test "of two branches with the same score, the one with more places is marked" w
   })
 }
 
+const down = "station Ashby; speed 40; speed 60; station Brook; speed 30; station Cole; speed 60; "
+  + "speed 40; station Dale; station Elm"
+
+const up = "station Elm; speed 40; station Dale; speed 60; speed 20; station Cole; speed 60; "
+  + "station Brook; speed 40; station Ashby"
+
 test "a right answer isn't marked on the line that runs the other way" with scenarios {
-  down = "station Ashby; speed 40; speed 60; station Brook; speed 30; station Cole; speed 60; "
-    + "speed 40; station Dale; station Elm"
-  up = "station Elm; speed 40; station Dale; speed 60; speed 20; station Cole; speed 60; "
-    + "station Brook; speed 40; station Ashby"
   with_tool(() => {
     write_file("chart", "line Down; {down}; line Up; {up}")
     expect report_of(down, "--from 'station Dale'") == """
@@ -90,5 +92,49 @@ test "a right answer isn't marked on the line that runs the other way" with scen
         3. Not on this journey: station Cole (row 6)
 
       """
+  })
+}
+
+test "forgetting an end of a journey of two places may move an answer to the other line"
+    with scenarios {
+  answer = down.replace(each("; station Dale", "; station Elm"), "")
+  (options, route) = each(("", "Up"), ("--branch Down", "Down"), ("--to 'station Elm'", "Down"))
+  with_tool(() => {
+    write_file("chart", "line Down; {down}; line Up; {up}")
+    expect report_of(answer, "--from 'station Dale' {options}").contains("Route:   {route}, from")
+  })
+}
+
+test "with both ends set, the line that runs the other way offers no journey" with scenarios {
+  with_tool(() => {
+    write_file("chart", "line Down; {down}; line Up; {up}")
+    write_file("ann", down.replace("; station Elm", ""))
+    expect run_command("--brief 60 --from 'station Dale' --to 'station Elm' chart ann")
+      == CommandResult {
+        stdout: """
+          Answer:  ann
+          Route:   Down, from station Dale to station Elm
+          Score:   2 of 3
+          Speed:   never too fast on this route
+
+          Brief report: 4 revision items left out.
+
+          """,
+      }
+  })
+}
+
+test "a branch or a junction that isn't on the chart is named in the refusal" with scenarios {
+  forked = "line Main; station Ashby; speed 40; junction Moor; signal S1; speed 60; station Cole; "
+    + "branch Dock from Moor; speed 20; station Quay"
+  with_tool(() => {
+    write_file("ann", "station Ashby; speed 40")
+    write_file("chart", forked)
+    expect run_command("--branch Pier chart ann")
+      == refusal("the chart has no \"Pier\", only Main, Dock")
+
+    write_file("chart", forked.replace("from Moor", "from Kiln"))
+    expect run_command("chart ann")
+      == refusal("chart:8: there's no junction \"Kiln\" above this branch")
   })
 }

@@ -72,3 +72,41 @@ test "a limit is remembered from the start only if it's written before the start
     }
   })
 }
+
+test "only the last of an early start's limits is compared, even if it's too slow" with scenarios {
+  with_tool(() => {
+    write_file(
+      "chart",
+      "line Main; station Ashby; speed 60; station Brook; speed 80; station Cole; "
+        + "speed 60; station Dale",
+    )
+    write_file(
+      "ann",
+      "speed 90; station Ashby; speed 60; station Brook; station Cole; station Dale",
+    )
+    expect run_command("--from 'station Cole' chart ann") == CommandResult {
+      stdout: """
+        Answer:  ann
+        Route:   Main, from station Cole to station Dale
+        Score:   3 of 4
+        Speed:   never too fast on this route
+
+        Marked answer
+        Row  Chart         Answer         Mark                 Limit  Remembered
+          1  -             speed 90       no change here
+          2  -             station Ashby  not on this journey
+          3  -             station Brook  not on this journey
+          4  station Cole  station Cole   right
+          5  speed 80      -              forgotten               80          60  too slow
+          6  speed 60      speed 60       right                   60          60
+          7  station Dale  station Dale   right
+
+        Revision list
+          1. Not on this journey: station Ashby (row 2)
+          2. Not on this journey: station Brook (row 3)
+          3. Too slow: the limit is 80, not 60, on a stretch between station Cole and station Dale (rows 5-6)
+
+        """,
+    }
+  })
+}

@@ -107,3 +107,38 @@ test "an answer can't say which way a signal faces" with scenarios {
     expect run_command("chart ann").exit_code == 1
   })
 }
+
+test "comments, abbreviations, case and accents cost nothing" with scenarios {
+  with_tool(() => {
+    write_file(
+      "chart",
+      "line Main; station Hope & Anchor; speed 40; signal S1; junction Moor Junction; "
+        + "station Café Royal",
+    )
+    write_file(
+      "ann",
+      "# Ann\r\nstn hope and anchor\r\n\r\nsped 40\r\n  sig s-1 # not sure\r\n"
+        + "jct Moor Jn\r\nSTATION CAFE ROYAL",
+    )
+    expect run_command("chart ann") == CommandResult {
+      stdout: """
+        Answer:  ann
+        Route:   Main
+        Score:   5 of 5
+        Speed:   never too fast on this route
+
+        Marked answer
+        Row  Chart                   Answer                   Mark   Limit  Remembered
+          1  station Hope & Anchor   station hope and anchor  right
+          2  speed 40                speed 40                 right     40          40
+          3  signal S1               signal s-1               right     40          40
+          4  junction Moor Junction  junction Moor Jn         right     40          40
+          5  station Café Royal      station CAFE ROYAL       right
+
+        Revision list
+        Nothing to revise.
+
+        """,
+    }
+  })
+}
