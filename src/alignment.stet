@@ -1,13 +1,11 @@
 // Aligns an answer with one route, keeping both in their order.
-import ./landmarks { Landmark, Speed, limit_before }
+import ./landmarks { Landmark, Speed }
+import ./limits { beliefs_in, believed_limit_spec, charted_limit, charted_limit_spec, excess }
 import ./recall { Match, Recalled, compare }
 import ./ties { Choices, are_all_best, is_settled, is_sound }
 import ./proving/alignments { are_aligned, lead_to }
 import ./proving/omissions { is_right, only_omits }
-import ./proving/worth {
-  answer_limit, best_from, full_only_if_omits, has_tied_repeat, none_beats_best, worth_of,
-  written_limit,
-}
+import ./proving/worth { best_from, full_only_if_omits, has_tied_repeat, none_beats_best, worth_of }
 
 pub type Step =
   | paired(Match)  // the route's next landmark, with the answer's next line
@@ -53,6 +51,18 @@ pub type Alignment {
   claim @danger <= best_from(@route, @answer, 0, 0).danger
   claim has_tied_repeat(@route, @answer) or @danger == best_from(@route, @answer, 0, 0).danger
 
+// The chart's limit on the track that leads to `@rows[to]`.
+pub spec fn Alignment.charted_limit_spec(self, to: Int) -> Speed? {
+  row = try @rows.get(to)
+  charted_limit_spec(@route, row.route_at)
+}
+
+// The trainee's limit on the same track.
+pub spec fn Alignment.believed_limit_spec(self, to: Int) -> Speed? {
+  row = try @rows.get(to)
+  believed_limit_spec(@answer, row.route_at, row.answer_at)
+}
+
 // No other way to align the answer has more places, or else more credit or pairs. One that's level
 // on those has no more danger either, unless a repeated line settles the tie.
 pub proof fn is_the_best(aligned: Alignment, other: [Row]) {
@@ -64,48 +74,6 @@ pub proof fn is_the_best(aligned: Alignment, other: [Row]) {
     or (ours.is_level_with(theirs) and has_tied_repeat(aligned.route, aligned.answer))
 
   none_beats_best(other, aligned.route, aligned.answer, other.size)
-}
-
-// Returns the route's limit on the way to `route[at]`, or none if that's off either end of it.
-// The first limit follows the origin in a chart, but holds from the origin itself.
-pub fn track_limit(route: [Landmark], at: Size) -> Speed? {
-  if 0 < at < route.size { limit_before(route, max(at, 2)) } else { none }
-}
-
-// The limits that a trainee believes in. Only `beliefs_in` makes one of these.
-pub type Beliefs {
-  written: List<Speed?>,  // the last that was written, on the way to each line and after them all
-  early: Speed?,          // the last from before the start
-}
-
-pub fn beliefs_in(answer: [Recalled]) -> Beliefs {
-  claim result.are_of(answer)
-
-  var written: List<Speed?> = [none]
-  for at, line in answer {
-    invariant every j in 0..written.size { written[j] == written_limit(answer, j) }
-
-    written.push(if line.is_superseded { none } else { limit_on(line) else written[at] })
-  }
-
-  moved = answer.first_where(line => line.is_moved) else return Beliefs { written, early: none }
-  Beliefs { written, early: limit_on(moved) }
-}
-
-fn limit_on(line: Recalled) -> Speed? {
-  if line.written is :speed(limit) { limit } else { none }
-}
-
-// Returns the trainee's limit on the way to a row. An early start's limit holds from the route's
-// first, whichever speed change it's paired with.
-pub fn Beliefs.limit(self, route_at: Size, answer_at: Size) -> Speed? {
-  @written[answer_at] else if route_at > 1 { @early } else { none }
-}
-
-pub spec fn Beliefs.are_of(self, answer: [Recalled]) -> Bool {
-  @written.size == answer.size + 1
-    and (every j in 0..@written.size { @written[j] == written_limit(answer, j) })
-    and @early == answer_limit(answer, 2, 0)
 }
 
 pub fn align(route: [Landmark], answer: [Recalled]) -> Alignment {
@@ -164,7 +132,7 @@ pub fn align(route: [Landmark], answer: [Recalled]) -> Alignment {
     }
 
     prove is_sound(step, route, answer, route_at, answer_at)
-    danger += excess(beliefs.limit(route_at, answer_at), track_limit(route, route_at))
+    danger += excess(beliefs.believed_limit(route_at, answer_at), charted_limit(route, route_at))
     rows.push(Row { step, route_at, answer_at })
     if step is not :missed and answer[answer_at].written is :speed(_) {
       was_paired = step is :paired(_)
@@ -255,14 +223,6 @@ fn best_steps(
   }
 
   (Choices { paired, can_miss: if_missed == best, can_skip: if_extra == best }, best)
-}
-
-pub fn excess(believed: Speed?, limit: Speed?) -> Int {
-  if believed is some(speed) and limit is some(allowed) and speed > allowed {
-    speed - allowed
-  } else {
-    0
-  }
 }
 
 // The rest of this file defines terms for the proof of `align`. In each, `i` is a position in the

@@ -1,8 +1,7 @@
 // Reads a training chart, and spells out each of its lines and branches as a whole route.
 import unicode
-import ./landmarks {
-  BadLine, Kind, Landmark, Line, Place, limit_before, mentions_a_limit, split_lines,
-}
+import ./landmarks { BadLine, Kind, Landmark, Line, Place, mentions_a_limit, split_lines }
+import ./limits { last_limit }
 import ./names { NameKey }
 
 // A branch's route includes the line that it leaves, from the start as far as the junction.
@@ -115,7 +114,7 @@ fn Draft.objection_to(self, landmark: Landmark) -> Text? {
   match landmark {
     :speed(_) if @landmarks.is_empty() => "a line starts at a station, signal or junction"
     :place(_) if @landmarks.size == 1 => "expected the line's first speed before this"
-    :speed(limit) if limit_before(@landmarks, @landmarks.size) == limit =>
+    :speed(limit) if last_limit(@landmarks, @landmarks.size) == limit =>
       "the limit here is already {limit}"
     :place(place) if @find(place) is not none => "{place.label()} is already on this route"
     else => none

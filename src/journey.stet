@@ -1,10 +1,9 @@
 // Makes the journeys that a chart offers. An answer is marked on a journey as if it were a route.
-import ./alignment { track_limit }
 import ./chart { Chart, Route, runs_end_to_end }
-import ./landmarks { Landmark, limit_in_force }
+import ./landmarks { Landmark }
+import ./limits { charted_limit, charted_limit_spec, last_limit_spec, past_first_limit }
 import ./names { is_same_place }
 import ./recall { Recalled, compare }
-import ./proving/worth { route_limit }
 
 // `whole_route` has every landmark of the route that it's named after, whichever way they face.
 pub data Journey { name: Text, landmarks: List<Landmark>, whole_route: List<Landmark> }
@@ -96,7 +95,8 @@ fn facing(route: Route, is_back: Bool) -> List<Landmark> {
 
   // Each piece of track keeps its limit.
   claim every at in 1..route.landmarks.size {
-    route_limit(result, met_before(route, is_back, at)) == route_limit(route.landmarks, at)
+    charted_limit_spec(result, met_before(route, is_back, at))
+      == charted_limit_spec(route.landmarks, at)
   }
 
   last = route.landmarks.size - 1
@@ -129,18 +129,18 @@ fn turn_round(route: [Landmark]) -> List<Landmark> {
 
   // Each piece of track keeps its limit.
   claim every at in 2..route.size {
-    route_limit(result, route.size + 1 - at) == route_limit(route, at)
+    charted_limit_spec(result, route.size + 1 - at) == charted_limit_spec(route, at)
   }
 
   last = route.size - 1
-  var back: List<Landmark> = [route[last], limit_on_way_to(route, last)]
+  var back: List<Landmark> = [route[last], speed_line_for(route, last)]
   for at in reverse 2..last {
     invariant back.size == route.size + 1 - at
     invariant every passed in at..route.size {
-      limit_in_force(back, route.size + 1 - passed) == route_limit(route, passed)
+      last_limit_spec(back, route.size + 1 - passed) == charted_limit_spec(route, passed)
     }
 
-    back.push(if route[at] is :speed(_) { limit_on_way_to(route, at) } else { route[at] })
+    back.push(if route[at] is :speed(_) { speed_line_for(route, at) } else { route[at] })
   }
 
   back + [route[0]]
@@ -165,19 +165,21 @@ fn cut(route: [Landmark], start: Size, end: Size) -> List<Landmark> {
 
   spec dropped = max(start - 1, 0)
   claim runs_end_to_end(result) and result.size == end + 1 - dropped and result[0] == route[start]
-  claim result[1] is :speed(limit) and limit == route_limit(route, start + 1)
+  claim result[1] is :speed(limit) and limit == charted_limit_spec(route, start + 1)
   claim every at in start + 1..end + 1 { result[at - dropped] == route[at] }
 
   // Each piece of track keeps its limit.
   claim every at in start + 1..end + 1 {
-    route_limit(result, at - dropped) == route_limit(route, at)
+    charted_limit_spec(result, at - dropped) == charted_limit_spec(route, at)
   }
 
-  [route[start], limit_on_way_to(route, start + 1)] + route[max(start + 1, 2)..end + 1]
+  [route[start], speed_line_for(route, start + 1)]
+    + route[max(start + 1, past_first_limit)..end + 1]
 }
 
-fn limit_on_way_to(route: [Landmark], at: Size) -> Landmark {
-  :speed(track_limit(route, at) else panic("a route has a limit from end to end"))
+// Returns a speed change that gives the limit on the way to `route[at]`.
+fn speed_line_for(route: [Landmark], at: Size) -> Landmark {
+  :speed(charted_limit(route, at) else panic("a route has a limit from end to end"))
 }
 
 // The rest of this file defines terms for the claims of `facing`, and proves them.
@@ -188,7 +190,7 @@ pub spec fn met_before(route: Route, is_back: Bool, at: Int) -> Int {
 }
 
 spec fn is_met_alike(route: Route, is_back: Bool, passed: [Landmark], at: Int) -> Bool {
-  limit_in_force(passed, met_before(route, is_back, at)) == limit_in_force(route.landmarks, at)
+  last_limit_spec(passed, met_before(route, is_back, at)) == last_limit_spec(route.landmarks, at)
 }
 
 proof fn signals_change_no_limit(route: Route, is_back: Bool, passed: [Landmark], at: Int) {

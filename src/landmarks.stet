@@ -26,27 +26,6 @@ pub fn Landmark.label(self) -> Text {
   }
 }
 
-// A speed change sets the limit, and any other landmark leaves it as it was.
-pub spec fn limit_in_force(landmarks: [Landmark], passed: Int) -> Speed? {
-  decreases passed
-  claim if result is some(limit) { landmarks.has(:speed(limit)) }
-
-  latest = try landmarks.get(passed - 1)
-  if latest is :speed(limit) { limit } else { limit_in_force(landmarks, passed - 1) }
-}
-
-// Returns the limit in force on the way to `landmarks[at]`.
-pub fn limit_before(landmarks: [Landmark], at: Size) -> Speed? {
-  require at <= landmarks.size
-  claim result == limit_in_force(landmarks, at)
-
-  for index in reverse 0..at {
-    if landmarks[index] is :speed(limit) { return limit }
-  }
-
-  none
-}
-
 // Returns the kind that a lower-case word stands for. It may be abbreviated, or have one typo.
 pub fn Kind.from_word(word: Str) -> Kind? {
   Kind.from_abbreviation(word) else Kind.all.first_where(kind => is_keyword(word, kind.name))

@@ -1,8 +1,9 @@
 // Lists what a trainee has to revise, with the most serious misunderstanding first.
 import ./alignment { Alignment }
 import ./landmarks { Kind, Landmark }
+import ./limits { excess, is_past_first_limit_spec }
 import ./marks { Mark }
-import ./stretches { Stretch, charted_limit, remembered_limit }
+import ./stretches { Stretch }
 import ./proving/worth
 
 // These are in order, from the most serious.
@@ -143,15 +144,15 @@ pub proof fn no_warning_is_left_out(aligned: Alignment, whole_route: [Landmark])
 // The rest of this file defines terms for the claims above.
 
 spec fn is_too_fast(aligned: Alignment, row: Int) -> Bool {
-  charted_limit(aligned, row) is some(limit)
-    and remembered_limit(aligned, row) is some(speed)
+  aligned.charted_limit_spec(row) is some(limit)
+    and aligned.believed_limit_spec(row) is some(speed)
     and speed > limit
 }
 
 spec fn has_no_limit(aligned: Alignment, row: Int) -> Bool {
-  charted_limit(aligned, row) is not none
-    and remembered_limit(aligned, row) is none
-    and aligned.rows[row].route_at > 1
+  aligned.charted_limit_spec(row) is not none
+    and aligned.believed_limit_spec(row) is none
+    and is_past_first_limit_spec(aligned.rows[row].route_at)
 }
 
 spec fn Item.warns_of(self, aligned: Alignment, row: Int) -> Bool {

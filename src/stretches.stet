@@ -1,30 +1,18 @@
 // Compares the chart's limit with the trainee's, all the way along an alignment.
-import ./alignment { Alignment, beliefs_in, track_limit }
+import ./alignment { Alignment }
 import ./landmarks { Speed }
-import ./proving/worth { answer_limit, route_limit }
+import ./limits { beliefs_in, charted_limit, is_past_first_limit, is_past_first_limit_spec }
 
 // The track from one row to a later one, over which neither limit changes. The trainee believes
 // that a limit holds until the next one that they wrote, and has none before their first.
 pub data Stretch { from: Size, to: Size, limit: Speed, believed: Speed? }
-
-// The chart's limit on the track that leads to a row.
-pub spec fn charted_limit(aligned: Alignment, to: Int) -> Speed? {
-  row = try aligned.rows.get(to)
-  route_limit(aligned.route, row.route_at)
-}
-
-// The trainee's limit on the track that leads to a row.
-pub spec fn remembered_limit(aligned: Alignment, to: Int) -> Speed? {
-  row = try aligned.rows.get(to)
-  answer_limit(aligned.answer, row.route_at, row.answer_at)
-}
 
 pub spec fn Stretch.leads_to(self, row: Int) -> Bool { @from < row <= @to }
 
 // The stretch isn't empty, and both of its limits hold all along it.
 pub spec fn Stretch.is_true_to(self, aligned: Alignment) -> Bool {
   @from < @to and every row in @from + 1..@to + 1 {
-    charted_limit(aligned, row) == @limit and remembered_limit(aligned, row) == @believed
+    aligned.charted_limit_spec(row) == @limit and aligned.believed_limit_spec(row) == @believed
   }
 }
 
@@ -32,8 +20,9 @@ pub spec fn Stretch.is_true_to(self, aligned: Alignment) -> Bool {
 // the rows before `end`.
 spec fn cover(stretches: [Stretch], aligned: Alignment, end: Int) -> Bool {
   every row in 1..end {
-    if charted_limit(aligned, row) is not none
-        and (remembered_limit(aligned, row) is not none or aligned.rows[row].route_at > 1) {
+    if aligned.charted_limit_spec(row) is not none
+        and (aligned.believed_limit_spec(row) is not none
+          or is_past_first_limit_spec(aligned.rows[row].route_at)) {
       any stretch in stretches { stretch.leads_to(row) }
     }
   }
@@ -54,11 +43,11 @@ pub fn split(aligned: Alignment) -> List<Stretch> {
     invariant every stretch in stretches { stretch.is_true_to(aligned) and stretch.to < to }
 
     row = aligned.rows[to]
-    limit = track_limit(aligned.route, row.route_at) else continue
-    believed = beliefs.limit(row.route_at, row.answer_at)
+    limit = charted_limit(aligned.route, row.route_at) else continue
+    believed = beliefs.believed_limit(row.route_at, row.answer_at)
 
     // Even a perfect answer has no limit between the origin and the line that gives the first.
-    if believed is none and row.route_at == 1 { continue }
+    if believed is none and not is_past_first_limit(row.route_at) { continue }
     add_or_join(edit stretches, Stretch { from: to - 1, to, limit, believed })
   }
 

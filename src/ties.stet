@@ -1,7 +1,8 @@
 // Chooses among the alignments that have the best fit. Throughout, `i` is a position in the route
 // and `j` is one in the answer.
-import ./alignment { Beliefs, Step, beliefs_in, excess, track_limit }
+import ./alignment { Step }
 import ./landmarks { Landmark, Speed }
+import ./limits { Beliefs, beliefs_in, charted_limit, excess }
 import ./recall { Match, Recalled }
 import ./proving/alignments { can_take }
 import ./proving/worth {
@@ -70,14 +71,14 @@ fn settle_at(
   claim are_sound(result, route, answer, i)
   claim here.size == later.size and are_worst(here, route, answer, i, 0)
 
-  limit = track_limit(route, i)
+  limit = charted_limit(route, i)
   repeats = repeated_limits(band, answer, later)
   var steps = List<Steps>.filled(later.size, [none, none])
   for j in reverse band.first..band.end() {
     invariant here.size == later.size and are_worst(here, route, answer, i, j)
     invariant are_sound(steps, route, answer, i)
 
-    over = excess(beliefs.limit(i, j), limit)
+    over = excess(beliefs.believed_limit(i, j), limit)
     is_limit = answer.get(j)?.written is some(:speed(_))
     for was_paired in [false, true] {
       var open = band.at(j)

@@ -2,11 +2,12 @@
 // it. Nothing here runs. Throughout, `i` is a position in the part and `j` is one in the answer.
 import ../branch { as_marked, starts_early, worth_on }
 import ../journey { Journey }
-import ../landmarks { Landmark, limit_in_force }
+import ../landmarks { Landmark }
+import ../limits { last_limit_spec, past_first_limit_spec, written_limit_spec }
 import ../recall { Recalled }
 import ./alignments { can_pair, is_on_route }
 import ./omissions { is_right }
-import ./worth { best_from, written_limit }
+import ./worth { best_from }
 
 // Every line is right, and no name could also mean another place of the route.
 pub spec fn is_right_for(route: [Landmark], answer: [Recalled]) -> Bool {
@@ -26,7 +27,7 @@ pub spec fn is_part_of(route: [Landmark], part: [Landmark], start: Int, end: Int
     and part.size == end + 1 - dropped
     and part is [:place(_), :speed(limit), .., :place(_)]
     and part[0] == route[start]
-    and limit == limit_in_force(route, max(start, 2))
+    and limit == last_limit_spec(route, max(start, past_first_limit_spec()))
     and every i in 2..part.size { part[i] == route[i + dropped] }
 }
 
@@ -59,7 +60,7 @@ pub proof fn is_right_on_a_part(
 spec fn last_limit_before(route: [Landmark], at: Int) -> Int {
   require route is [_, :speed(_), ..], 2 <= at <= route.size
   decreases at
-  claim 1 <= result < at and route[result] is :speed(limit) and limit == limit_in_force(route, at)
+  claim 1 <= result < at and route[result] is :speed(limit) and limit == last_limit_spec(route, at)
   claim every later in result + 1..at { route[later] is :place(_) }
 
   if route[at - 1] is :speed(_) { at - 1 } else { last_limit_before(route, at - 1) }
@@ -70,7 +71,7 @@ proof fn no_limit_before(answer: [Recalled], superseded: Int, j: Int) {
     superseded == 0 or answer[superseded - 1].is_superseded
   require every at in superseded..j { answer[at].written is :place(_) }
   decreases j
-  claim written_limit(answer, j) is none
+  claim written_limit_spec(answer, j) is none
 
   if j > superseded { no_limit_before(answer, superseded, j - 1) }
 }
@@ -83,7 +84,7 @@ spec fn has_run(part: [Landmark], answer: [Recalled], from: Int) -> Bool {
     and (every i, charted in part {
       is_right(charted, answer[from + i]) and not answer[from + i].is_superseded
     })
-    and written_limit(answer, from + 1) is none
+    and written_limit_spec(answer, from + 1) is none
     and (every j in 0..from { not can_pair(part[0], answer[j]) })
     and every j in from + part.size..answer.size { not can_pair(part[part.size - 1], answer[j]) }
 }
@@ -114,7 +115,7 @@ proof fn run_is_best(part: [Landmark], answer: [Recalled], from: Int, i: Int, j:
 proof fn run_has_the_limits(part: [Landmark], answer: [Recalled], from: Int, i: Int) {
   require has_run(part, answer, from), 1 <= i <= part.size
   decreases i
-  claim written_limit(answer, from + i) == limit_in_force(part, i)
+  claim written_limit_spec(answer, from + i) == last_limit_spec(part, i)
 
   if i > 1 { run_has_the_limits(part, answer, from, i - 1) }
 }

@@ -5,14 +5,16 @@ import ../branch { identify }
 import ../chart { Chart, Route }
 import ../journey { Journey, Request, journey_on, met_before, offered, travel }
 import ../landmarks { Landmark, Line, Speed }
+import ../limits {
+  believed_limit_spec, charted_limit_spec, is_past_first_limit_spec, past_first_limit_spec,
+  written_limit_spec,
+}
 import ../marks { mark_rows, score }
 import ../recall { Recalled, recognize }
 import ../revision { Item }
-import ../stretches { charted_limit, remembered_limit }
 import ./forgetting
 import ./omissions { only_omits }
 import ./parts { is_part_of, is_right_for }
-import ./worth { answer_limit, route_limit }
 
 // `written[j..]` is `route[i..]`, letter for letter, with any number of its landmarks left out.
 spec fn is_copied_from(route: [Landmark], written: [Landmark], i: Int, j: Int) -> Bool {
@@ -108,9 +110,15 @@ pub proof fn track_keeps_its_limit(route: Route, request: Request, piece: Size) 
       and journey_on(route, request) returns some(part) {
     // Going back, the track before the first limit and the track after it are one piece.
     outward = met_before(route, request.is_back, piece)
-    at = if request.is_back { whole.size + 1 - max(outward, 2) } else { outward }
+    at = if request.is_back {
+      whole.size + 1 - max(outward, past_first_limit_spec())
+    } else {
+      outward
+    }
+
     if start < at <= end {
-      route_limit(part.landmarks, at - max(start - 1, 0)) == route_limit(route.landmarks, piece)
+      charted_limit_spec(part.landmarks, at - max(start - 1, 0))
+        == charted_limit_spec(route.landmarks, piece)
     }
   }
 }
@@ -151,8 +159,8 @@ pub proof fn too_fast_is_reported(journeys: [Journey], answer: [Recalled], reque
       and revision.list(described.alignment, described.journey.whole_route) returns items {
     any route in journeys {
       route.name == described.journey.name and every row in described.alignment.rows {
-        if route_limit(route.landmarks, row.route_at) is some(limit)
-            and answer_limit(branch.as_marked(route, answer), row.route_at, row.answer_at)
+        if charted_limit_spec(route.landmarks, row.route_at) is some(limit)
+            and believed_limit_spec(branch.as_marked(route, answer), row.route_at, row.answer_at)
               is some(speed)
             and speed > limit {
           any item in items { says_too_fast(item, limit, speed) }
@@ -171,9 +179,9 @@ pub proof fn an_early_limit_is_compared(journeys: [Journey], answer: [Recalled],
       and branch.early_start(described.journey.landmarks, answer) is some((early, start))
       and answer[early].written is :speed(speed) {
     every row in described.alignment.rows {
-      if row.route_at > 1
+      if is_past_first_limit_spec(row.route_at)
           and (every at in start + 1..row.answer_at { answer[at].written is :place(_) })
-          and route_limit(described.journey.landmarks, row.route_at) is some(limit)
+          and charted_limit_spec(described.journey.landmarks, row.route_at) is some(limit)
           and speed > limit {
         any item in items { says_too_fast(item, limit, speed) }
       }
@@ -185,10 +193,10 @@ pub proof fn an_early_limit_is_compared(journeys: [Journey], answer: [Recalled],
       and answer[early].written is :speed(speed) {
     aligned = described.alignment
     prove every at, row in aligned.rows {
-      if row.route_at > 1
+      if is_past_first_limit_spec(row.route_at)
           and every j in start + 1..row.answer_at { answer[j].written is :place(_) } {
-        remembered_limit(aligned, at) == speed
-          and charted_limit(aligned, at) == route_limit(aligned.route, row.route_at)
+        aligned.believed_limit_spec(at) == speed
+          and aligned.charted_limit_spec(at) == charted_limit_spec(aligned.route, row.route_at)
       }
     } by {
       forgetting.moves_the_limit(described.journey, answer, early, start)
@@ -204,7 +212,7 @@ proof fn early_limit_holds(marked: [Recalled], early: Int, start: Int, speed: Sp
   require every at, line in marked { line.is_superseded == (at < early) }
   require every at in early..j { at == start or marked[at].written is :place(_) }
   decreases j
-  claim worth.written_limit(marked, j) == if j > start { speed } else { none }
+  claim written_limit_spec(marked, j) == if j > start { speed } else { none }
 
   if j > 0 { early_limit_holds(marked, early, start, speed, j - 1) }
 }
@@ -235,8 +243,8 @@ pub proof fn no_warning_is_made_up(aligned: Alignment, whole_route: [Landmark]) 
   if revision.list(aligned, whole_route) returns items {
     prove every item in items {
       if item.subject is :stretch(stretch) {
-        charted_limit(aligned, stretch.to) == stretch.limit
-          and remembered_limit(aligned, stretch.to) == stretch.believed
+        aligned.charted_limit_spec(stretch.to) == stretch.limit
+          and aligned.believed_limit_spec(stretch.to) == stretch.believed
       }
     }
   }
@@ -259,7 +267,7 @@ pub proof fn a_low_limit_is_never_missed(
   }
 
   if aligned.rows.find_where(row => row.route_at == at + 1) is some(row) {
-    prove charted_limit(aligned, row) == limit and row > 0
+    prove aligned.charted_limit_spec(row) == limit and row > 0
   }
 }
 

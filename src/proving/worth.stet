@@ -1,7 +1,8 @@
 // Defines, for the claims, what makes one alignment better than another. Nothing here runs.
 // Throughout, `i` is a position in the route and `j` is one in the answer.
 import ../alignment { Fit, Row, Step }
-import ../landmarks { Landmark, Speed, limit_in_force }
+import ../landmarks { Landmark, Speed }
+import ../limits { excess_spec }
 import ../recall { Recalled }
 import ./alignments { are_aligned, can_pair, can_take, is_on_route, taken_before }
 import ./omissions { is_right, only_omits }
@@ -35,42 +36,6 @@ pub spec fn Worth.plus(self, other: Worth) -> Worth {
   }
 }
 
-// The chart's limit on the way to `route[i]`. The first limit holds from the origin.
-pub spec fn route_limit(route: [Landmark], i: Int) -> Speed? {
-  if i <= 0 or i >= route.size { none } else { limit_in_force(route, max(i, 2)) }
-}
-
-// The trainee's limit on the way to `route[i]` and `answer[j]`. One that they wrote before the
-// start holds from the route's first limit, even if its own row comes later.
-pub spec fn answer_limit(answer: [Recalled], i: Int, j: Int) -> Speed? {
-  claim if result is some(limit) {
-    any line in answer { line.written == :speed(limit) }
-  }
-
-  if written_limit(answer, j) is some(limit) { return limit }
-  moved = try answer.first_where(line => line.is_moved)
-  if i > 1 and moved.written is :speed(limit) { limit } else { none }
-}
-
-// The last limit before `answer[j]`. None holds from the lines that are superseded.
-pub spec fn written_limit(answer: [Recalled], j: Int) -> Speed? {
-  decreases j
-  claim if result is some(limit) {
-    any line in answer { line.written == :speed(limit) }
-  }
-
-  latest = try answer.get(j - 1)
-  if latest.is_superseded { return none }
-  if latest.written is :speed(limit) { limit } else { written_limit(answer, j - 1) }
-}
-
-// How far the trainee's limit is above the chart's, or 0 if it isn't.
-pub spec fn excess_at(route: [Landmark], answer: [Recalled], i: Int, j: Int) -> Int {
-  limit = route_limit(route, i) else return 0
-  believed = answer_limit(answer, i, j) else return 0
-  max(believed - limit, 0)
-}
-
 pub spec fn worth_of(rows: [Row], route: [Landmark], answer: [Recalled]) -> Worth {
   Worth {
     places: rows.count(
@@ -78,7 +43,7 @@ pub spec fn worth_of(rows: [Row], route: [Landmark], answer: [Recalled]) -> Wort
     ),
     credit: rows.count(row => row.earns_credit()),
     pairs: rows.count(row => row.step is :paired(_)),
-    danger: rows.sum(row => excess_at(route, answer, row.route_at, row.answer_at)),
+    danger: rows.sum(row => excess_spec(route, answer, row.route_at, row.answer_at)),
   }
 }
 
@@ -86,7 +51,7 @@ pub proof fn danger_is_on_a_row(rows: [Row], route: [Landmark], answer: [Recalle
   spec danger = worth_of(rows, route, answer).danger
   claim danger >= 0
   claim (danger > 0)
-    == any row in rows { excess_at(route, answer, row.route_at, row.answer_at) > 0 }
+    == any row in rows { excess_spec(route, answer, row.route_at, row.answer_at) > 0 }
 
   if rows.size > 0 { danger_is_on_a_row(rows[..rows.size - 1], route, answer) }
 }
@@ -104,7 +69,7 @@ pub spec fn best_from(route: [Landmark], answer: [Recalled], i: Int, j: Int) -> 
     }
   }
 
-  best.plus(Worth { danger: excess_at(route, answer, i, j) })
+  best.plus(Worth { danger: excess_spec(route, answer, i, j) })
 }
 
 spec fn better(a: Worth, b: Worth) -> Worth {
@@ -127,7 +92,7 @@ pub spec fn best_by(step: Step, route: [Landmark], answer: [Recalled], i: Int, j
     })
   }
 
-  rest.plus(Worth { danger: excess_at(route, answer, i, j) })
+  rest.plus(Worth { danger: excess_spec(route, answer, i, j) })
 }
 
 // An alignment of `route[i..]` with `answer[j..]` can start with `step`, and have the best fit.
