@@ -58,6 +58,18 @@ pub fn Beliefs.believed_limit(self, route_at: Size, answer_at: Size) -> Speed? {
   @written[answer_at] else if is_past_first_limit(route_at) { @early } else { none }
 }
 
+// How the trainee's limit compares with the chart's.
+pub type Verdict = right | too_fast | too_slow | no_limit
+
+pub fn judge(believed: Speed?, limit: Speed) -> Verdict {
+  match believed {
+    none => :no_limit
+    some(speed) if speed > limit => :too_fast
+    some(speed) if speed < limit => :too_slow
+    some(_) => :right
+  }
+}
+
 // Returns how far the trainee's limit is above the chart's, or 0 if it isn't.
 pub fn excess(believed: Speed?, limit: Speed?) -> Int {
   if believed is some(speed) and limit is some(allowed) { max(speed - allowed, 0) } else { 0 }

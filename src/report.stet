@@ -132,11 +132,12 @@ fn written_label(aligned: Alignment, at: Size) -> Text {
 
 fn speed_cells(stretch: Stretch) -> List<Text> {
   limit = "{stretch.limit}"
-  match stretch.believed {
-    none => [limit, "-", "NO LIMIT"]
-    some(speed) if speed > stretch.limit => [limit, "{speed}", "TOO FAST"]
-    some(speed) if speed < stretch.limit => [limit, "{speed}", "too slow"]
-    some(speed) => [limit, "{speed}"]
+  believed = stretch.believed.map(speed => "{speed}") else "-"
+  match stretch.verdict() {
+    :too_fast => [limit, believed, "TOO FAST"]
+    :too_slow => [limit, believed, "too slow"]
+    :no_limit => [limit, believed, "NO LIMIT"]
+    :right => [limit, believed]
   }
 }
 

@@ -76,11 +76,11 @@ fn Item.rank(self) -> (Int, Int) {
 }
 
 fn speed_item(stretch: Stretch) -> Item? {
-  fault: Fault = match stretch.believed {
-    none => :no_limit
-    some(speed) if speed > stretch.limit => :too_fast
-    some(speed) if speed < stretch.limit => :too_slow
-    some(_) => return none
+  fault: Fault = match stretch.verdict() {
+    :too_fast => :too_fast
+    :too_slow => :too_slow
+    :no_limit => :no_limit
+    :right => return none
   }
 
   Item { fault, subject: :stretch(stretch) }

@@ -1,11 +1,15 @@
 // Compares the chart's limit with the trainee's, all the way along an alignment.
 import ./alignment { Alignment }
 import ./landmarks { Speed }
-import ./limits { beliefs_in, charted_limit, is_past_first_limit, is_past_first_limit_spec }
+import ./limits {
+  Verdict, beliefs_in, charted_limit, is_past_first_limit, is_past_first_limit_spec, judge,
+}
 
 // The track from one row to a later one, over which neither limit changes. The trainee believes
 // that a limit holds until the next one that they wrote, and has none before their first.
 pub data Stretch { from: Size, to: Size, limit: Speed, believed: Speed? }
+
+pub fn Stretch.verdict(self) -> Verdict { judge(@believed, @limit) }
 
 pub spec fn Stretch.leads_to(self, row: Int) -> Bool { @from < row <= @to }
 
