@@ -1,8 +1,19 @@
 // Aligns an answer with one route, keeping both in their order.
+//
+// Picture a table with a position for each landmark and each line. An alignment is a path of steps
+// across it, from the start of both to their ends. It takes four passes to find:
+// 1. fits.stet works back from the ends, and finds which steps lead to the best fit.
+// 2. bands.stet works forward, and keeps just the positions that those steps reach. It aligns a
+//    place that's written again at its first line.
+// 3. ties.stet works back again, and picks one step at each position that's left. It pairs a limit
+//    that's written again at its first line, and otherwise takes the most dangerous way.
+// 4. `align` follows those steps from the start, and makes a row of each.
+import ./bands { bands_in_reach }
+import ./fits { Fit, best_choices }
 import ./landmarks { Landmark, Speed }
 import ./limits { beliefs_in, believed_limit_spec, charted_limit, charted_limit_spec, excess }
-import ./recall { Match, Recalled, compare }
-import ./ties { Choices, are_all_best, is_settled, is_sound }
+import ./recall { Match, Recalled }
+import ./ties { is_settled, is_sound }
 import ./proving/alignments { are_aligned, lead_to }
 import ./proving/omissions { is_right, only_omits }
 import ./proving/worth { best_from, full_only_if_omits, has_tied_repeat, none_beats_best, worth_of }
@@ -19,17 +30,6 @@ pub fn Row.earns_credit(self) -> Bool { @step is :paired(found) and found.earns_
 
 spec fn Row.has_landmark(self, at: Int) -> Bool { @step is not :extra and @route_at == at }
 spec fn Row.has_line(self, at: Int) -> Bool { @step is not :missed and @answer_at == at }
-
-// How good an alignment is. Each field only breaks a tie in those above it.
-pub data Fit {
-  // Aligned places come first, since they say where the trainee thinks that each limit applies.
-  places: Int = 0,
-  credit: Int = 0,
-  // Pairing a wrong limit with a charted change is better than calling it an extra one.
-  pairs: Int = 0,
-}
-
-pub Fit is Ordered
 
 // Only `align` makes one of these.
 pub type Alignment {
@@ -101,8 +101,8 @@ pub fn align(route: [Landmark], answer: [Recalled]) -> Alignment {
   }
 
   (choices, fit) = best_choices(route, answer)
-  steps = ties.settle(route, answer, choices)
   beliefs = beliefs_in(answer)
+  steps = ties.settle(route, answer, beliefs, bands_in_reach(route, answer, choices))
   var rows = List<Row>(), route_at: Size = 0, answer_at: Size = 0, danger: i128 = 0
   var was_paired = false  // the answer's last limit was paired with a speed change
   while route_at < route.size or answer_at < answer.size {
@@ -144,85 +144,6 @@ pub fn align(route: [Landmark], answer: [Recalled]) -> Alignment {
 
   proof full_only_if_omits(route, answer, 0, 0)
   Alignment { route, answer, rows, fit, danger }
-}
-
-// Returns the best first steps for `route[i..]` and `answer[j..]` at `[i][j]`, and the best fit of
-// the whole. It works back from the ends, and keeps the fits of just one landmark at a time.
-fn best_choices(route: [Landmark], answer: [Recalled]) -> (List<List<Choices>>, Fit) {
-  claim result.0.size == route.size and best_from(route, answer, 0, 0).is_fit(result.1)
-  claim every at in 0..route.size { are_all_best(result.0[at], route, answer, at) }
-
-  var choices = List.filled(route.size, List<Choices>())
-  var fits = List.filled(answer.size + 1, Fit {})
-  for at in reverse 0..route.size {
-    invariant every j in 0..fits.size { best_from(route, answer, at, j).is_fit(fits[j]) }
-
-    (choices_here, fits_here) = best_choices_at(route, at, answer, fits)
-    choices[at] = choices_here
-    fits = fits_here
-  }
-
-  (choices, fits[0])
-}
-
-// Returns the best steps and fit from `route[route_at]` on, for each position in the answer.
-// `later` has the fits from the next landmark on.
-fn best_choices_at(
-  route: [Landmark],
-  route_at: Size,
-  answer: [Recalled],
-  later: [Fit],
-) -> (List<Choices>, List<Fit>) {
-  proved require route_at < route.size and later.size == answer.size + 1
-  proved require every j in 0..later.size {
-    best_from(route, answer, route_at + 1, j).is_fit(later[j])
-  }
-
-  claim are_all_best(result.0, route, answer, route_at) and result.1.size == later.size
-  claim every j in 0..later.size { best_from(route, answer, route_at, j).is_fit(result.1[j]) }
-
-  var choices = List.filled(later.size, Choices { can_miss: true })
-  var fits = List.filled(later.size, later[answer.size])
-  for at in reverse 0..answer.size {
-    invariant every j in at..later.size { best_from(route, answer, route_at, j).is_fit(fits[j]) }
-    invariant every j in at..later.size { choices[j].are_best(route, answer, route_at, j) }
-
-    (open, fit) = best_steps(
-      route[route_at],
-      answer[at],
-      if_missed: later[at],
-      if_extra: fits[at + 1],
-      after_pair: later[at + 1],
-    )
-    choices[at] = open
-    fits[at] = fit
-  }
-
-  (choices, fits)
-}
-
-fn best_steps(
-  charted: Landmark,
-  line: Recalled,
-  if_missed: Fit,
-  if_extra: Fit,
-  after_pair: Fit,
-) -> (Choices, Fit) {
-  var best = max(if_missed, if_extra), paired: Match? = none
-  if compare(charted, line) is some(found) {
-    if_paired = Fit {
-      places: after_pair.places + if charted is :place(_) { 1 } else { 0 },
-      credit: after_pair.credit + if found.earns_credit { 1 } else { 0 },
-      pairs: after_pair.pairs + 1,
-    }
-
-    if if_paired >= best {
-      best = if_paired
-      paired = found
-    }
-  }
-
-  (Choices { paired, can_miss: if_missed == best, can_skip: if_extra == best }, best)
 }
 
 // The rest of this file defines terms for the proof of `align`. In each, `i` is a position in the

@@ -1,6 +1,7 @@
 // Defines, for the claims, what makes one alignment better than another. Nothing here runs.
 // Throughout, `i` is a position in the route and `j` is one in the answer.
-import ../alignment { Fit, Row, Step }
+import ../alignment { Row, Step }
+import ../fits { Fit }
 import ../landmarks { Landmark, Speed }
 import ../limits { excess_spec }
 import ../recall { Recalled }
