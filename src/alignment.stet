@@ -13,7 +13,7 @@ import ./fits { Fit, best_choices }
 import ./landmarks { Landmark, Speed }
 import ./limits { beliefs_in, believed_limit_spec, charted_limit, charted_limit_spec, excess }
 import ./recall { Match, Recalled }
-import ./ties { is_settled, is_sound }
+import ./ties { Pairing, is_settled, is_sound }
 import ./proving/alignments { are_aligned, lead_to }
 import ./proving/omissions { is_right, only_omits }
 import ./proving/worth { best_from, full_only_if_omits, has_tied_repeat, none_beats_best, worth_of }
@@ -104,7 +104,7 @@ pub fn align(route: [Landmark], answer: [Recalled]) -> Alignment {
   beliefs = beliefs_in(answer)
   steps = ties.settle(route, answer, beliefs, bands_in_reach(route, answer, choices))
   var rows = List<Row>(), route_at: Size = 0, answer_at: Size = 0, danger: i128 = 0
-  var was_paired = false  // the answer's last limit was paired with a speed change
+  var pairing: Pairing = :unpaired
   while route_at < route.size or answer_at < answer.size {
     invariant lead_to(rows, route, answer, route_at, answer_at)
     invariant every at in 0..route.size {
@@ -128,16 +128,13 @@ pub fn align(route: [Landmark], answer: [Recalled]) -> Alignment {
     step: Step = if route_at == route.size {
       :extra
     } else {
-      steps[route_at][answer_at][Int(was_paired)] else panic("a best alignment goes on to the end")
+      steps[route_at][answer_at].given(pairing) else panic("a best alignment goes on to the end")
     }
 
     prove is_sound(step, route, answer, route_at, answer_at)
     danger += excess(beliefs.believed_limit(route_at, answer_at), charted_limit(route, route_at))
     rows.push(Row { step, route_at, answer_at })
-    if step is not :missed and answer[answer_at].written is :speed(_) {
-      was_paired = step is :paired(_)
-    }
-
+    pairing = pairing.after(step, answer.get(answer_at) is some(line) and line.is_limit())
     if step is not :extra { route_at += 1 }
     if step is not :missed { answer_at += 1 }
   }

@@ -19,6 +19,8 @@ pub data Recalled {
 
 pub spec fn Recalled.is_as_written(self) -> Bool { not @is_superseded and not @is_moved }
 
+pub fn Recalled.is_limit(self) -> Bool { @written is :speed(_) }
+
 pub fn Recalled.could_mean_any(self, landmarks: [Landmark]) -> Bool {
   claim result == is_on_route(landmarks, self)
 

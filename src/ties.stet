@@ -2,18 +2,37 @@
 // have the best fit. Throughout, `i` is a position in the route and `j` is one in the answer.
 import ./alignment { Step }
 import ./bands { Band }
+import ./fits { Choices }
 import ./landmarks { Landmark, Speed }
 import ./limits { Beliefs, charted_limit, excess }
 import ./recall { Recalled }
 import ./proving/alignments { can_take }
 import ./proving/worth { Worth, best_by, best_from, has_only_limit, has_tied_repeat, is_reached }
 
-// The step to take from a position, or none if no alignment may go on from there. The first item is
-// for when the answer's last limit wasn't paired, and the second for when it was.
-pub type Steps = [Step?; 2]
+// Whether the answer's latest limit was paired with a speed change. If it wasn't, a repeat of it
+// mustn't be paired in its stead. So the way on from a position depends on this too.
+pub type Pairing = paired | unpaired
 
-// The total excess speed from a position on, in the same two cases.
-type Dangers = [i128?; 2]
+// Returns the pairing after a step, from a position whose line is or isn't a limit.
+pub fn Pairing.after(self, step: Step, is_limit: Bool) -> Pairing {
+  match step {
+    :paired(_) if is_limit => :paired
+    :extra if is_limit => :unpaired
+    else => self
+  }
+}
+
+pub data ByPairing<T> { if_paired: T, if_unpaired: T }
+
+pub fn ByPairing.given<T: Copy>(self, pairing: Pairing) -> T {
+  if pairing is :paired { @if_paired } else { @if_unpaired }
+}
+
+// The step to take from a position, or none if no alignment may go on from there.
+pub type Steps = ByPairing<Step?>
+
+// The total excess speed from a position on, or none in the same case.
+type Dangers = ByPairing<i128?>
 
 // A step, and the total excess speed that follows it.
 data Way { step: Step, danger: i128 }
@@ -33,7 +52,8 @@ pub fn settle(
   claim every i in 0..route.size { are_sound(result[i], route, answer, i) }
 
   var steps = List.filled(route.size, List<Steps>())
-  var later = List<Dangers>.filled(answer.size + 1, [0, 0]), here = copy later
+  var later = List<Dangers>.filled(answer.size + 1, Dangers { if_paired: 0, if_unpaired: 0 })
+  var here = copy later
   for i, band in reverse bands {
     steps[i] = settle_at(route, i, answer, beliefs, band, later, edit here)
     swap(edit here, edit later)
@@ -61,33 +81,58 @@ fn settle_at(
 
   limit = charted_limit(route, i)
   repeats = repeated_limits(band, answer, later)
-  var steps = List<Steps>.filled(later.size, [none, none])
+  var steps = List<Steps>.filled(later.size, Steps { if_paired: none, if_unpaired: none })
   for j in reverse band.first..band.end() {
     invariant here.size == later.size and are_worst(here, route, answer, i, j)
     invariant are_sound(steps, route, answer, i)
 
+    open = band.at(j)
+    open_if_unpaired = if repeats[j - band.first] { Choices { ..open, paired: none } } else { open }
+    is_limit = answer.get(j) is some(line) and line.is_limit()
+    if_paired = worst_way(open, :paired, is_limit, j, here, later)
+    if_unpaired = worst_way(open_if_unpaired, :unpaired, is_limit, j, here, later)
+
     over = excess(beliefs.believed_limit(i, j), limit)
-    is_limit = answer.get(j)?.written is some(:speed(_))
-    for was_paired in [false, true] {
-      var open = band.at(j)
-      if repeats[j - band.first] and not was_paired { open.paired = none }
-
-      var worst: Way? = none
-      if open.paired is some(found) {
-        worst = worse(worst, :paired(found), later[j + 1][Int(was_paired or is_limit)])
-      }
-
-      if open.missed { worst = worse(worst, :missed, later[j][Int(was_paired)]) }
-      if open.extra {
-        worst = worse(worst, :extra, here[j + 1][Int(was_paired and not is_limit)])
-      }
-
-      steps[j][Int(was_paired)] = worst?.step
-      here[j][Int(was_paired)] = worst.map(way => way.danger + over)
+    steps[j] = Steps { if_paired: if_paired?.step, if_unpaired: if_unpaired?.step }
+    here[j] = Dangers {
+      if_paired: if_paired.map(way => way.danger + over),
+      if_unpaired: if_unpaired.map(way => way.danger + over),
     }
   }
 
   steps
+}
+
+// Returns the most dangerous of the steps that are open at `answer[j]`, or the first of those that
+// are level.
+fn worst_way(
+  open: Choices,
+  pairing: Pairing,
+  is_limit: Bool,
+  j: Size,
+  here: [Dangers],
+  later: [Dangers],
+) -> Way? {
+  var worst: Way? = none
+  if open.paired is some(found) {
+    step: Step = :paired(found)
+    worst = worse(worst, step, later[j + 1].given(pairing.after(step, is_limit)))
+  }
+
+  if open.missed {
+    worst = worse(worst, :missed, later[j].given(pairing.after(:missed, is_limit)))
+  }
+
+  if open.extra {
+    worst = worse(worst, :extra, here[j + 1].given(pairing.after(:extra, is_limit)))
+  }
+
+  worst
+}
+
+fn worse(so_far: Way?, step: Step, after: i128?) -> Way? {
+  danger = after else return so_far
+  if so_far is some(way) and way.danger >= danger { way } else { Way { step, danger } }
 }
 
 // Says of each position in the band whether its line is a limit that's written again, with no other
@@ -111,16 +156,15 @@ fn repeated_limits(band: Band, answer: [Recalled], later: [Dangers]) -> List<Boo
     if limit == pairable {
       repeats[at] = true
     } else {
-      pairable = if open.paired is not none and later[j + 1][1] is not none { limit } else { none }
+      pairable = if open.paired is not none and later[j + 1].if_paired is not none {
+        limit
+      } else {
+        none
+      }
     }
   }
 
   repeats
-}
-
-fn worse(so_far: Way?, step: Step, after: i128?) -> Way? {
-  danger = after else return so_far
-  if so_far is some(way) and way.danger >= danger { way } else { Way { step, danger } }
 }
 
 // The rest of this file defines terms for the claims of `settle`, and proves them.
@@ -144,8 +188,8 @@ pub spec fn is_sound(step: Step, route: [Landmark], answer: [Recalled], i: Int, 
 
 spec fn are_sound(steps: [Steps], route: [Landmark], answer: [Recalled], i: Int) -> Bool {
   steps.size == answer.size + 1 and every j, both in steps {
-    (if both[0] is some(step) { is_sound(step, route, answer, i, j) })
-      and if both[1] is some(step) { is_sound(step, route, answer, i, j) }
+    (if both.if_paired is some(step) { is_sound(step, route, answer, i, j) })
+      and if both.if_unpaired is some(step) { is_sound(step, route, answer, i, j) }
   }
 }
 
@@ -160,7 +204,10 @@ spec fn are_worst(
   has_tied_repeat(route, answer) or every j, both in dangers {
     if j >= from and is_reached(route, answer, i, j) {
       most = best_from(route, answer, i, j).danger
-      both[0] is some(one) and one == most and both[1] is some(other) and other == most
+      both.if_paired is some(one)
+        and one == most
+        and both.if_unpaired is some(other)
+        and other == most
     }
   }
 }
