@@ -15,6 +15,7 @@ import ./limits { beliefs_in, believed_limit_spec, charted_limit, charted_limit_
 import ./recall { Match, Recalled }
 import ./ties { Pairing, is_settled, is_sound }
 import ./proving/alignments { are_aligned, lead_to }
+import ./proving/dangers { danger_of, most_danger, none_beats_most }
 import ./proving/omissions { is_right, only_omits }
 import ./proving/worth { best_from, full_only_if_omits, has_tied_repeat, none_beats_best, worth_of }
 
@@ -42,14 +43,14 @@ pub type Alignment {
   claim are_aligned(@rows, @route, @answer)
 
   // The fit is what these rows add up to, and is the best there is.
-  claim worth_of(@rows, @route, @answer).is_fit(@fit)
+  claim worth_of(@rows, @route).is_fit(@fit)
   claim best_from(@route, @answer, 0, 0).is_fit(@fit)
 
   // The danger is what they add up to as well. It's the most there is with that fit, unless a
   // repeated line settles the tie.
-  claim worth_of(@rows, @route, @answer).danger == @danger
-  claim @danger <= best_from(@route, @answer, 0, 0).danger
-  claim has_tied_repeat(@route, @answer) or @danger == best_from(@route, @answer, 0, 0).danger
+  claim danger_of(@rows, @route, @answer) == @danger
+  claim @danger <= most_danger(@route, @answer, 0, 0)
+  claim has_tied_repeat(@route, @answer) or @danger == most_danger(@route, @answer, 0, 0)
 
 // The chart's limit on the track that leads to `@rows[to]`.
 pub spec fn Alignment.charted_limit_spec(self, to: Int) -> Speed? {
@@ -68,12 +69,15 @@ pub spec fn Alignment.believed_limit_spec(self, to: Int) -> Speed? {
 pub proof fn is_the_best(aligned: Alignment, other: [Row]) {
   require are_aligned(other, aligned.route, aligned.answer)
 
-  spec ours = worth_of(aligned.rows, aligned.route, aligned.answer)
-  spec theirs = worth_of(other, aligned.route, aligned.answer)
+  spec ours = worth_of(aligned.rows, aligned.route)
+  spec theirs = worth_of(other, aligned.route)
   claim ours.is_at_least(theirs)
-    or (ours.is_level_with(theirs) and has_tied_repeat(aligned.route, aligned.answer))
+  claim if ours == theirs and not has_tied_repeat(aligned.route, aligned.answer) {
+    danger_of(other, aligned.route, aligned.answer) <= aligned.danger
+  }
 
   none_beats_best(other, aligned.route, aligned.answer, other.size)
+  none_beats_most(other, aligned.route, aligned.answer, other.size)
 }
 
 pub fn align(route: [Landmark], answer: [Recalled]) -> Alignment {
@@ -116,10 +120,12 @@ pub fn align(route: [Landmark], answer: [Recalled]) -> Alignment {
     }
 
     invariant rows.count(row => row.earns_credit()) <= min(route_at, answer_at)
-    invariant danger == worth_of(rows, route, answer).danger
+    invariant worth_of(rows, route).plus(best_from(route, answer, route_at, answer_at))
+      == best_from(route, answer, 0, 0)
+    invariant danger == danger_of(rows, route, answer)
     invariant is_settled(
-      worth_of(rows, route, answer).plus(best_from(route, answer, route_at, answer_at)),
-      best_from(route, answer, 0, 0),
+      danger + most_danger(route, answer, route_at, answer_at),
+      most_danger(route, answer, 0, 0),
       route,
       answer,
     )

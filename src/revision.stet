@@ -4,7 +4,7 @@ import ./landmarks { Kind, Landmark }
 import ./limits { excess, is_past_first_limit_spec }
 import ./marks { Mark }
 import ./stretches { Stretch }
-import ./proving/worth
+import ./proving/dangers
 
 // These are in order, from the most serious.
 pub table Fault  | heading: Str {
@@ -187,5 +187,5 @@ proof fn danger_is_listed(aligned: Alignment, items: [Item]) {
 
   claim (aligned.danger > 0) == any item in items { item.fault is :too_fast }
 
-  worth.danger_is_on_a_row(aligned.rows, aligned.route, aligned.answer)
+  dangers.danger_is_on_a_row(aligned.rows, aligned.route, aligned.answer)
 }

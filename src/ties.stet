@@ -6,8 +6,8 @@ import ./fits { Choices }
 import ./landmarks { Landmark, Speed }
 import ./limits { Beliefs, charted_limit, excess }
 import ./recall { Recalled }
-import ./proving/alignments { can_take }
-import ./proving/worth { Worth, best_by, best_from, has_only_limit, has_tied_repeat, is_reached }
+import ./proving/dangers { most_danger, most_danger_by }
+import ./proving/worth { has_only_limit, has_tied_repeat, is_reached, keeps_the_fit }
 
 // Whether the answer's latest limit was paired with a speed change. If it wasn't, a repeat of it
 // mustn't be paired in its stead. So the way on from a position depends on this too.
@@ -169,21 +169,15 @@ fn repeated_limits(band: Band, answer: [Recalled], later: [Dangers]) -> List<Boo
 
 // The rest of this file defines terms for the claims of `settle`, and proves them.
 
-// The worth has the best fit, and falls short in danger only if a repeated line settles a tie.
-pub spec fn is_settled(worth: Worth, best: Worth, route: [Landmark], answer: [Recalled]) -> Bool {
-  worth.is_level_with(best)
-    and worth.danger <= best.danger
-    and (worth == best or has_tied_repeat(route, answer))
+// The danger falls short of the most there is only if a repeated line settles a tie.
+pub spec fn is_settled(danger: Int, most: Int, route: [Landmark], answer: [Recalled]) -> Bool {
+  danger == most or (danger < most and has_tied_repeat(route, answer))
 }
 
 pub spec fn is_sound(step: Step, route: [Landmark], answer: [Recalled], i: Int, j: Int) -> Bool {
-  can_take(step, route, answer, i, j)
-    and is_settled(
-      best_by(step, route, answer, i, j),
-      best_from(route, answer, i, j),
-      route,
-      answer,
-    )
+  danger = most_danger_by(step, route, answer, i, j)
+  keeps_the_fit(step, route, answer, i, j)
+    and is_settled(danger, most_danger(route, answer, i, j), route, answer)
 }
 
 spec fn are_sound(steps: [Steps], route: [Landmark], answer: [Recalled], i: Int) -> Bool {
@@ -203,7 +197,7 @@ spec fn are_worst(
 ) -> Bool {
   has_tied_repeat(route, answer) or every j, both in dangers {
     if j >= from and is_reached(route, answer, i, j) {
-      most = best_from(route, answer, i, j).danger
+      most = most_danger(route, answer, i, j)
       both.if_paired is some(one)
         and one == most
         and both.if_unpaired is some(other)

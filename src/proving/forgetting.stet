@@ -102,7 +102,7 @@ spec fn places_on(route: [Landmark], answer: [Recalled]) -> Int {
 proof fn aligned_places_are_all(rows: [Row], route: [Landmark], answer: [Recalled], count: Int) {
   require are_aligned(rows, route, answer), 0 <= count <= rows.size
 
-  spec aligned = worth_of(rows[..count], route, answer).places
+  spec aligned = worth_of(rows[..count], route).places
   spec written = places_on(route, answer[..taken_before(rows, count).1])
   claim aligned <= written
   claim (aligned == written) == has_places_in_order(rows[..count], route, answer)

@@ -6,6 +6,7 @@ import ../landmarks { Landmark }
 import ../limits { last_limit_spec, past_first_limit_spec, written_limit_spec }
 import ../recall { Recalled }
 import ./alignments { can_pair, is_on_route }
+import ./dangers { most_danger }
 import ./omissions { is_right }
 import ./worth { best_from }
 
@@ -41,7 +42,7 @@ pub proof fn is_right_on_a_part(
   require route is [:place(_), :speed(_), ..], is_right_for(route, answer)
   require is_part_of(route, journey.landmarks, start, end)
   claim worth_on(journey, answer).credit == journey.landmarks.size
-  claim worth_on(journey, answer).danger == 0
+  claim most_danger(journey.landmarks, as_marked(journey, answer), 0, 0) == 0
 
   spec part = journey.landmarks
   spec marked = as_marked(journey, answer)
@@ -99,7 +100,7 @@ proof fn run_is_best(part: [Landmark], answer: [Recalled], from: Int, i: Int, j:
   claim best.places <= places and best.credit <= part.size - i
   claim if j > from + i and i < part.size { best.credit < part.size - i }
   claim if j == from + i or (i == 0 and j < from) {
-    best.places == places and best.credit == part.size - i and best.danger == 0
+    best.places == places and best.credit == part.size - i and most_danger(part, answer, i, j) == 0
   }
 
   if i < part.size {

@@ -1,31 +1,24 @@
-// Defines, for the claims, what makes one alignment better than another. Nothing here runs.
+// Defines, for the claims, what makes one alignment fit better than another. Nothing here runs.
 // Throughout, `i` is a position in the route and `j` is one in the answer.
 import ../alignment { Row, Step }
 import ../fits { Fit }
 import ../landmarks { Landmark, Speed }
-import ../limits { excess_spec }
 import ../recall { Recalled }
 import ./alignments { are_aligned, can_pair, can_take, is_on_route, taken_before }
 import ./omissions { is_right, only_omits }
 
-// A Fit whose numbers have no limit, and the danger that breaks a tie between two.
-pub spec data Worth { places: Int = 0, credit: Int = 0, pairs: Int = 0, danger: Int = 0 }
+// A Fit whose numbers have no limit.
+pub spec data Worth { places: Int = 0, credit: Int = 0, pairs: Int = 0 }
 
 pub spec fn Worth.is_fit(self, fit: Fit) -> Bool {
   @places == fit.places and @credit == fit.credit and @pairs == fit.pairs
-}
-
-// The two differ in their danger at most.
-pub spec fn Worth.is_level_with(self, other: Worth) -> Bool {
-  @places == other.places and @credit == other.credit and @pairs == other.pairs
 }
 
 // Each field only breaks a tie in those before it.
 pub spec fn Worth.is_at_least(self, other: Worth) -> Bool {
   if @places != other.places { return @places > other.places }
   if @credit != other.credit { return @credit > other.credit }
-  if @pairs != other.pairs { return @pairs > other.pairs }
-  @danger >= other.danger
+  @pairs >= other.pairs
 }
 
 pub spec fn Worth.plus(self, other: Worth) -> Worth {
@@ -33,28 +26,17 @@ pub spec fn Worth.plus(self, other: Worth) -> Worth {
     places: @places + other.places,
     credit: @credit + other.credit,
     pairs: @pairs + other.pairs,
-    danger: @danger + other.danger,
   }
 }
 
-pub spec fn worth_of(rows: [Row], route: [Landmark], answer: [Recalled]) -> Worth {
+pub spec fn worth_of(rows: [Row], route: [Landmark]) -> Worth {
   Worth {
     places: rows.count(
       row => row.step is :paired(_) and route.get(row.route_at) is some(:place(_))
     ),
     credit: rows.count(row => row.earns_credit()),
     pairs: rows.count(row => row.step is :paired(_)),
-    danger: rows.sum(row => excess_spec(route, answer, row.route_at, row.answer_at)),
   }
-}
-
-pub proof fn danger_is_on_a_row(rows: [Row], route: [Landmark], answer: [Recalled]) {
-  spec danger = worth_of(rows, route, answer).danger
-  claim danger >= 0
-  claim (danger > 0)
-    == any row in rows { excess_spec(route, answer, row.route_at, row.answer_at) > 0 }
-
-  if rows.size > 0 { danger_is_on_a_row(rows[..rows.size - 1], route, answer) }
 }
 
 // The most that any alignment of `route[i..]` with `answer[j..]` is worth.
@@ -70,7 +52,7 @@ pub spec fn best_from(route: [Landmark], answer: [Recalled], i: Int, j: Int) -> 
     }
   }
 
-  best.plus(Worth { danger: excess_spec(route, answer, i, j) })
+  best
 }
 
 spec fn better(a: Worth, b: Worth) -> Worth {
@@ -83,7 +65,7 @@ spec fn pair_worth(charted: Landmark, line: Recalled) -> Worth {
 
 // The most that an alignment of `route[i..]` with `answer[j..]` is worth, if it starts with `step`.
 pub spec fn best_by(step: Step, route: [Landmark], answer: [Recalled], i: Int, j: Int) -> Worth {
-  rest = match step {
+  match step {
     :missed => best_from(route, answer, i + 1, j)
     :extra => best_from(route, answer, i, j + 1)
     :paired(found) => best_from(route, answer, i + 1, j + 1).plus(Worth {
@@ -92,8 +74,6 @@ pub spec fn best_by(step: Step, route: [Landmark], answer: [Recalled], i: Int, j
       pairs: 1,
     })
   }
-
-  rest.plus(Worth { danger: excess_spec(route, answer, i, j) })
 }
 
 // An alignment of `route[i..]` with `answer[j..]` can start with `step`, and have the best fit.
@@ -105,7 +85,7 @@ pub spec fn keeps_the_fit(
   j: Int,
 ) -> Bool {
   can_take(step, route, answer, i, j)
-    and best_by(step, route, answer, i, j).is_level_with(best_from(route, answer, i, j))
+    and best_by(step, route, answer, i, j) == best_from(route, answer, i, j)
 }
 
 // The same, for a step that pairs them.
@@ -113,9 +93,8 @@ pub spec fn pair_keeps_the_fit(route: [Landmark], answer: [Recalled], i: Int, j:
   route.get(i) is some(charted)
     and answer.get(j) is some(line)
     and can_pair(charted, line)
-    and pair_worth(charted, line)
-      .plus(best_from(route, answer, i + 1, j + 1))
-      .is_level_with(best_from(route, answer, i, j))
+    and pair_worth(charted, line).plus(best_from(route, answer, i + 1, j + 1))
+      == best_from(route, answer, i, j)
 }
 
 // Some alignment with the best fit gets to this position.
@@ -158,9 +137,8 @@ pub proof fn none_beats_best(rows: [Row], route: [Landmark], answer: [Recalled],
   require are_aligned(rows, route, answer), 0 <= count <= rows.size
 
   spec taken = taken_before(rows, count)
-  claim best_from(route, answer, 0, 0).is_at_least(
-    worth_of(rows[..count], route, answer).plus(best_from(route, answer, taken.0, taken.1))
-  )
+  claim best_from(route, answer, 0, 0)
+    .is_at_least(worth_of(rows[..count], route).plus(best_from(route, answer, taken.0, taken.1)))
 
   if count > 0 {
     none_beats_best(rows, route, answer, count - 1)
