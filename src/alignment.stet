@@ -9,6 +9,7 @@
 //    that's written again at its first line, and otherwise takes the most dangerous way.
 // 4. `align` follows those steps from the start, and makes a row of each.
 import ./bands { bands_in_reach }
+import ./early_start { EarlyStart, is_written_in }
 import ./fits { Fit, best_choices }
 import ./landmarks { Landmark, Speed }
 import ./limits { beliefs_in, believed_limit_spec, charted_limit, charted_limit_spec, excess }
@@ -36,11 +37,12 @@ spec fn Row.has_line(self, at: Int) -> Bool { @step is not :missed and @answer_a
 pub type Alignment {
   pub readonly route: List<Landmark>,
   pub readonly answer: List<Recalled>,
+  pub readonly early: EarlyStart?,
   pub readonly rows: List<Row>,
   pub readonly fit: Fit,
   pub readonly danger: i128,  // the excess speed, added up over the rows
 }
-  claim are_aligned(@rows, @route, @answer)
+  claim are_aligned(@rows, @route, @answer) and is_written_in(@early, @answer)
 
   // The fit is what these rows add up to, and is the best there is.
   claim worth_of(@rows, @route).is_fit(@fit)
@@ -48,9 +50,9 @@ pub type Alignment {
 
   // The danger is what they add up to as well. It's the most there is with that fit, unless a
   // repeated line settles the tie.
-  claim danger_of(@rows, @route, @answer) == @danger
-  claim @danger <= most_danger(@route, @answer, 0, 0)
-  claim has_tied_repeat(@route, @answer) or @danger == most_danger(@route, @answer, 0, 0)
+  claim danger_of(@rows, @route, @answer, @early) == @danger
+  claim @danger <= most_danger(@route, @answer, @early, 0, 0)
+  claim has_tied_repeat(@route, @answer) or @danger == most_danger(@route, @answer, @early, 0, 0)
 
 // The chart's limit on the track that leads to `@rows[to]`.
 pub spec fn Alignment.charted_limit_spec(self, to: Int) -> Speed? {
@@ -61,7 +63,7 @@ pub spec fn Alignment.charted_limit_spec(self, to: Int) -> Speed? {
 // The trainee's limit on the same track.
 pub spec fn Alignment.believed_limit_spec(self, to: Int) -> Speed? {
   row = try @rows.get(to)
-  believed_limit_spec(@answer, row.route_at, row.answer_at)
+  believed_limit_spec(@answer, @early, row.route_at, row.answer_at)
 }
 
 // No other way to align the answer has more places, or else more credit or pairs. One that's level
@@ -73,15 +75,16 @@ pub proof fn is_the_best(aligned: Alignment, other: [Row]) {
   spec theirs = worth_of(other, aligned.route)
   claim ours.is_at_least(theirs)
   claim if ours == theirs and not has_tied_repeat(aligned.route, aligned.answer) {
-    danger_of(other, aligned.route, aligned.answer) <= aligned.danger
+    danger_of(other, aligned.route, aligned.answer, aligned.early) <= aligned.danger
   }
 
   none_beats_best(other, aligned.route, aligned.answer, other.size)
-  none_beats_most(other, aligned.route, aligned.answer, other.size)
+  none_beats_most(other, aligned.route, aligned.answer, aligned.early, other.size)
 }
 
-pub fn align(route: [Landmark], answer: [Recalled]) -> Alignment {
-  claim result.route == route and result.answer == answer
+pub fn align(route: [Landmark], answer: [Recalled], early: EarlyStart? = none) -> Alignment {
+  proved require is_written_in(early, answer)
+  claim result.route == route and result.answer == answer and result.early == early
 
   // Each landmark of the route, and each line of the answer, is in exactly one row.
   claim every at in 0..route.size { result.rows.count(row => row.has_landmark(at)) == 1 }
@@ -105,7 +108,7 @@ pub fn align(route: [Landmark], answer: [Recalled]) -> Alignment {
   }
 
   (choices, fit) = best_choices(route, answer)
-  beliefs = beliefs_in(answer)
+  beliefs = beliefs_in(answer, early)
   steps = ties.settle(route, answer, beliefs, bands_in_reach(route, answer, choices))
   var rows = List<Row>(), route_at: Size = 0, answer_at: Size = 0, danger: i128 = 0
   var pairing: Pairing = :unpaired
@@ -122,10 +125,10 @@ pub fn align(route: [Landmark], answer: [Recalled]) -> Alignment {
     invariant rows.count(row => row.earns_credit()) <= min(route_at, answer_at)
     invariant worth_of(rows, route).plus(best_from(route, answer, route_at, answer_at))
       == best_from(route, answer, 0, 0)
-    invariant danger == danger_of(rows, route, answer)
+    invariant danger == danger_of(rows, route, answer, early)
     invariant is_settled(
-      danger + most_danger(route, answer, route_at, answer_at),
-      most_danger(route, answer, 0, 0),
+      danger + most_danger(route, answer, early, route_at, answer_at),
+      most_danger(route, answer, early, 0, 0),
       route,
       answer,
     )
@@ -137,7 +140,7 @@ pub fn align(route: [Landmark], answer: [Recalled]) -> Alignment {
       steps[route_at][answer_at].given(pairing) else panic("a best alignment goes on to the end")
     }
 
-    prove is_sound(step, route, answer, route_at, answer_at)
+    prove is_sound(step, route, answer, early, route_at, answer_at)
     danger += excess(beliefs.believed_limit(route_at, answer_at), charted_limit(route, route_at))
     rows.push(Row { step, route_at, answer_at })
     pairing = pairing.after(step, answer.get(answer_at) is some(line) and line.is_limit())
@@ -146,7 +149,7 @@ pub fn align(route: [Landmark], answer: [Recalled]) -> Alignment {
   }
 
   proof full_only_if_omits(route, answer, 0, 0)
-  Alignment { route, answer, rows, fit, danger }
+  Alignment { route, answer, early, rows, fit, danger }
 }
 
 // The rest of this file defines terms for the proof of `align`. In each, `i` is a position in the

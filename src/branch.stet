@@ -1,12 +1,12 @@
 // Identifies the branch that an answer describes.
 import ./alignment { Alignment, align }
+import ./early_start { as_marked, is_start_of }
 import ./journey { Journey }
-import ./landmarks { Landmark }
 import ./marks
-import ./recall { Recalled, compare }
-import ./proving/alignments { can_pair, is_on_route }
+import ./recall { Recalled }
+import ./proving/early_starts { moving_keeps_the_lines, omitting_is_not_early }
 import ./proving/omissions { only_omits }
-import ./proving/worth { Worth, best_from, full_only_if_omits, places_in }
+import ./proving/worth { Worth, best_from, fits_as_well, full_only_if_omits, places_in }
 
 pub data Branch { journey: Journey, alignment: Alignment, rivals: List<Rival> }
 
@@ -64,7 +64,7 @@ pub fn identify(journeys: [Journey], answer: [Recalled], requested: Size? = none
   claim every at, journey in journeys {
     if (requested is none or requested == at)
         and (only_omits(journey.landmarks, answer, 0, 0)
-          or only_omits(journey.landmarks, as_marked(journey, answer), 0, 0)) {
+          or only_omits(journey.landmarks, as_marked(journey.landmarks, answer), 0, 0)) {
       result.alignment.rows.count(row => row.earns_credit()) == answer.size
     }
   }
@@ -87,7 +87,8 @@ pub fn identify(journeys: [Journey], answer: [Recalled], requested: Size? = none
 }
 
 pub fn aligned_on(journey: Journey, answer: [Recalled]) -> Alignment {
-  align(journey.landmarks, with_origin_first(journey, answer))
+  (lines, early) = early_start.arrange(journey.landmarks, answer)
+  align(journey.landmarks, lines, early)
 }
 
 // The score comes first, or one forgotten place could tip an answer onto a branch where its limits
@@ -111,63 +112,13 @@ fn seems_backward(aligned: Alignment) -> Bool {
 // their limits for it are too wrong to score.
 fn likeness(aligned: Alignment) -> (Int, Int) { (aligned.fit.places, aligned.fit.credit) }
 
-// A chart gives a route's first limit after its origin, but a trainee who starts early gives it
-// before, as the last of the limits on their way there.
-fn with_origin_first(journey: Journey, answer: [Recalled]) -> List<Recalled> {
-  claim result == as_marked(journey, answer)
-
-  start = answer.find_where(line => line.could_mean_any(journey.landmarks)) else return answer
-  limit = answer[..start].find_last_where(line => line.written is :speed(_)) else return answer
-  if not names_origin(answer[start], journey) { return answer }
-
-  answer[..limit].map(line => Recalled { ..line, is_superseded: true })
-    + answer[limit + 1..start + 1]
-    + [Recalled { ..answer[limit], is_moved: true }]
-    + answer[start + 1..]
-}
-
-// The line could mean the origin, and nothing else on this journey. What it could mean on other
-// routes doesn't matter, since they may have their own spelling of the same place.
-fn names_origin(line: Recalled, journey: Journey) -> Bool {
-  journey.landmarks.find_last_where(charted => compare(charted, line) is not none) == 0
-}
-
 // The rest of this file defines terms for the claims of `identify`, and proves them.
-
-// The answer as it was written, unless it starts early. Then the last limit before the origin is
-// moved just after it, and supersedes those before.
-pub spec fn as_marked(journey: Journey, answer: [Recalled]) -> [Recalled] {
-  (limit, start) = early_start(journey.landmarks, answer) else return answer
-  answer[..limit].map(line => Recalled { ..line, is_superseded: true })
-    + answer[limit + 1..start + 1]
-    + [Recalled { ..answer[limit], is_moved: true }]
-    + answer[start + 1..]
-}
-
-// `answer[start]` is the origin, and no place of the route comes before it. `answer[limit]` is the
-// last limit that does.
-pub spec fn starts_early(route: [Landmark], answer: [Recalled], limit: Int, start: Int) -> Bool {
-  0 <= limit < start < answer.size
-    and is_on_route(route, answer[start])
-    and (every at, charted in route { can_pair(charted, answer[start]) == (at == 0) })
-    and (every at in 0..start { not is_on_route(route, answer[at]) })
-    and (every at in limit..start { (answer[at].written is :speed(_)) == (at == limit) })
-}
-
-// Returns the positions of that limit and of the origin, if the answer starts early.
-pub spec fn early_start(route: [Landmark], answer: [Recalled]) -> (Int, Int)? {
-  claim if result is some((limit, start)) { starts_early(route, answer, limit, start) }
-
-  start = try answer.find_where(line => is_on_route(route, line))
-  limit = try answer[..start].find_last_where(line => line.written is :speed(_))
-  is_origin = every at, charted in route { can_pair(charted, answer[start]) == (at == 0) }
-  if is_origin { (limit, start) } else { none }
-}
 
 pub spec fn Branch.is_marked_on(self, journey: Journey, answer: [Recalled]) -> Bool {
   @journey == journey
     and @alignment.route == journey.landmarks
-    and @alignment.answer == as_marked(journey, answer)
+    and @alignment.answer == as_marked(journey.landmarks, answer)
+    and is_start_of(@alignment.early, journey.landmarks, answer)
 }
 
 pub spec fn Rival.describes(self, journey: Journey, aligned: Alignment) -> Bool {
@@ -183,21 +134,17 @@ pub spec fn is_passed_over(aligned: Alignment, journeys: [Journey], answer: [Rec
 pub spec fn Branch.worth(self) -> Worth { best_from(@alignment.route, @alignment.answer, 0, 0) }
 
 pub spec fn worth_on(journey: Journey, answer: [Recalled]) -> Worth {
-  best_from(journey.landmarks, as_marked(journey, answer), 0, 0)
+  best_from(journey.landmarks, as_marked(journey.landmarks, answer), 0, 0)
 }
 
 spec fn scores_as_well(one: Worth, other: Worth) -> Bool {
   one.credit > other.credit or (one.credit == other.credit and one.places >= other.places)
 }
 
-pub spec fn fits_as_well(one: Worth, other: Worth) -> Bool {
-  one.places > other.places or (one.places == other.places and one.credit >= other.credit)
-}
-
 spec fn is_full_if_omits(journey: Journey, answer: [Recalled]) -> Bool {
   worth = worth_on(journey, answer)
   if only_omits(journey.landmarks, answer, 0, 0)
-      or only_omits(journey.landmarks, as_marked(journey, answer), 0, 0) {
+      or only_omits(journey.landmarks, as_marked(journey.landmarks, answer), 0, 0) {
     worth.places == places_in(answer) and worth.credit == answer.size
   } else {
     worth.places <= places_in(answer) and worth.credit < answer.size
@@ -207,21 +154,7 @@ spec fn is_full_if_omits(journey: Journey, answer: [Recalled]) -> Bool {
 proof fn full_if_omits(journey: Journey, answer: [Recalled]) {
   claim is_full_if_omits(journey, answer)
 
-  full_only_if_omits(journey.landmarks, as_marked(journey, answer), 0, 0)
-  if early_start(journey.landmarks, answer) is some((_, start)) {
-    origin_is_out_of_order(journey.landmarks, answer, start, 0, 0)
-  }
-}
-
-// So an answer that only omits never has its lines moved.
-proof fn origin_is_out_of_order(route: [Landmark], answer: [Recalled], start: Int, i: Int, j: Int) {
-  require 0 < start < answer.size, 0 <= i <= route.size, 0 <= j <= start, i > 0 or j == 0
-  require every at in 1..route.size { not can_pair(route[at], answer[start]) }
-  decreases route.size - i
-  claim not only_omits(route, answer, i, j)
-
-  if i < route.size {
-    origin_is_out_of_order(route, answer, start, i + 1, j)
-    if j < start { origin_is_out_of_order(route, answer, start, i + 1, j + 1) }
-  }
+  full_only_if_omits(journey.landmarks, as_marked(journey.landmarks, answer), 0, 0)
+  moving_keeps_the_lines(journey.landmarks, answer)
+  omitting_is_not_early(journey.landmarks, answer)
 }

@@ -1,5 +1,6 @@
 // Says which speed limit holds where, on the chart and in the trainee's mind, and compares the two.
 // A function whose name ends in `_spec` never runs. It specifies what the rest of its name says.
+import ./early_start { EarlyStart }
 import ./landmarks { Landmark, Speed }
 import ./recall { Recalled }
 
@@ -31,31 +32,26 @@ pub fn charted_limit(route: [Landmark], at: Size) -> Speed? {
 // The limits that a trainee believes in. Only `beliefs_in` makes one of these.
 pub type Beliefs {
   written: List<Speed?>,  // the last that was written, on the way to each line and after them all
-  early: Speed?,          // the last from before the start
+  pub readonly early: EarlyStart?,
 }
 
-pub fn beliefs_in(answer: [Recalled]) -> Beliefs {
-  claim result.are_of(answer)
+pub fn beliefs_in(answer: [Recalled], early: EarlyStart?) -> Beliefs {
+  claim result.are_of(answer) and result.early == early
 
   var written: List<Speed?> = [none]
   for at, line in answer {
     invariant every j in 0..written.size { written[j] == written_limit_spec(answer, j) }
 
-    written.push(if line.is_superseded { none } else { limit_on(line) else written[at] })
+    written.push(if line.written is :speed(limit) { limit } else { written[at] })
   }
 
-  moved = answer.first_where(line => line.is_moved) else return Beliefs { written, early: none }
-  Beliefs { written, early: limit_on(moved) }
+  Beliefs { written, early }
 }
 
-fn limit_on(line: Recalled) -> Speed? {
-  if line.written is :speed(limit) { limit } else { none }
-}
-
-// Returns the trainee's limit on the way to a row. An early start's limit holds from the route's
-// first, whichever speed change it's paired with.
+// Returns the trainee's limit on the way to a row.
 pub fn Beliefs.believed_limit(self, route_at: Size, answer_at: Size) -> Speed? {
-  @written[answer_at] else if is_past_first_limit(route_at) { @early } else { none }
+  if @early is some(start) and start.decides(answer_at) { return start.believed_limit(route_at) }
+  @written[answer_at]
 }
 
 // How the trainee's limit compares with the chart's.
@@ -97,7 +93,7 @@ pub spec fn charted_limit_spec(route: [Landmark], i: Int) -> Speed? {
   last_limit_spec(route, max(i, past_first_limit_spec()))
 }
 
-// The last limit before `answer[j]`. None holds from the lines that are superseded.
+// The last limit before `answer[j]`.
 pub spec fn written_limit_spec(answer: [Recalled], j: Int) -> Speed? {
   decreases j
   claim if result is some(limit) {
@@ -105,31 +101,29 @@ pub spec fn written_limit_spec(answer: [Recalled], j: Int) -> Speed? {
   }
 
   latest = try answer.get(j - 1)
-  if latest.is_superseded { return none }
   if latest.written is :speed(limit) { limit } else { written_limit_spec(answer, j - 1) }
 }
 
-// The trainee's limit on the way to `route[i]` and `answer[j]`. One that they wrote before the
-// start holds from the route's first limit, even if its own row comes later.
-pub spec fn believed_limit_spec(answer: [Recalled], i: Int, j: Int) -> Speed? {
-  claim if result is some(limit) {
-    any line in answer { line.written == :speed(limit) }
-  }
-
-  if written_limit_spec(answer, j) is some(limit) { return limit }
-  moved = try answer.first_where(line => line.is_moved)
-  if is_past_first_limit_spec(i) and moved.written is :speed(limit) { limit } else { none }
+// The trainee's limit on the way to `route[i]` and `answer[j]`.
+pub spec fn believed_limit_spec(answer: [Recalled], early: EarlyStart?, i: Int, j: Int) -> Speed? {
+  if early is some(start) and start.decides_spec(j) { return start.believed_limit_spec(i) }
+  written_limit_spec(answer, j)
 }
 
 pub spec fn Beliefs.are_of(self, answer: [Recalled]) -> Bool {
   @written.size == answer.size + 1
-    and (every j in 0..@written.size { @written[j] == written_limit_spec(answer, j) })
-    and @early == believed_limit_spec(answer, past_first_limit_spec(), 0)
+    and every j in 0..@written.size { @written[j] == written_limit_spec(answer, j) }
 }
 
 // How far the trainee's limit is above the chart's, or 0 if it isn't.
-pub spec fn excess_spec(route: [Landmark], answer: [Recalled], i: Int, j: Int) -> Int {
+pub spec fn excess_spec(
+  route: [Landmark],
+  answer: [Recalled],
+  early: EarlyStart?,
+  i: Int,
+  j: Int,
+) -> Int {
   limit = charted_limit_spec(route, i) else return 0
-  believed = believed_limit_spec(answer, i, j) else return 0
+  believed = believed_limit_spec(answer, early, i, j) else return 0
   max(believed - limit, 0)
 }

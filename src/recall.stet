@@ -7,17 +7,7 @@ import ./proving/alignments { can_pair, is_on_route }
 import ./proving/omissions { is_right }
 
 // A line of an answer. It has several meanings only if they're equally close to what was written.
-pub data Recalled {
-  written: Landmark,
-  meanings: List<Place> = [],
-  is_misspelled: Bool = false,
-  // It was written before the limit that's moved after the origin, so no limit holds from it.
-  is_superseded: Bool = false,
-  // It's the limit that's moved, so it holds from the journey's first limit.
-  is_moved: Bool = false,
-}
-
-pub spec fn Recalled.is_as_written(self) -> Bool { not @is_superseded and not @is_moved }
+pub data Recalled { written: Landmark, meanings: List<Place> = [], is_misspelled: Bool = false }
 
 pub fn Recalled.is_limit(self) -> Bool { @written is :speed(_) }
 
@@ -56,9 +46,7 @@ pub fn compare(charted: Landmark, recalled: Recalled) -> Match? {
 pub fn recognize(chart: Chart, lines: [Line]) -> List<Recalled> {
   claim if succeeds {
     result.size == lines.size and every at, line in lines {
-      line.landmark() returns written
-        and result[at].written == written
-        and result[at].is_as_written()
+      line.landmark() returns written and result[at].written == written
     }
   }
 
@@ -153,7 +141,7 @@ fn index_places(chart: Chart) -> Map<Place, NameKey> {
 
 // The closest names win, and among those, the ones of the kind that was written.
 fn recognize_place(places: Map<Place, NameKey>, written: Place) -> Recalled {
-  claim result.written == :place(written) and result.is_as_written()
+  claim result.written == :place(written)
   claim if places.get(written) == NameKey(written) { result.meanings.has(written) }
 
   written_key = NameKey(written)

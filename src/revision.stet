@@ -155,6 +155,13 @@ spec fn has_no_limit(aligned: Alignment, row: Int) -> Bool {
     and is_past_first_limit_spec(aligned.rows[row].route_at)
 }
 
+pub spec fn Item.says_too_fast(self, limit: Int, speed: Int) -> Bool {
+  @fault is :too_fast
+    and @subject is :stretch(stretch)
+    and stretch.limit == limit
+    and stretch.believed == speed
+}
+
 spec fn Item.warns_of(self, aligned: Alignment, row: Int) -> Bool {
   @fault is :too_fast and @is_about(aligned, row)
 }
@@ -187,5 +194,5 @@ proof fn danger_is_listed(aligned: Alignment, items: [Item]) {
 
   claim (aligned.danger > 0) == any item in items { item.fault is :too_fast }
 
-  dangers.danger_is_on_a_row(aligned.rows, aligned.route, aligned.answer)
+  dangers.danger_is_on_a_row(aligned.rows, aligned.route, aligned.answer, aligned.early)
 }

@@ -40,7 +40,7 @@ pub fn split(aligned: Alignment) -> List<Stretch> {
   // No two overlap, so a row never has two pairs of limits.
   claim every at in 1..result.size { result[at - 1].to <= result[at].from }
 
-  beliefs = beliefs_in(aligned.answer)
+  beliefs = beliefs_in(aligned.answer, aligned.early)
   var stretches = List<Stretch>()
   for to in 1..aligned.rows.size {
     invariant cover(stretches, aligned, to)

@@ -2,6 +2,7 @@
 // have the best fit. Throughout, `i` is a position in the route and `j` is one in the answer.
 import ./alignment { Step }
 import ./bands { Band }
+import ./early_start { EarlyStart }
 import ./fits { Choices }
 import ./landmarks { Landmark, Speed }
 import ./limits { Beliefs, charted_limit, excess }
@@ -49,7 +50,7 @@ pub fn settle(
   proved require bands.size == route.size and beliefs.are_of(answer)
   proved require every i, band in bands { band.is_at(route, answer, i) }
   claim result.size == route.size
-  claim every i in 0..route.size { are_sound(result[i], route, answer, i) }
+  claim every i in 0..route.size { are_sound(result[i], route, answer, beliefs.early, i) }
 
   var steps = List.filled(route.size, List<Steps>())
   var later = List<Dangers>.filled(answer.size + 1, Dangers { if_paired: 0, if_unpaired: 0 })
@@ -75,16 +76,16 @@ fn settle_at(
 ) -> List<Steps> {
   proved require i < route.size and band.is_at(route, answer, i) and beliefs.are_of(answer)
   proved require later.size == answer.size + 1 and here.size == later.size
-  proved require are_worst(later, route, answer, i + 1, 0)
-  claim are_sound(result, route, answer, i)
-  claim here.size == later.size and are_worst(here, route, answer, i, 0)
+  proved require are_worst(later, route, answer, beliefs.early, i + 1, 0)
+  claim are_sound(result, route, answer, beliefs.early, i)
+  claim here.size == later.size and are_worst(here, route, answer, beliefs.early, i, 0)
 
   limit = charted_limit(route, i)
   repeats = repeated_limits(band, answer, later)
   var steps = List<Steps>.filled(later.size, Steps { if_paired: none, if_unpaired: none })
   for j in reverse band.first..band.end() {
-    invariant here.size == later.size and are_worst(here, route, answer, i, j)
-    invariant are_sound(steps, route, answer, i)
+    invariant here.size == later.size and are_worst(here, route, answer, beliefs.early, i, j)
+    invariant are_sound(steps, route, answer, beliefs.early, i)
 
     open = band.at(j)
     open_if_unpaired = if repeats[j - band.first] { Choices { ..open, paired: none } } else { open }
@@ -174,16 +175,29 @@ pub spec fn is_settled(danger: Int, most: Int, route: [Landmark], answer: [Recal
   danger == most or (danger < most and has_tied_repeat(route, answer))
 }
 
-pub spec fn is_sound(step: Step, route: [Landmark], answer: [Recalled], i: Int, j: Int) -> Bool {
-  danger = most_danger_by(step, route, answer, i, j)
+pub spec fn is_sound(
+  step: Step,
+  route: [Landmark],
+  answer: [Recalled],
+  early: EarlyStart?,
+  i: Int,
+  j: Int,
+) -> Bool {
+  danger = most_danger_by(step, route, answer, early, i, j)
   keeps_the_fit(step, route, answer, i, j)
-    and is_settled(danger, most_danger(route, answer, i, j), route, answer)
+    and is_settled(danger, most_danger(route, answer, early, i, j), route, answer)
 }
 
-spec fn are_sound(steps: [Steps], route: [Landmark], answer: [Recalled], i: Int) -> Bool {
+spec fn are_sound(
+  steps: [Steps],
+  route: [Landmark],
+  answer: [Recalled],
+  early: EarlyStart?,
+  i: Int,
+) -> Bool {
   steps.size == answer.size + 1 and every j, both in steps {
-    (if both.if_paired is some(step) { is_sound(step, route, answer, i, j) })
-      and if both.if_unpaired is some(step) { is_sound(step, route, answer, i, j) }
+    (if both.if_paired is some(step) { is_sound(step, route, answer, early, i, j) })
+      and if both.if_unpaired is some(step) { is_sound(step, route, answer, early, i, j) }
   }
 }
 
@@ -192,12 +206,13 @@ spec fn are_worst(
   dangers: [Dangers],
   route: [Landmark],
   answer: [Recalled],
+  early: EarlyStart?,
   i: Int,
   from: Int,
 ) -> Bool {
   has_tied_repeat(route, answer) or every j, both in dangers {
     if j >= from and is_reached(route, answer, i, j) {
-      most = most_danger(route, answer, i, j)
+      most = most_danger(route, answer, early, i, j)
       both.if_paired is some(one)
         and one == most
         and both.if_unpaired is some(other)

@@ -1,8 +1,10 @@
 // States the rules for the calls that main and the report make, from a chart and the lines of an
-// answer to the score and the revision list. Nothing here runs.
+// answer to the score and the revision list. Nothing here runs. The rule on an early start is in
+// early_starts.stet.
 import ../alignment { Alignment }
 import ../branch { identify }
 import ../chart { Chart, Route }
+import ../early_start { as_marked, is_start_of }
 import ../journey { Journey, Request, journey_on, met_before, offered, travel }
 import ../landmarks { Landmark, Line, Speed }
 import ../limits {
@@ -11,10 +13,11 @@ import ../limits {
 }
 import ../marks { mark_rows, score }
 import ../recall { Recalled, recognize }
-import ../revision { Item }
+import ../revision
 import ./forgetting
 import ./omissions { only_omits }
 import ./parts { is_part_of, is_right_for }
+import ./worth { fits_as_well }
 
 // `written[j..]` is `route[i..]`, letter for letter, with any number of its landmarks left out.
 spec fn is_copied_from(route: [Landmark], written: [Landmark], i: Int, j: Int) -> Bool {
@@ -148,7 +151,9 @@ pub proof fn a_right_answer_is_right_on_any_part(
       and journey_on(route, request) returns some(part)
       and request.ends_on(whole) returns some((start, end)) {
     prove is_part_of(whole, part.landmarks, start, end)
-    parts.is_right_on_a_part(whole, answer, part, start, end)
+    if identify(journeys, answer, at) returns described and journeys[at] == part {
+      parts.is_right_on_a_part(whole, answer, part, described.alignment.early, start, end)
+    }
   }
 }
 
@@ -158,70 +163,22 @@ pub proof fn too_fast_is_reported(journeys: [Journey], answer: [Recalled], reque
   claim if identify(journeys, answer, requested) returns described
       and revision.list(described.alignment, described.journey.whole_route) returns items {
     any route in journeys {
-      route.name == described.journey.name and every row in described.alignment.rows {
-        if charted_limit_spec(route.landmarks, row.route_at) is some(limit)
-            and believed_limit_spec(branch.as_marked(route, answer), row.route_at, row.answer_at)
-              is some(speed)
-            and speed > limit {
-          any item in items { says_too_fast(item, limit, speed) }
+      route.name == described.journey.name
+        and is_start_of(described.alignment.early, route.landmarks, answer)
+        and every row in described.alignment.rows {
+          if charted_limit_spec(route.landmarks, row.route_at) is some(limit)
+              and believed_limit_spec(
+                as_marked(route.landmarks, answer),
+                described.alignment.early,
+                row.route_at,
+                row.answer_at,
+              ) is some(speed)
+              and speed > limit {
+            any item in items { item.says_too_fast(limit, speed) }
+          }
         }
-      }
     }
   }
-}
-
-// A trainee who starts early keeps their last limit from the journey's first limit until they write
-// another, and is told wherever it's too high. It's looked up here in the answer as it was written.
-pub proof fn an_early_limit_is_compared(journeys: [Journey], answer: [Recalled], requested: Size?) {
-  require every line in answer { line.is_as_written() }
-  claim if identify(journeys, answer, requested) returns described
-      and revision.list(described.alignment, described.journey.whole_route) returns items
-      and branch.early_start(described.journey.landmarks, answer) is some((early, start))
-      and answer[early].written is :speed(speed) {
-    every row in described.alignment.rows {
-      if is_past_first_limit_spec(row.route_at)
-          and (every at in start + 1..row.answer_at { answer[at].written is :place(_) })
-          and charted_limit_spec(described.journey.landmarks, row.route_at) is some(limit)
-          and speed > limit {
-        any item in items { says_too_fast(item, limit, speed) }
-      }
-    }
-  }
-
-  if identify(journeys, answer, requested) returns described
-      and branch.early_start(described.journey.landmarks, answer) is some((early, start))
-      and answer[early].written is :speed(speed) {
-    aligned = described.alignment
-    prove every at, row in aligned.rows {
-      if is_past_first_limit_spec(row.route_at)
-          and every j in start + 1..row.answer_at { answer[j].written is :place(_) } {
-        aligned.believed_limit_spec(at) == speed
-          and aligned.charted_limit_spec(at) == charted_limit_spec(aligned.route, row.route_at)
-      }
-    } by {
-      forgetting.moves_the_limit(described.journey, answer, early, start)
-      early_limit_holds(aligned.answer, early, start, speed, row.answer_at)
-    }
-  }
-}
-
-// `marked[start]` is the limit that was moved from `early`.
-proof fn early_limit_holds(marked: [Recalled], early: Int, start: Int, speed: Speed, j: Int) {
-  require 0 <= early < start < marked.size, 0 <= j <= marked.size
-  require marked[start].written == :speed(speed)
-  require every at, line in marked { line.is_superseded == (at < early) }
-  require every at in early..j { at == start or marked[at].written is :place(_) }
-  decreases j
-  claim written_limit_spec(marked, j) == if j > start { speed } else { none }
-
-  if j > 0 { early_limit_holds(marked, early, start, speed, j - 1) }
-}
-
-spec fn says_too_fast(item: Item, limit: Int, speed: Int) -> Bool {
-  item.fault is :too_fast
-    and item.subject is :stretch(stretch)
-    and stretch.limit == limit
-    and stretch.believed == speed
 }
 
 // The next two are about harm, and hold however the answer is aligned.
@@ -284,7 +241,7 @@ pub proof fn rivals_agree_with_their_lists(
       and identify(journeys, answer, at) returns other
       and revision.list(other.alignment, other.journey.whole_route) returns items {
     if other.journey.name != described.journey.name
-        and branch.fits_as_well(other.worth(), described.worth()) {
+        and fits_as_well(other.worth(), described.worth()) {
       any rival in described.rivals {
         rival.name == other.journey.name
           and rival.is_too_fast == any item in items { item.fault is :too_fast }

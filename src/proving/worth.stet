@@ -21,6 +21,11 @@ pub spec fn Worth.is_at_least(self, other: Worth) -> Bool {
   @pairs >= other.pairs
 }
 
+// It has more places aligned, or as many and at least the credit.
+pub spec fn fits_as_well(one: Worth, other: Worth) -> Bool {
+  one.places > other.places or (one.places == other.places and one.credit >= other.credit)
+}
+
 pub spec fn Worth.plus(self, other: Worth) -> Worth {
   Worth {
     places: @places + other.places,
@@ -170,6 +175,10 @@ pub proof fn full_only_if_omits(route: [Landmark], answer: [Recalled], i: Int, j
 }
 
 pub spec fn places_in(answer: [Recalled]) -> Int { answer.count(line => line.written is :place(_)) }
+
+pub spec fn places_on(route: [Landmark], answer: [Recalled]) -> Int {
+  answer.count(line => is_on_route(route, line))
+}
 
 // Without the line `answer[gone]`, the best alignment loses no more than that line could add.
 pub proof fn best_without_a_line(route: [Landmark], answer: [Recalled], gone: Int, i: Int, j: Int) {
