@@ -70,7 +70,7 @@ pub fn identify(journeys: [Journey], answer: [Recalled], requested: Size? = none
   }
 
   alignments = journeys.map(journey => aligned_on(journey, answer))
-  chosen = requested else likeliest(alignments)
+  chosen = requested else choose(alignments)
   prove every at, journey in journeys { worth_on(journey, answer).is_fit(alignments[at].fit) }
   prove every journey in journeys { is_full_if_omits(journey, answer) } by {
     full_if_omits(journey, answer)
@@ -78,7 +78,7 @@ pub fn identify(journeys: [Journey], answer: [Recalled], requested: Size? = none
 
   var rivals = List<Rival>()
   for at, other in alignments {
-    if at != chosen and likeness(other) >= likeness(alignments[chosen]) {
+    if at != chosen and rank_by_places(other) >= rank_by_places(alignments[chosen]) {
       rivals.push(Rival { name: journeys[at].name, is_too_fast: other.danger > 0 })
     }
   }
@@ -91,26 +91,30 @@ pub fn aligned_on(journey: Journey, answer: [Recalled]) -> Alignment {
   align(journey.landmarks, lines, early)
 }
 
-// The score comes first, or one forgotten place could tip an answer onto a branch where its limits
-// are wrong. After the places aligned, this takes the shortest branch, on which the least was
-// forgotten, and then the one on which the answer is most dangerous. But limits alone can score
-// well on a line that runs the other way, so that's passed over if another has more places aligned.
-fn likeliest(alignments: [Alignment]) -> Size {
-  has_better = alignments.any(each => each.fit.places > 1)
+// Returns the position of the alignment to mark. Limits alone can score well on a line that runs
+// the other way, so one that seems backward is passed over if any has more places aligned.
+fn choose(alignments: [Alignment]) -> Size {
+  has_more_places = alignments.any(each => each.fit.places > 1)
   alignments.find_max_by(each => {
-    is_passed_over = has_better and seems_backward(each)
-    (not is_passed_over, each.fit.credit, each.fit.places, -each.route.size, each.danger)
+    is_passed_over = has_more_places and seems_backward(each)
+    (not is_passed_over, rank_by_score(each))
   }) else panic("at least one journey is offered")
 }
 
-// Only one place is aligned, and another is out of order.
 fn seems_backward(aligned: Alignment) -> Bool {
-  aligned.fit.places == 1 and marks.mark_rows(aligned, aligned.route).has(:out_of_order)
+  aligned.fit.places == 1 and marks.has_place_out_of_order(aligned)
 }
 
-// Here the places come first, so that a branch which the trainee may have meant is named even if
-// their limits for it are too wrong to score.
-fn likeness(aligned: Alignment) -> (Int, Int) { (aligned.fit.places, aligned.fit.credit) }
+// This picks the branch to mark. The score comes first, or one forgotten place could tip an answer
+// onto a branch where its limits are wrong. After the places aligned come the shortest branch, on
+// which the least was forgotten, and then the one on which the answer is most dangerous.
+fn rank_by_score(aligned: Alignment) -> (Int, Int, Int, i128) {
+  (aligned.fit.credit, aligned.fit.places, -aligned.route.size, aligned.danger)
+}
+
+// This picks the rivals. The places come first, so that a branch which the trainee may have meant
+// is named even if their limits for it are too wrong to score.
+fn rank_by_places(aligned: Alignment) -> (Int, Int) { (aligned.fit.places, aligned.fit.credit) }
 
 // The rest of this file defines terms for the claims of `identify`, and proves them.
 

@@ -51,17 +51,12 @@ pub fn mark_rows(aligned: Alignment, whole_route: [Landmark]) -> List<Mark> {
     (result[at] is :out_of_order) == is_out_of_order(aligned, row)
   }
 
-  var missed = Set<Place>(), written_elsewhere = Set<Place>()
-  for at, row in aligned.rows {
-    invariant every place: Place {
-      missed.has(place) == any other in aligned.rows[..at] { misses(aligned, other, place) }
-    }
-
+  missed = missed_places(aligned)
+  var written_elsewhere = Set<Place>()
+  for row in aligned.rows {
     if row.step is :extra {
       written_elsewhere.extend(aligned.answer[row.answer_at].meanings)
     }
-
-    if row.step is :missed and aligned.route[row.route_at] is :place(place) { missed.add(place) }
   }
 
   aligned.rows.map(row => match row.step {
@@ -70,6 +65,59 @@ pub fn mark_rows(aligned: Alignment, whole_route: [Landmark]) -> List<Mark> {
     :extra => mark_extra(aligned.answer[row.answer_at], aligned.route, whole_route, missed)
   })
 }
+
+pub fn has_place_out_of_order(aligned: Alignment) -> Bool {
+  claim result == any row in aligned.rows { is_out_of_order(aligned, row) }
+
+  missed = missed_places(aligned)
+  aligned.rows.any(
+    row => row.step is :extra and means_one_of(aligned.answer[row.answer_at], missed)
+  )
+}
+
+// Returns the route's places that have no line.
+fn missed_places(aligned: Alignment) -> Set<Place> {
+  claim every place: Place {
+    result.has(place) == any row in aligned.rows { misses(aligned, row, place) }
+  }
+
+  var missed = Set<Place>()
+  for at, row in aligned.rows {
+    invariant every place: Place {
+      missed.has(place) == any other in aligned.rows[..at] { misses(aligned, other, place) }
+    }
+
+    if row.step is :missed and aligned.route[row.route_at] is :place(place) { missed.add(place) }
+  }
+
+  missed
+}
+
+fn means_one_of(line: Recalled, places: Set<Place>) -> Bool {
+  not line.is_limit() and line.meanings.any(place => places.has(place))
+}
+
+fn mark_missed(charted: Landmark, written_elsewhere: Set<Place>) -> Mark {
+  if charted is :place(place) and written_elsewhere.has(place) { :belongs_here } else { :forgotten }
+}
+
+fn mark_extra(
+  line: Recalled,
+  journey: [Landmark],
+  whole_route: [Landmark],
+  missed: Set<Place>,
+) -> Mark {
+  if line.is_limit() { return :no_change_here }
+  if line.meanings.is_empty() { return :not_on_chart }
+  if means_one_of(line, missed) { return :out_of_order }
+  if line.could_mean_any(journey) { return :repeated }
+  if line.could_mean_any(whole_route) { :not_on_journey } else { :other_branch }
+}
+
+// Each landmark of the route is worth one point, and extra lines cost nothing.
+pub fn score(aligned: Alignment) -> Int { aligned.rows.count(row => row.earns_credit()) }
+
+// The rest of this file defines terms for the claims above.
 
 // The row's line isn't aligned, and could mean a place that has no line.
 pub spec fn is_out_of_order(aligned: Alignment, row: Row) -> Bool {
@@ -84,23 +132,3 @@ pub spec fn is_out_of_order(aligned: Alignment, row: Row) -> Bool {
 spec fn misses(aligned: Alignment, row: Row, place: Place) -> Bool {
   row.step is :missed and aligned.route.get(row.route_at) == :place(place)
 }
-
-fn mark_missed(charted: Landmark, written_elsewhere: Set<Place>) -> Mark {
-  if charted is :place(place) and written_elsewhere.has(place) { :belongs_here } else { :forgotten }
-}
-
-fn mark_extra(
-  line: Recalled,
-  journey: [Landmark],
-  whole_route: [Landmark],
-  missed: Set<Place>,
-) -> Mark {
-  if line.written is :speed(_) { return :no_change_here }
-  if line.meanings.is_empty() { return :not_on_chart }
-  if line.meanings.any(place => missed.has(place)) { return :out_of_order }
-  if line.could_mean_any(journey) { return :repeated }
-  if line.could_mean_any(whole_route) { :not_on_journey } else { :other_branch }
-}
-
-// Each landmark of the route is worth one point, and extra lines cost nothing.
-pub fn score(aligned: Alignment) -> Int { aligned.rows.count(row => row.earns_credit()) }
