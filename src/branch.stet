@@ -4,9 +4,7 @@ import ./early_start { as_marked, is_start_of }
 import ./journey { Journey }
 import ./marks
 import ./recall { Recalled }
-import ./proving/early_starts { moving_keeps_the_lines, omitting_is_not_early }
-import ./proving/omissions { only_omits }
-import ./proving/worth { Worth, best_from, fits_as_well, full_only_if_omits, places_in }
+import ./proving/worth { Worth, best_from, fits_as_well }
 
 pub data Branch { journey: Journey, alignment: Alignment, rivals: List<Rival> }
 
@@ -22,59 +20,16 @@ pub fn identify(journeys: [Journey], answer: [Recalled], requested: Size? = none
       and result.alignment == aligned_on(journeys[at], answer)
   }
 
-  // Every journey is tried.
+  // Every journey is tried, and compared with the one that's marked.
   claim every journey in journeys { aligned_on(journey, answer) returns _ }
-
-  // The journey isn't one that's passed over. None of the rest has more credit, or as much and more
-  // places aligned.
-  claim requested is not none or not is_passed_over(result.alignment, journeys, answer)
-  claim every journey in journeys {
-    if requested is none and not is_passed_over(aligned_on(journey, answer), journeys, answer) {
-      scores_as_well(result.worth(), worth_on(journey, answer))
-    }
-  }
-
-  // Of those that are level on both, none is shorter, or as short and more dangerous.
-  claim every journey in journeys {
-    other = aligned_on(journey, answer)
-    if requested is none
-        and not is_passed_over(other, journeys, answer)
-        and scores_as_well(worth_on(journey, answer), result.worth()) {
-      (-result.alignment.route.size, result.alignment.danger) >= (-other.route.size, other.danger)
-    }
-  }
-
-  // Every other journey that fits as well is a rival, and every rival is one that fits as well.
-  claim every journey in journeys {
-    if journey.name != result.journey.name
-        and fits_as_well(worth_on(journey, answer), result.worth()) {
-      any rival in result.rivals { rival.describes(journey, aligned_on(journey, answer)) }
-    }
-  }
-
-  claim every rival in result.rivals {
-    any journey in journeys {
-      rival.describes(journey, aligned_on(journey, answer))
-        and fits_as_well(worth_on(journey, answer), result.worth())
-    }
-  }
-
-  // An answer that only leaves things out of a journey gets credit for every line, even if it's
-  // marked against another journey, or gives its first limit before the origin.
-  claim every at, journey in journeys {
-    if (requested is none or requested == at)
-        and (only_omits(journey.landmarks, answer, 0, 0)
-          or only_omits(journey.landmarks, as_marked(journey.landmarks, answer), 0, 0)) {
-      result.alignment.rows.count(row => row.earns_credit()) == answer.size
-    }
-  }
+  claim if requested is none { result.is_the_best_of(journeys, answer) }
+  claim result.names_every_rival(journeys, answer)
+  claim result.names_only_rivals(journeys, answer)
 
   alignments = journeys.map(journey => aligned_on(journey, answer))
   chosen = requested else choose(alignments)
+  prove every at, journey in journeys { alignments[at] == aligned_on(journey, answer) }
   prove every at, journey in journeys { worth_on(journey, answer).is_fit(alignments[at].fit) }
-  prove every journey in journeys { is_full_if_omits(journey, answer) } by {
-    full_if_omits(journey, answer)
-  }
 
   var rivals = List<Rival>()
   for at, other in alignments {
@@ -116,7 +71,7 @@ fn rank_by_score(aligned: Alignment) -> (Int, Int, Int, i128) {
 // is named even if their limits for it are too wrong to score.
 fn rank_by_places(aligned: Alignment) -> (Int, Int) { (aligned.fit.places, aligned.fit.credit) }
 
-// The rest of this file defines terms for the claims of `identify`, and proves them.
+// The rest of this file defines terms for the claims of `identify`.
 
 pub spec fn Branch.is_marked_on(self, journey: Journey, answer: [Recalled]) -> Bool {
   @journey == journey
@@ -125,7 +80,43 @@ pub spec fn Branch.is_marked_on(self, journey: Journey, answer: [Recalled]) -> B
     and is_start_of(@alignment.early, journey.landmarks, answer)
 }
 
-pub spec fn Rival.describes(self, journey: Journey, aligned: Alignment) -> Bool {
+// The journey isn't passed over, and none of the rest ranks above it.
+pub spec fn Branch.is_the_best_of(self, journeys: [Journey], answer: [Recalled]) -> Bool {
+  not is_passed_over(@alignment, journeys, answer) and every journey in journeys {
+    other = aligned_on(journey, answer)
+    is_passed_over(other, journeys, answer)
+      or rank_spec(@worth(), @alignment) >= rank_spec(worth_on(journey, answer), other)
+  }
+}
+
+// The most credit ranks highest, then the most places aligned, the shortest and the most dangerous.
+spec fn rank_spec(worth: Worth, aligned: Alignment) -> (Int, Int, Int, Int) {
+  (worth.credit, worth.places, -aligned.route.size, aligned.danger)
+}
+
+// Every other journey that fits as well is a rival.
+pub spec fn Branch.names_every_rival(self, journeys: [Journey], answer: [Recalled]) -> Bool {
+  every journey in journeys {
+    if journey.name != @journey.name and @is_rivaled_by(journey, answer) {
+      any rival in @rivals { rival.describes(journey, aligned_on(journey, answer)) }
+    }
+  }
+}
+
+// Every rival is a journey that fits as well.
+pub spec fn Branch.names_only_rivals(self, journeys: [Journey], answer: [Recalled]) -> Bool {
+  every rival in @rivals {
+    any journey in journeys {
+      rival.describes(journey, aligned_on(journey, answer)) and @is_rivaled_by(journey, answer)
+    }
+  }
+}
+
+spec fn Branch.is_rivaled_by(self, journey: Journey, answer: [Recalled]) -> Bool {
+  fits_as_well(worth_on(journey, answer), @worth())
+}
+
+spec fn Rival.describes(self, journey: Journey, aligned: Alignment) -> Bool {
   @name == journey.name and @is_too_fast == (aligned.danger > 0)
 }
 
@@ -139,26 +130,4 @@ pub spec fn Branch.worth(self) -> Worth { best_from(@alignment.route, @alignment
 
 pub spec fn worth_on(journey: Journey, answer: [Recalled]) -> Worth {
   best_from(journey.landmarks, as_marked(journey.landmarks, answer), 0, 0)
-}
-
-spec fn scores_as_well(one: Worth, other: Worth) -> Bool {
-  one.credit > other.credit or (one.credit == other.credit and one.places >= other.places)
-}
-
-spec fn is_full_if_omits(journey: Journey, answer: [Recalled]) -> Bool {
-  worth = worth_on(journey, answer)
-  if only_omits(journey.landmarks, answer, 0, 0)
-      or only_omits(journey.landmarks, as_marked(journey.landmarks, answer), 0, 0) {
-    worth.places == places_in(answer) and worth.credit == answer.size
-  } else {
-    worth.places <= places_in(answer) and worth.credit < answer.size
-  }
-}
-
-proof fn full_if_omits(journey: Journey, answer: [Recalled]) {
-  claim is_full_if_omits(journey, answer)
-
-  full_only_if_omits(journey.landmarks, as_marked(journey.landmarks, answer), 0, 0)
-  moving_keeps_the_lines(journey.landmarks, answer)
-  omitting_is_not_early(journey.landmarks, answer)
 }

@@ -1,4 +1,4 @@
-// Shows, for the claims, how much an answer can lose on one route when a line is left out of it.
+// Shows, for the claims, how much an answer can lose on one route when lines are left out of it.
 // Nothing here runs. Throughout, `i` is a position in the route and `j` is one in the answer.
 import ../alignment { Alignment, Row }
 import ../branch { worth_on }
@@ -8,8 +8,37 @@ import ../landmarks { Landmark }
 import ../marks { is_out_of_order }
 import ../recall { Recalled }
 import ./alignments { are_aligned, is_on_route, taken_before }
-import ./early_starts { early_start_loses_one_line, moving_keeps_the_places, moving_loses_nothing }
-import ./worth { best_from, best_without_a_line, places_on, worth_of }
+import ./early_starts {
+  early_start_loses_one_line, moving_keeps_the_lines, moving_keeps_the_places, moving_loses_nothing,
+  omitting_is_not_early,
+}
+import ./omissions { only_omits }
+import ./worth {
+  best_from, best_without_a_line, full_only_if_omits, places_in, places_on, worth_of,
+}
+
+// The answer leaves things out of the journey, and may give its first limit before the origin.
+pub spec fn only_omits_from(journey: Journey, answer: [Recalled]) -> Bool {
+  only_omits(journey.landmarks, answer, 0, 0)
+    or only_omits(journey.landmarks, as_marked(journey.landmarks, answer), 0, 0)
+}
+
+pub spec fn is_full_if_omits(journey: Journey, answer: [Recalled]) -> Bool {
+  worth = worth_on(journey, answer)
+  if only_omits_from(journey, answer) {
+    worth.places == places_in(answer) and worth.credit == answer.size
+  } else {
+    worth.places <= places_in(answer) and worth.credit < answer.size
+  }
+}
+
+pub proof fn full_if_omits(journey: Journey, answer: [Recalled]) {
+  claim is_full_if_omits(journey, answer)
+
+  full_only_if_omits(journey.landmarks, as_marked(journey.landmarks, answer), 0, 0)
+  moving_keeps_the_lines(journey.landmarks, answer)
+  omitting_is_not_early(journey.landmarks, answer)
+}
 
 // Each line that could mean a place on the route is aligned with one.
 pub spec fn has_places_in_order(rows: [Row], route: [Landmark], answer: [Recalled]) -> Bool {

@@ -44,6 +44,26 @@ pub proof fn forgetting_spoils_nothing(chart: Chart, request: Request, at: Size,
       and at < journeys.size
       and recognize(chart, lines) returns answer {
     copy_only_omits(journeys[at].landmarks, answer.map(line => line.written), answer, 0, 0)
+    omitting_spoils_nothing(journeys, answer, none, at)
+  }
+}
+
+// An answer that only leaves things out of a journey gets credit for every line, even if it's
+// marked against another journey, or gives its first limit before the origin.
+pub proof fn omitting_spoils_nothing(
+  journeys: [Journey],
+  answer: [Recalled],
+  requested: Size?,
+  at: Size,
+) {
+  require at < journeys.size, requested is none or requested == at
+  claim if forgetting.only_omits_from(journeys[at], answer)
+      and identify(journeys, answer, requested) returns described {
+    score(described.alignment) == answer.size
+  }
+
+  prove every journey in journeys { forgetting.is_full_if_omits(journey, answer) } by {
+    forgetting.full_if_omits(journey, answer)
   }
 }
 
