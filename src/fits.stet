@@ -27,6 +27,7 @@ pub fn best_choices(route: [Landmark], answer: [Recalled]) -> (List<List<Choices
   var choices = List.filled(route.size, List<Choices>())
   var fits = List.filled(answer.size + 1, Fit {})
   for at in reverse 0..route.size {
+    // `fits` has the best fits for the landmarks that are done.
     invariant every j in 0..fits.size { best_from(route, answer, at, j).is_fit(fits[j]) }
 
     (choices_here, fits_here) = best_choices_at(route, at, answer, fits)

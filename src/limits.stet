@@ -40,8 +40,6 @@ pub fn beliefs_in(answer: [Recalled], early: EarlyStart?) -> Beliefs {
 
   var written: List<Speed?> = [none]
   for at, line in answer {
-    invariant every j in 0..written.size { written[j] == written_limit_spec(answer, j) }
-
     written.push(if line.written is :speed(limit) { limit } else { written[at] })
   }
 

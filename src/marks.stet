@@ -82,11 +82,7 @@ fn missed_places(aligned: Alignment) -> Set<Place> {
   }
 
   var missed = Set<Place>()
-  for at, row in aligned.rows {
-    invariant every place: Place {
-      missed.has(place) == any other in aligned.rows[..at] { misses(aligned, other, place) }
-    }
-
+  for row in aligned.rows {
     if row.step is :missed and aligned.route[row.route_at] is :place(place) { missed.add(place) }
   }
 

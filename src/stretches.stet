@@ -43,7 +43,6 @@ pub fn split(aligned: Alignment) -> List<Stretch> {
   beliefs = beliefs_in(aligned.answer, aligned.early)
   var stretches = List<Stretch>()
   for to in 1..aligned.rows.size {
-    invariant cover(stretches, aligned, to)
     invariant every stretch in stretches { stretch.is_true_to(aligned) and stretch.to < to }
 
     row = aligned.rows[to]

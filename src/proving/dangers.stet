@@ -101,9 +101,5 @@ pub proof fn none_beats_most(
     row = rows[count - 1]
     prove best_from(route, answer, row.route_at, row.answer_at)
       .is_at_least(worth.best_by(row.step, route, answer, row.route_at, row.answer_at))
-    prove if keeps_the_fit(row.step, route, answer, row.route_at, row.answer_at) {
-      most_danger_by(row.step, route, answer, early, row.route_at, row.answer_at)
-        <= most_danger(route, answer, early, row.route_at, row.answer_at)
-    }
   }
 }

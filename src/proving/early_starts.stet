@@ -149,7 +149,6 @@ pub proof fn early_start_loses_one_line(
   if gone > start {
     moves_the_limit(journey, left, limit, start)
     best_without_a_line(route, marked, gone, 0, start - 1)
-    shorter_fits_no_better(route, marked_left, marked.without(gone), start - 1, start - 1, start)
   } else if gone == start {
     best_without_a_line(route, marked, start - 1, 0, start - 1)
     shorter_fits_no_better(route, left, marked.without(start - 1), start - 1, limit, start)

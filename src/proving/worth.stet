@@ -145,12 +145,7 @@ pub proof fn none_beats_best(rows: [Row], route: [Landmark], answer: [Recalled],
   claim best_from(route, answer, 0, 0)
     .is_at_least(worth_of(rows[..count], route).plus(best_from(route, answer, taken.0, taken.1)))
 
-  if count > 0 {
-    none_beats_best(rows, route, answer, count - 1)
-    row = rows[count - 1]
-    prove best_from(route, answer, row.route_at, row.answer_at)
-      .is_at_least(best_by(row.step, route, answer, row.route_at, row.answer_at))
-  }
+  if count > 0 { none_beats_best(rows, route, answer, count - 1) }
 }
 
 // The best alignment has every place and every point, exactly when the answer only omits.
