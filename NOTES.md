@@ -34,64 +34,83 @@ An answer is marked on a journey, which is a route or a part of one, outward or 
 10. `--brief` never changes the route or the score. Below its percent, the report is the full one.
 
 ## Other rules
+These are the ones that neither SPEC.md nor README.md gives.
+
+### Reading files
+- Any of Unicode's line breaks ends a line, including a lone CR, a vertical tab and a form feed.
+- A landmark's keyword may have one typo, or be `stn`, `sig`, `jn`, `jct`, `jcn` or `junc`. A digit
+  is never that typo, so `speed1 20` is refused. `line`, `branch` and `return` have to be spelled
+  right, and only a chart may use them. Everywhere else, a return signal is written `signal NAME`.
+- An answer or a chart is refused if a place's name has "speed" and a later number, a misspelled
+  "speed" between a name and a number, or a number and then a listed unit. A unit's case, and any
+  space before it, don't matter, and a space or other punctuation may stand for its dots or slash.
+  No place can be called High Speed 1, though a route may be. A chart's `line speed 20` is refused.
+- An answer is also refused for a name that means nothing on the chart, if its first words would be
+  recognized as a place of the kind written and a later word is all digits.
+- A chart is refused if a route lists a place twice or restates its limit, or two routes share a
+  name. So it is if a return signal ends a route, comes before its first limit, or shares its name
+  with another signal on it.
+- A branch may leave another branch. It never rejoins, and can only list the shared landmarks again.
+- PERCENT is a whole number from 0 to 100, in digits alone, and may have leading zeros. Nothing is
+  rounded, so 2 of 3 reaches 66 but not 67.
+
+### Names
 - Case, accents, spaces, punctuation and invisible characters don't count in a name, so signals 1.25
   and 12.5 are the same. `&` is "and". Spaces, punctuation and symbols part a name's words, and
   invisible characters don't.
 - A name may end with its own kind or not, so `junction Moor` is `junction Moor Junction`. That last
   word may be abbreviated or have typos of its own, and `station Moor Jn` is that junction with the
   wrong kind.
-- A name of 4 to 7 letters may have one typo, one of 8 to 11 two, and a longer one three. Another
-  number or compass point is never a typo, even inside a word, as in Northfield and Southfield. A
-  name means the closest ones on the whole chart.
-- A landmark's keyword may have one typo, or be `stn`, `sig`, `jn`, `jct`, `jcn` or `junc`. A digit
-  is never that typo, so `speed1 20` is refused.
+- A name of 4 to 7 letters may have one typo, one of 8 to 11 two, and a longer one three. A name
+  means the closest ones on the whole chart, whatever journey is set.
+- A compass point counts even inside a word, as in Northfield and Southfield. A last letter counts
+  if both names end in one that stands alone or follows a digit, leaving aside a word for the kind.
+- Workstation can also mean the station Work. If a route has both, each means only its own place.
+
+### Journeys
+- `--from` and `--to` take whatever an answer would have marked "right", such as `jn moor`.
+- A route offers a journey only if it has the places that are given, in order, with track between.
+  A signal that faces the other way gives none. It's a mistake in the command line if no journey is
+  offered, or none by the route that `--branch` names.
+- Only the journeys offered count for the choice of branch and the `Check:` lines.
+- With `--from`, `--to` or `--back`, journeys with the same places and limits in the same order
+  count once, however they're spelled. They take the name that `--branch` gives, or else the first.
+- A place of the marked route that isn't on the journey is "not on this journey", and one that's
+  only elsewhere is "on another branch". A name that could mean several places is taken for one on
+  the journey if it can be, and otherwise for one on the marked route.
+- An answer starts early if a limit comes before the journey's start, and no other place of the
+  journey does. It doesn't if the start is forgotten, or its name could also mean a later place.
+- An early start's last limit is moved just after the start, and those before it are shown but never
+  compared. It holds from the journey's first limit whichever speed change it's paired with, and
+  from the start if it's paired with none. So "90, A, 40" is too fast between A and its first limit
+  of 40, but "90, 40, A" isn't.
+
+### Marking
 - A place of the wrong kind, or a speed change with the wrong limit, is aligned but earns nothing.
-- The best alignment has the most places, then the most credit, then the most speed changes paired.
-  A tie between those is settled by these rules, in turn:
-  - If a place is written again, and either line could be aligned, the first is. The places are
-    taken in the journey's order.
-  - If a limit is written again with no other limit between, and either line could be paired with a
-    speed change, the first is. A reading that pairs both lines is still allowed.
-  - The one with the most excess speed, added up over its rows, is taken. So on "A, 40, B, 10, 40,
-    C", the answer "A, 40, B, 40, 10, C" is too fast.
+- A tie between the best alignments is settled by these rules, in turn:
+  1. If a place is written again, and either line could be aligned, the first is. The places are
+     taken in the journey's order.
+  2. If a limit is written again with no other limit between, and either line could be paired with a
+     speed change, the first is. Both may still be paired.
+  3. The one with the most excess speed, added up over its rows, is taken.
 - If a line that's out of order could mean two places that are missing, both are called out of
   order.
-- A speed change on the wrong side of an aligned place earns nothing, even with the right limit.
-- No limit is compared at a place that isn't aligned. On "A, 30, S1, S2, 60, B", the answer "A, 30,
-  S2, 60, S1, B" has S1 out of order and is never too fast, though it passes S1 at 60.
-- The branch described is the one on which the answer scores most, and then the one with the most
-  places aligned. A tie goes to the shortest, then to the one with the most excess speed, and then
-  to the first on the chart. But a journey with only one place aligned, and another out of order, is
-  passed over if some journey has more places aligned.
-- A journey's start is its origin, and its end is its terminus. These rules treat it as a route.
-- When a trainee starts early, the places before the start may be from any branch or from none. An
-  answer that forgets the start doesn't count as starting early. No limit is moved, or left
-  uncompared, if the start's name could also mean a later place on the journey.
-- The last limit from before the origin holds from the journey's first limit until the next that's
-  written, whichever speed change it's paired with. It holds from the origin if it's paired with
-  none. So "90, A, 40" is too fast between A and its first limit of 40, but "90, 40, A" isn't.
-- Limits aren't compared before the origin or beyond the terminus.
-- `--from` and `--to` take whatever an answer would have marked "right", so `jn moor` will do for
-  `junction Moor Junction`. A signal that faces the other way is on the chart, but gives no journey.
-- Workstation can also mean the station Work. If a route has both, each name means only its own
-  place.
-- Journeys are identical if they have the same places and limits in the same order, however each
-  route spells those places.
-- A name that could mean a place on the journey is never "not on this journey". One that could mean
-  another place of the marked route is never "on another branch".
-- In a chart, `return` has to be spelled right, as `line` and `branch` do. An answer with
-  `return signal` is refused.
+- Limits aren't compared before a journey's start or beyond its end.
 - If an answer stops early, the rest of the route is forgotten, and its last limit holds to the end.
-- There's no pass mark, so the report gives a score and no verdict on it.
-- A brief report leaves out stretches with no limit remembered, which its `Speed:` line still
-  counts.
-- PERCENT may have leading zeros, but no sign or space.
-- The count of items left out has commas from 1,000 up, as the `Speed:` line's counts do.
-- Branches don't rejoin. A branch can only list the shared landmarks again.
-- Any of Unicode's line breaks ends a line, including a lone CR, a vertical tab and a form feed.
-- An answer is refused if any line can't be read. An empty answer is marked, and scores 0.
-- An answer or a chart is refused if a place's name holds a limit: "speed" and a later number, a
-  misspelled "speed" between a name and a number, or a number with a unit that README.md lists. So
-  is a chart with `line speed 20`. No place can be called High Speed 1, though a route may be.
-- A chart is refused if a route lists a place twice or restates its limit, or two routes share a
-  name.
+  An empty answer is marked, and scores 0.
+- A tie in score between journeys goes to the one with the most places aligned, then the shortest,
+  then the one with the most excess speed, and then the first on the chart.
+- Another journey fits at least as well if it has more places aligned, or as many and at least the
+  score.
+
+### The report
+- After the stretches that are too fast, the revision list is in this order:
+  1. Stretches with no limit remembered, with the lowest limit first.
+  2. Places from another branch, and then those forgotten, out of order, of the wrong kind, not on
+     the chart, or not on this journey. In each group signals come first, then junctions, then
+     stations.
+  3. Stretches that are too slow, with the largest difference first.
+  4. Places that are repeated, and then misspellings.
+- There's no pass mark, so a report gives a score and no verdict on it.
+- A brief report keeps the full one's row numbers. If nothing is too fast, it has no revision list.
+- Counts of stretches and of items left out have commas from 1,000 up.

@@ -5,6 +5,7 @@ import server/scenarios { CommandResult, run_command, start_command }
 const valley: [u8] = embed "../examples/valley.chart"
 const ann: [u8] = embed "../examples/ann.txt"
 const ben: [u8] = embed "../examples/ben.txt"
+const readme: [u8] = embed "../README.md"
 
 // Runs the scene on a machine that has the examples, and an answer that can't be read.
 pub fn with_tool(scene: fn()) {
@@ -25,6 +26,18 @@ test "marks each answer against its own branch" with scenarios {
     expect second.contains("Harbour branch\nScore:   12 of 15\nSpeed:   TOO FAST on 2 stretches\n")
     expect run_command("chart ann ben")
       == CommandResult { stdout: "{first}\n{"=".repeat(72)}\n\n{second}" }
+  })
+}
+
+test "the example in README.md runs as shown" with scenarios {
+  args = "examples/valley.chart examples/ben.txt"
+  files = [("examples/valley.chart", valley), ("examples/ben.txt", ben)]
+  scenarios.run(main, autostart: false, files: files, () => {
+    for shown in [valley.utf8_lossy(), ben.utf8_lossy(), run_command(args).stdout] {
+      expect readme.contains("```\n{shown}```\n")
+    }
+
+    expect readme.contains("tmp/route-recall {args}\n")
   })
 }
 
