@@ -63,6 +63,13 @@ test "nothing is marked without a chart and an answer" with scenarios {
   })
 }
 
+test "if an option is given twice, only the last is read" with scenarios {
+  (first, last) = each(("--brief ten", "--brief 80"), ("--branch Pier", "--branch 'Main line'"))
+  with_tool(() => {
+    expect run_command("{first} {last} chart ben") == run_command("{last} chart ben")
+  })
+}
+
 test "a reader that goes away ends the tool with 141" with scenarios {
   with_tool(() => {
     process = start_command("chart ann")

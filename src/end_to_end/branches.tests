@@ -138,3 +138,26 @@ test "a branch or a junction that isn't on the chart is named in the refusal" wi
       == refusal("chart:8: there's no junction \"Kiln\" above this branch")
   })
 }
+
+test "a branch that's written inside its line takes the rest of that line" with scenarios {
+  start = "station A; speed 40; junction J"
+  rest = "speed 90; station B"
+  with_tool(() => {
+    write_file("chart", "line Main; {start}; branch Dock from J; speed 25; station Q; {rest}")
+    expect report_of("{start}; {rest}").contains("Route:   Dock\nScore:   5 of 7\n")
+  })
+}
+
+// Place P keeps the answer's later limits from earning credit on Y, until it's forgotten.
+test "forgetting a place may move an answer to a line whose limits then fit" with scenarios {
+  limits = "speed 20; speed 30; speed 40"
+  with_tool(() => {
+    write_file(
+      "chart",
+      "line X; station A; speed 10; station P; station B; "
+        + "line Y; station A; speed 10; {limits}; station P",
+    )
+    expect report_of("station A; speed 10; station P; {limits}; station B").contains("Route:   X\n")
+    expect report_of("station A; speed 10; {limits}; station B").contains("Route:   Y\n")
+  })
+}

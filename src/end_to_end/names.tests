@@ -142,3 +142,19 @@ test "comments, abbreviations, case and accents cost nothing" with scenarios {
     }
   })
 }
+
+test "the rules on names stop where README.md says" with scenarios {
+  (charted, written, score) = each(
+    ("junction Marlbrook NE", "junction Marlbrook SW", 3),
+    ("junction Harbour Siding Two", "junction Harbour Siding One", 3),
+    ("station Ashby III", "station Ashby II", 3),
+    ("signal Harbour 1 Siding 23", "signal Harbour 12 Siding 3", 3),
+    ("station Clapham Jn", "station Clapham Junction", 2),
+    ("signal AC18, 30", "signal AC18", 2),
+  )
+  with_tool(() => {
+    write_file("chart", "line M; station A; speed 70; {charted}")
+    expect report_of("station A; speed 70; {written}")
+      .contains("Score:   {score} of 3\nSpeed:   never too fast on this route\n")
+  })
+}
