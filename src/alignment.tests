@@ -1,5 +1,5 @@
 import random
-import ./landmarks { Kind, Place }
+import ./landmarks { Place }
 import ./testing/samples { answer_to, chart_of }
 
 fn steps(route: Str, answer: Str) -> Text {

@@ -1,6 +1,6 @@
 // Says which speed limit holds where, on the chart and in the trainee's mind, and compares the two.
 // A function whose name ends in `_spec` never runs. It specifies what the rest of its name says.
-import ./early_start { EarlyStart }
+import ./early_start { EarlyStart, is_written_in }
 import ./landmarks { Landmark, Speed }
 import ./recall { Recalled }
 
@@ -104,6 +104,10 @@ pub spec fn written_limit_spec(answer: [Recalled], j: Int) -> Speed? {
 
 // The trainee's limit on the way to `route[i]` and `answer[j]`.
 pub spec fn believed_limit_spec(answer: [Recalled], early: EarlyStart?, i: Int, j: Int) -> Speed? {
+  claim if is_written_in(early, answer) and result is some(limit) {
+    any line in answer { line.written == :speed(limit) }
+  }
+
   if early is some(start) and start.decides_spec(j) { return start.believed_limit_spec(i) }
   written_limit_spec(answer, j)
 }

@@ -7,10 +7,7 @@ import ../chart { Chart, Route }
 import ../early_start { as_marked, is_start_of }
 import ../journey { Journey, Request, journey_on, met_before, offered, travel }
 import ../landmarks { Landmark, Line, Speed }
-import ../limits {
-  believed_limit_spec, charted_limit_spec, is_past_first_limit_spec, past_first_limit_spec,
-  written_limit_spec,
-}
+import ../limits { believed_limit_spec, charted_limit_spec, past_first_limit_spec }
 import ../marks { mark_rows, score }
 import ../recall { Recalled, recognize }
 import ../revision

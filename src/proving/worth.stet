@@ -2,7 +2,7 @@
 // Throughout, `i` is a position in the route and `j` is one in the answer.
 import ../alignment { Row, Step }
 import ../fits { Fit }
-import ../landmarks { Landmark, Speed }
+import ../landmarks { Landmark }
 import ../recall { Recalled }
 import ./alignments { are_aligned, can_pair, can_take, is_on_route, taken_before }
 import ./omissions { is_right, only_omits }
